@@ -1,0 +1,16 @@
+// Every list is sent a page at a time, in the same shape.
+import json { Json }
+import server/http
+import server/store
+
+type PageSize = Int where 1 <= it <= 200
+
+// `from` is the `next` of the page before.
+pub data Wanted is http.Query { from: Text = "", limit: PageSize = 50 }
+
+pub data Page<Item: Owned> { items: List<Item>, next: Text? }
+pub Page<Item: Json + Owned> is Json { writes_null = true }
+
+pub fn Page.of<Item: Owned>(take page: store.Page<Item>) -> Page<Item> {
+  Page { items: take page.items, next: take page.next }
+}

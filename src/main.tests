@@ -1,0 +1,23 @@
+// Tests of the whole server, which find each route by themselves.
+import server/access_test { Customer }
+import server/request_search
+import server/scenarios
+import ./scene { signed_up, with_server }
+
+// If one of these tests can't make a route's request work, send that route one here.
+fn set_up_member(name: Str) -> Customer {
+  member = signed_up(name)
+  Customer { people: [member] }
+}
+
+// The whole team shares its channels, so there are no customers to keep apart.
+test "a stranger is kept out of every route" with scenarios {
+  set_time_limit(5m)
+  access_test.run(with_server, set_up_member, [:shared("/*")])
+}
+
+// This sends thousands of generated requests, and fails if one breaks a rule in state.stet, causes
+// a panic or gets a 500.
+test "no sequence of requests breaks a rule" (seed: request_search.Seed) with scenarios {
+  request_search.run(with_server, seed, set_up_member)
+}
