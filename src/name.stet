@@ -16,7 +16,7 @@ pub fn is_name(text: Str) -> Bool {
 }
 
 // Whether this byte may only stand in the middle of a name.
-pub fn is_joiner(byte: u8) -> Bool { byte is '-' | '_' }
+fn is_joiner(byte: u8) -> Bool { byte is '-' | '_' }
 
 test is_name {
   "ann"                               => true

@@ -1,0 +1,50 @@
+fn found(text: Str) -> Text { names_in(text).join(" ") }
+
+// Plain mentions.
+test found {
+  "@ann"                               => "ann"
+  "hi @Bo, @ann and @bo."              => "bo ann"
+  "(@ann) *@bo* _@cy_ \"@di\" @ed's"   => "ann bo cy di ed"
+  "@ann/@bo,@cy"                       => "ann bo cy"
+  "@on-call-- now"                     => "on-call"
+  "👋@ann👋"                           => "ann"
+  "❤\u{fe0f}@ann e\u{301}@bo"          => "ann"
+  "@ @- @_ann @@ann"                   => ""
+  "\\@ann"                             => ""
+  "jo@ann.org jo_@ann.org é@ann.org"   => ""
+  "@josé @jose\u{301}"                 => ""
+  "https://blog.example/@ann @bo"      => "bo"
+  "@abcdefghijklmnopqrstuvwxyz0123456" => ""
+}
+
+// Quotations.
+test found {
+  "> @ann"             => ""
+  " \t>>@ann"          => ""
+  "@ann\n> @bo\n@cy"   => "ann cy"
+  "> @ann\r\n@bo"      => "bo"
+  "a\r> @ann"          => ""
+  "a > @ann"           => "ann"
+  "> it`s\n@ann `@bo`" => "ann"
+}
+
+// Code spans.
+test found {
+  "`@ann` @bo"               => "bo"
+  "`a`@ann`b`"               => "ann"
+  "``a ` @ann`` @bo"         => "bo"
+  "`a `` @ann` @bo"          => "bo"
+  "`a\n@ann` @bo"            => "bo"
+  "it`s @ann"                => "ann"
+  "``@ann `@bo`"             => "ann"
+  "```\n@ann\n> a\n```\n@bo" => "bo"
+  "@ann ```\n@bo"            => "ann"
+  "```\n> a``` @ann\n@bo"    => "bo"
+}
+
+test "no text panics, and quoting or fencing it silences it" (text: Text) {
+  _ = names_in(text)
+  expect found(">" + text.replace("\n", "\n>").replace("\r", "\r>")) == ""
+  fence = "`".repeat(text.size + 1)
+  expect found("{fence} {text}\n@ann {fence} @bo") == "bo"
+}
