@@ -5,6 +5,9 @@
 //   If nothing closes them, one or two backticks are plain text, and more run to the end.
 // - A mention is `@name` anywhere else, unless it's escaped or part of a longer word or a link.
 import unicode
+import ./markup_spec {
+  begins_line, closing, code_end, is_code, is_quoted, is_sign_in_prose, run_end,
+}
 import ./name { Name }
 
 // The fewest backticks that make a fence, which needn't be closed.
@@ -12,8 +15,25 @@ const fence_size = 3
 
 // Returns each name that's mentioned, once, in the order that they first appear.
 pub fn names_in(text: Str) -> List<Name> {
+  // Every name comes from an `@` that's in neither a quotation nor a code span.
+  claim every name in result {
+    any at in 0..text.size {
+      is_sign_in_prose(text.bytes, at) and name_at(text, at) == name
+    }
+  }
+
+  // No such name is missed.
+  claim every at in 0..text.size {
+    if is_sign_in_prose(text.bytes, at) and name_at(text, at) is some(name) { result.has(name) }
+  }
+
+  signs = signs_in_prose(text.bytes)
   var names = Set<Name>()
-  for at in signs_in_prose(text.bytes) {
+  for done, at in signs {
+    invariant every sign in signs[..done] {
+      if name_at(text, sign) is some(name) { names.has(name) }
+    }
+
     if name_at(text, at) is some(name) { names.add(name) }
   }
 
@@ -22,9 +42,20 @@ pub fn names_in(text: Str) -> List<Name> {
 
 // Returns the position of each `@` that's in neither a quotation nor a code span.
 fn signs_in_prose(text: [u8]) -> List<Int> {
+  claim every at in result { is_sign_in_prose(text, at) }
+  claim every at in 0..text.size {
+    if is_sign_in_prose(text, at) { result.has(at) }
+  }
+
   quoted = quoted_bytes(text)
   var signs = List<Int>(), at = 0
   while at < text.size {
+    invariant every i in at..text.size { is_code(text, 0, i) == is_code(text, at, i) }
+    invariant every i in signs { is_sign_in_prose(text, i) }
+    invariant every i in 0..at {
+      if is_sign_in_prose(text, i) { signs.has(i) }
+    }
+
     if text[at] == '`' and not quoted[at] {
       at = skip_code(text, at)
     } else {
@@ -38,8 +69,13 @@ fn signs_in_prose(text: [u8]) -> List<Int> {
 
 // Returns, for each byte, whether it's in a quotation.
 fn quoted_bytes(text: [u8]) -> List<Bool> {
+  claim result.size == text.size and every at in 0..text.size { result[at] == is_quoted(text, at) }
+
   var quoted = List<Bool>(), is_quoting = false, is_line_blank = true
-  for byte in text {
+  for at, byte in text {
+    invariant is_quoting == is_quoted(text, at - 1) and is_line_blank == begins_line(text, at)
+    invariant quoted.size == at and every i in 0..at { quoted[i] == is_quoted(text, i) }
+
     match byte {
       '\n' | '\r' => {
         is_quoting = false
@@ -60,10 +96,15 @@ fn quoted_bytes(text: [u8]) -> List<Bool> {
 
 // Returns where plain text resumes, after the backticks at `start` and whatever they enclose.
 fn skip_code(text: [u8], start: Int) -> Int {
+  require 0 <= start < text.size, text[start] == '`'
+  claim result == code_end(text, start)
+
   opened = skip_backticks(text, start)
   size = opened - start
   var at = opened
   while at < text.size {
+    invariant opened <= at <= text.size and closing(text, opened, size) == closing(text, at, size)
+
     end = skip_backticks(text, at)
     if end - at == size { return end }
     at = max(end, at + 1)
@@ -73,8 +114,16 @@ fn skip_code(text: [u8], start: Int) -> Int {
 }
 
 fn skip_backticks(text: [u8], start: Int) -> Int {
+  require 0 <= start <= text.size
+  claim result == run_end(text, start)
+
   var at = start
-  while at < text.size and text[at] == '`' { at += 1 }
+  while at < text.size and text[at] == '`' {
+    invariant start <= at <= text.size and run_end(text, at) == run_end(text, start)
+
+    at += 1
+  }
+
   at
 }
 
