@@ -9,14 +9,16 @@ import server/config
 import server/http
 import server/members
 import server/saved_state
-import ./api/accounts
-import ./state { database }
+import ./api/account_routes
+import ./api/group_routes
+import ./state { admin_role, database }
 
 // One message may mention the whole team, and that has to fit in one change to the store.
 const max_people = 5_000
 
 fn add_routes(edit router: http.Router<Text>) {
-  accounts.add_routes(edit router)
+  account_routes.add_routes(edit router)
+  group_routes.add_routes(edit router)
   router.health("/healthz", () => true)
 }
 
@@ -29,12 +31,13 @@ fn main() {
   system.private_file_modes()  // so that this machine's other users can't read what it saves
   host = settings.host("HOST") else "127.0.0.1"
   port = settings.port("PORT") else 8080
-  http_config = http.Config { max_body: 65_536 }
+  http_config = http.Config { max_body: 65_536, staff_role: admin_role }
 
   // Check the settings first, since opening the data may upgrade it, and that can't be undone.
   http_config.validate(host)
   options = saved_state.Options { members: members.Options { max_members: max_people } }
   with saved_state.Store = database.open(options) {
+    account_routes.add_owner()
     cores.each(config.core_count(port), _ => {
       http.serve(
         host,

@@ -1,17 +1,25 @@
 // Tests of the whole server, which find each route by themselves.
+import json
 import server/access_test { Customer }
 import server/request_search
 import server/scenarios
-import ./scene { signed_up, with_server }
+import ./scene { signed_in, signed_up, with_server }
 
 // If one of these tests can't make a route's request work, send that route one here.
 fn set_up_member(name: Str) -> Customer {
-  member = signed_up(name)
-  Customer { people: [member] }
+  (root, member) = (signed_in("root"), signed_up(name))
+  _ = root.put("/admins/{name}", "")
+  _ = root.delete("/admins/{name}")
+  _ = root.post("/groups", json.object().put("name", "{name}-team").finish())
+  _ = root.put("/groups/{name}-team/members/{name}", "")
+  Customer {
+    people: [root, member],
+    refused: [(member, "POST PUT DELETE /groups/*"), (member, "/admins/*")],
+  }
 }
 
 // The whole team shares its channels, so there are no customers to keep apart.
-test "a stranger is kept out of every route" with scenarios {
+test "strangers are kept out, and members are kept from the administrators' routes" with scenarios {
   set_time_limit(5m)
   access_test.run(with_server, set_up_member, [:shared("/*")])
 }

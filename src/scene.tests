@@ -3,7 +3,11 @@ import json
 import server/scenarios { TestClient, anonymous, as_user }
 import ./main
 
-pub fn with_server(scene: fn()) { scenarios.run(main.main, scene) }
+// The server's owner is "root".
+pub fn with_server(scene: fn()) {
+  settings = ["ADMIN_NAME=root", "ADMIN_PASSWORD=the password of root"]
+  scenarios.run(main.main, settings: settings, scene)
+}
 
 pub fn credentials(name: Str) -> Text {
   json.object().put("name", name).put("password", "the password of {name}").finish()

@@ -1,16 +1,21 @@
 // These tests break each rule in `State.rules` on purpose. The routes never do, so nothing else
 // would notice if a rule were weakened or removed.
 
+const a_group = Group { created_at: Moment.epoch() }
+
 fn sample() -> State {
   var state = State {}
-  for name in ["ann", "bo"] { state.people.insert(name, Person { account: "id-{name}" }) }
+  for name in ["ann", "bo", "root"] { state.people.insert(name, Person { account: "id-{name}" }) }
+  state.groups.insert("eng", a_group)
+  state.listings.insert(("eng", "ann"), :person)
   state
 }
 
 // Returns the rule that this edit of the sample breaks, or "" if it breaks none.
 fn broken_rule(by: Str, make_edit: fn(edit State)) -> Text {
   before = sample()
-  var after = copy before, tx = saved_state.fake_tx("id-{by}", Moment.epoch())
+  role = if by == "root" { admin_role } else { 0 }
+  var after = copy before, tx = saved_state.fake_tx("id-{by}", Moment.epoch(), role)
   make_edit(edit after)
   saved_state.run_rules(before, after, edit tx)
   tx.broken_rule.map(rule => "{rule.text()}") else ""
@@ -21,4 +26,18 @@ test "a person keeps their name" {
   expect broken_rule("cy", state => state.people.put("cy", Person { account: "id-cy" })) == ""
   expect broken_rule("cy", state => state.people.put("ann", Person { account: "id-cy" })) == rule
   expect broken_rule("ann", state => state.people.remove("ann")) == rule
+}
+
+test "a name means a person or a group, and never both" {
+  rule = "a name means a person or a group, and never both"
+  expect broken_rule("root", state => state.groups.put("ann", a_group)) == rule
+  expect broken_rule("eng", state => state.people.put("eng", Person { account: "id-eng" })) == rule
+}
+
+test "only an administrator changes a group" {
+  by = each("root", "ann")
+  rule = if by == "root" { "" } else { "only an administrator changes a group" }
+  expect broken_rule(by, state => state.groups.put("ops", a_group)) == rule
+  expect broken_rule(by, state => state.listings.put(("eng", "bo"), :person)) == rule
+  expect broken_rule(by, state => state.listings.remove(("eng", "ann"))) == rule
 }

@@ -1,13 +1,14 @@
-// Signing up, logging in, and the list of people.
+// Signing up, logging in, the list of people, and who is an administrator.
+import error
 import json { Json }
 import server/account
-import server/http { Anyone, NoLimit, Request, Response, SignedIn }
+import server/http { Anyone, NoLimit, Request, Response, SignedIn, Staff }
 import server/members
 import server/saved_state { Draft }
 import server/verbs { Verbs }
 import /src/name { Name }
 import /src/people
-import /src/state { database }
+import /src/state { admin_role, database }
 import ./paging { Page, Wanted }
 
 pub fn add_routes(edit router: http.Router<Text>) {
@@ -19,6 +20,23 @@ pub fn add_routes(edit router: http.Router<Text>) {
 
   router.write("POST /logout", log_out)
   router.read("GET /people", list_people)
+  router.write("PUT /admins/:name", appoint_admin)
+  router.write("DELETE /admins/:name", dismiss_admin)
+}
+
+// Adds the owner whom the settings name, unless an earlier start did. The owner outranks the other
+// administrators, and so can dismiss them.
+pub fn add_owner() {
+  members.add_admin_from_env_with(
+    "ADMIN_NAME",
+    "ADMIN_PASSWORD",
+    database,
+    admin_role + 1,
+    (Draft { state, .. }, owner) => {
+      name = Name.of(owner.name) else fail error.other("ADMIN_NAME can't be mentioned")
+      people.add(edit state, name, owner.id)
+    },
+  )
 }
 
 data Joining is Json { name: Name, password: account.Password }
@@ -43,5 +61,21 @@ fn log_out(caller: SignedIn<Text>, request: Request) -> Response {
 fn list_people(_: SignedIn<Text>, request: Request, wanted: Wanted) -> Page<Name> {
   database.read(request, state => {
     Page.of(state.people.all().page<Name>(wanted.from, wanted.limit, (name, _) => name))
+  })
+}
+
+fn appoint_admin(caller: Staff<Text>, request: Request, name: Name) -> Response {
+  set_role(caller, request, name, admin_role)
+}
+
+fn dismiss_admin(caller: Staff<Text>, request: Request, name: Name) -> Response {
+  set_role(caller, request, name, 0)
+}
+
+fn set_role(caller: Staff<Text>, request: Request, name: Name, role: Int) -> Response {
+  database.write(request, caller, (state, tx) => {
+    person = error.found(state.people.get(name))
+    members.set_role(edit tx, person.account, role, members.as_staff(caller), database)
+    http.empty(204)
   })
 }

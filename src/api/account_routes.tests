@@ -13,7 +13,8 @@ test "people are listed by name, a page at a time, after a crash too" {
     ann = signed_in("ann")
     first = ann.get("/people?limit=2")
     expect first.json_at("items") == `["ann","bo"]`
-    expect ann.get("/people?from={first.text_at("next")}").body == `{"items":["cy"],"next":null}`
+    rest = ann.get("/people?from={first.text_at("next")}")
+    expect rest.body == `{"items":["cy","root"],"next":null}`
     expect ann.post("/logout", "").status() == 204
     expect ann.get("/people").status() == 401
   })
