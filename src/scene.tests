@@ -20,3 +20,5 @@ pub fn signed_up(name: Str) -> TestClient {
 pub fn signed_in(name: Str) -> TestClient {
   as_user(name).with_login(anonymous().post("/login", credentials(name)))
 }
+
+pub fn named(name: Str) -> Text { json.object().put("name", name).finish() }

@@ -1,5 +1,6 @@
+import tasks
 import server/scenarios { anonymous }
-import /src/scene { credentials, signed_in, signed_up, with_server }
+import /src/scene { credentials, named, signed_in, signed_up, with_server }
 
 with scenarios
 
@@ -44,5 +45,15 @@ test "a member changes groups only while they're an administrator" {
     expect ann.delete("/admins/root").status() == 403
     expect root.delete("/admins/ann").status() == 204
     expect ann.delete("/groups/eng").status() == 403
+  })
+}
+
+test "when two groups are put inside each other at once, only one goes in" {
+  with_server(() => {
+    root = signed_in("root")
+    for name in ["a", "b"] { _ = root.post("/groups", named(name)) }
+    paths = ["/groups/a/members/b", "/groups/b/members/a"]
+    statuses = simulate(only: [], () => tasks.map_index(2, i => root.put(paths[i], "").status()))
+    expect statuses.sorted() == [204, 409]
   })
 }
