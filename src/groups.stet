@@ -65,6 +65,8 @@ fn depth(state: State, group: Name, direction: Direction, edit known: Map<Name, 
   }
 
   var longest = 1
+
+  // allow(may-not-terminate): `check_nesting` keeps out cycles, and chains over `max_depth`.
   for next in neighbors {
     longest = max(longest, 1 + depth(state, next, direction, edit known))
   }
