@@ -10,7 +10,9 @@ import server/http
 import server/members
 import server/saved_state
 import ./api/account_routes
+import ./api/channel_routes
 import ./api/group_routes
+import ./api/message_routes
 import ./state { admin_role, database }
 
 // One message may mention the whole team, and that has to fit in one change to the store.
@@ -19,6 +21,8 @@ const max_people = 5_000
 fn add_routes(edit router: http.Router<Text>) {
   account_routes.add_routes(edit router)
   group_routes.add_routes(edit router)
+  channel_routes.add_routes(edit router)
+  message_routes.add_routes(edit router)
   router.health("/healthz", () => true)
 }
 

@@ -1,17 +1,19 @@
 // Tests of the whole server, which find each route by themselves.
-import json
 import server/access_test { Customer }
 import server/request_search
 import server/scenarios
-import ./scene { signed_in, signed_up, with_server }
+import ./scene { named, say, signed_in, signed_up, with_server }
 
 // If one of these tests can't make a route's request work, send that route one here.
 fn set_up_member(name: Str) -> Customer {
   (root, member) = (signed_in("root"), signed_up(name))
   _ = root.put("/admins/{name}", "")
   _ = root.delete("/admins/{name}")
-  _ = root.post("/groups", json.object().put("name", "{name}-team").finish())
+  _ = root.post("/groups", named("{name}-team"))
   _ = root.put("/groups/{name}-team/members/{name}", "")
+  _ = member.post("/channels", named(name))
+  first = say(member, name, "hello from {name}")
+  _ = say(root, "{name}:{first}", "hello @{name}-team")
   Customer {
     people: [root, member],
     refused: [(member, "POST PUT DELETE /groups/*"), (member, "/admins/*")],

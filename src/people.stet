@@ -14,3 +14,9 @@ pub fn check_name_is_free(state: State, name: Name) {
     fail error.conflict("That name is taken.", code: "taken")
   }
 }
+
+// The name of someone who is signed in.
+pub fn name_of(state: State, account: Str) -> Name {
+  (name, _) = state.people.find(it => it.account, account) else panic("every account has a person")
+  name
+}

@@ -22,3 +22,27 @@ pub fn signed_in(name: Str) -> TestClient {
 }
 
 pub fn named(name: Str) -> Text { json.object().put("name", name).finish() }
+
+pub fn written(text: Str) -> Text { json.object().put("text", text).finish() }
+
+pub data Team { root: TestClient, ann: TestClient, bo: TestClient, cy: TestClient }
+
+// Runs a scene with four people, and the channel "general", which Ann has created.
+pub fn with_team(scene: fn(Team)) {
+  with_server(() => {
+    team = Team {
+      root: signed_in("root"),
+      ann: signed_up("ann"),
+      bo: signed_up("bo"),
+      cy: signed_up("cy"),
+    }
+
+    expect team.ann.post("/channels", named("general")).status() == 201
+    scene(team)
+  })
+}
+
+// Posts a message in a place, such as "general" or "general:1", and returns its id.
+pub fn say(author: TestClient, place: Str, text: Str) -> Int {
+  author.post("/channels/{place}/messages", written(text)).int_at("id")
+}

@@ -8,14 +8,28 @@ pub type State {
   pub people: store.Table<Name, Person, store.InMemory, PersonIndexes> = store.Table(),
   pub groups: store.Table<Name, Group> = store.Table(),
   pub listings: Listings = store.Table(),
+  pub channels: store.Table<Name, Channel, store.InMemory, ChannelIndexes> = store.Table(),
+  pub messages: store.Table<MessageId, Message, store.InMemory, MessageIndexes> = store.Table(),
+  pub last_tick: Tick = 0,
 }
 
 pub State is store.Tables
 
 pub const database = saved_state.Database<State>.new()
 
+// Messages are numbered in the order that they're saved, from 1. A clock could be set back.
+pub type Tick = Int
+
+// The tick at which the message was posted.
+pub type MessageId = Tick
+
+pub fn State.tick(edit self) -> Tick {
+  @last_tick += 1
+  @last_tick
+}
+
 // `account` is the id under which server/members keeps their password, role and sessions.
-pub data Person { account: Text }
+pub data Person { account: Text, posts: Int = 0 }
 pub data PersonIndexes { account: store.Index<Text> }
 
 pub PersonIndexes is store.Indexes<Name, Person> {
@@ -39,6 +53,39 @@ pub ListingIndexes is store.Indexes<(Name, Name), MemberKind> {
   }
 }
 
+pub data Channel { creator: Name }
+pub data ChannelIndexes { creator: store.Index<Name> }
+
+pub ChannelIndexes is store.Indexes<Name, Channel> {
+  fn add_keys(edit self, _name: Name, channel: Channel) { @creator.add(channel.creator) }
+}
+
+// Where messages are written: a channel, or one of its threads. It's part of several keys, which
+// can't be optional, so `root` is 0 for the channel itself.
+pub data Place { channel: Name, root: MessageId }
+pub Place is Ordered
+
+pub fn Place.of_channel(channel: Name) -> Place { Place { channel, root: 0 } }
+
+pub fn Place.thread(self) -> MessageId? {
+  if @root == 0 { none } else { @root }
+}
+
+// The thread that a message in this place either is in or starts.
+pub fn Place.thread_of(self, id: MessageId) -> Place {
+  Place { channel: @channel, root: @thread() else id }
+}
+
+pub type MessageText = Text
+  where it.size <= 8_000 and not it.is_blank(), "must have 1 to 8000 bytes, and not be blank"
+
+pub data Message { place: Place, author: Name, text: MessageText, posted_at: Moment }
+pub data MessageIndexes { history: store.Index<Place> }
+
+pub MessageIndexes is store.Indexes<MessageId, Message> {
+  fn add_keys(edit self, _id: MessageId, message: Message) { @history.add(message.place) }
+}
+
 // An administrator's role in server/members.
 pub const admin_role = 1
 
@@ -48,10 +95,14 @@ pub State is saved_state.Stored {
   // A change that breaks a rule saves nothing. state.tests breaks each of them on purpose.
   fn rules(before: State, after: State, edit tx: Tx) {
     // A new table won't compile until it's listed here. Give it a rule, or write `name: _`.
-    State { people, groups, listings } = after
+    State { people, groups, listings, channels: _, messages, last_tick: _ } = after
+    me = people.find(it => it.account, tx.user_id).map(((name, _)) => name)
 
     // The other tables know people by name, so a name must never pass to someone else.
-    names_stay = people.all_old_rows(before.people, _ => false)
+    names_stay = people.all_changes(
+      before.people,
+      (_, was, now) => was is none or was?.account == now?.account,
+    )
     tx.guard_rule("a person keeps their name", names_stay)
 
     names_differ = people.all_changes(before.people, (name, _, _) => not groups.has(name))
@@ -62,5 +113,11 @@ pub State is saved_state.Stored {
     by_admins = groups.all_changes(before.groups, (_, _, _) => is_admin)
       and listings.all_changes(before.listings, (_, _, _) => is_admin)
     tx.guard_rule("only an administrator changes a group", by_admins)
+
+    by_authors = messages.all_changes(before.messages, (_, was, now) => {
+      now?.author == me and (was is none or was?.author == me)
+    })
+
+    tx.guard_rule("only its author writes a message", by_authors)
   }
 }

@@ -3,11 +3,18 @@
 
 const a_group = Group { created_at: Moment.epoch() }
 
+const general = Place.of_channel("general")
+
+fn message_by(author: Name) -> Message {
+  Message { place: general, author, text: "hello", posted_at: Moment.epoch() }
+}
+
 fn sample() -> State {
   var state = State {}
   for name in ["ann", "bo", "root"] { state.people.insert(name, Person { account: "id-{name}" }) }
   state.groups.insert("eng", a_group)
   state.listings.insert(("eng", "ann"), :person)
+  state.messages.insert(state.tick(), message_by("ann"))
   state
 }
 
@@ -40,4 +47,12 @@ test "only an administrator changes a group" {
   expect broken_rule(by, state => state.groups.put("ops", a_group)) == rule
   expect broken_rule(by, state => state.listings.put(("eng", "bo"), :person)) == rule
   expect broken_rule(by, state => state.listings.remove(("eng", "ann"))) == rule
+}
+
+test "only its author writes a message" {
+  rule = "only its author writes a message"
+  expect broken_rule("bo", state => state.messages.put(2, message_by("bo"))) == ""
+  expect broken_rule("bo", state => state.messages.put(2, message_by("ann"))) == rule
+  expect broken_rule("bo", state => state.messages.put(1, message_by("bo"))) == rule
+  expect broken_rule("root", state => state.messages.remove(1)) == rule
 }

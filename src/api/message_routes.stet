@@ -1,0 +1,39 @@
+// Writing and reading messages.
+import json { Json }
+import server/http { Created, Reply, Request, Response, SignedIn }
+import server/verbs { Verbs }
+import /src/messages
+import /src/people
+import /src/state { database, MessageId, MessageText }
+import ./address { Address }
+import ./paging { Page, Wanted }
+import ./views { MessageView }
+
+pub fn add_routes(edit router: http.Router<Text>) {
+  router.read("GET /channels/:place/messages", list)
+  router.write("POST /channels/:place/messages", post)
+  router.read("GET /messages/:id", show)
+}
+
+fn list(_: SignedIn<Text>, request: Request, place: Address, wanted: Wanted) -> Page<MessageView> {
+  database.read(request, state => {
+    rows = state.messages.all_with_key(it => it.history, place.find(state)).reversed()
+    Page.of(
+      rows.page(wanted.from, wanted.limit, (id, message) => MessageView.of(state, id, message))
+    )
+  })
+}
+
+data Written is Json { text: MessageText }
+
+fn post(caller: SignedIn<Text>, request: Request, place: Address, written: Written) -> Response {
+  database.write(request, caller, (state, tx) => {
+    me = people.name_of(state, tx.user_id)
+    id = messages.post(edit state, me, place.find(state), written.text, tx.now)
+    Created(MessageView.of(state, id, messages.find(state, id))).respond()
+  })
+}
+
+fn show(_: SignedIn<Text>, request: Request, id: MessageId) -> MessageView {
+  database.read(request, state => MessageView.of(state, id, messages.find(state, id)))
+}
