@@ -10,8 +10,8 @@
 
 ## Rules that must always hold
 1. A name inside a quotation or a code span never mentions anyone.
-2. A message mentions everyone whom its names reach, through any nesting of groups, and mentions
-   each of them once.
+2. A message mentions everyone but its author whom its names reach, through any nesting of groups,
+   and mentions each of them once.
 3. Every mention comes with a reason, and the reason is true.
 4. Every badge equals the number of unread items behind it, even after edits and deletions.
 5. Nothing is marked read for me by anyone else, or before it has happened.

@@ -12,6 +12,7 @@ import server/saved_state
 import ./api/account_routes
 import ./api/channel_routes
 import ./api/group_routes
+import ./api/mention_routes
 import ./api/message_routes
 import ./state { admin_role, database }
 
@@ -23,6 +24,7 @@ fn add_routes(edit router: http.Router<Text>) {
   group_routes.add_routes(edit router)
   channel_routes.add_routes(edit router)
   message_routes.add_routes(edit router)
+  mention_routes.add_routes(edit router)
   router.health("/healthz", () => true)
 }
 

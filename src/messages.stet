@@ -1,5 +1,6 @@
 // Messages, in channels and in the side threads that hang from them.
 import error
+import ./mentions
 import ./name { Name }
 import ./state { Message, MessageId, MessageText, Place, State }
 
@@ -15,7 +16,9 @@ pub fn post(
 ) -> MessageId {
   count_post(edit state, author)
   id = state.tick()
-  state.messages.insert(id, Message { place, author, text, posted_at: now })
+  message = Message { place, author, text, posted_at: now }
+  state.messages.insert(id, message)
+  mentions.record(edit state, id, message)
   id
 }
 

@@ -46,3 +46,10 @@ pub fn with_team(scene: fn(Team)) {
 pub fn say(author: TestClient, place: Str, text: Str) -> Int {
   author.post("/channels/{place}/messages", written(text)).int_at("id")
 }
+
+pub fn add_group(team: Team, name: Str, members: [Str]) {
+  expect team.root.post("/groups", named(name)).status() == 201
+  for member in members {
+    expect team.root.put("/groups/{name}/members/{member}", "").status() == 204
+  }
+}

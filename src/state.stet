@@ -10,6 +10,7 @@ pub type State {
   pub listings: Listings = store.Table(),
   pub channels: store.Table<Name, Channel, store.InMemory, ChannelIndexes> = store.Table(),
   pub messages: store.Table<MessageId, Message, store.InMemory, MessageIndexes> = store.Table(),
+  pub mentions: store.Table<MentionKey, Mention, store.InMemory, MentionIndexes> = store.Table(),
   pub last_tick: Tick = 0,
 }
 
@@ -86,6 +87,19 @@ pub MessageIndexes is store.Indexes<MessageId, Message> {
   fn add_keys(edit self, _id: MessageId, message: Message) { @history.add(message.place) }
 }
 
+// A message and a person, so no message can mention anyone twice.
+pub type MentionKey = (MessageId, Name)
+
+// `tick` is when the message began to mention them, and `via` is the chain of groups that did it.
+pub data Mention { place: Place, tick: Tick, via: List<Name> }
+pub data MentionIndexes { by_person: store.Index<(Name, Tick)> }
+
+pub MentionIndexes is store.Indexes<MentionKey, Mention> {
+  fn add_keys(edit self, key: MentionKey, mention: Mention) {
+    @by_person.add((key.1, mention.tick))
+  }
+}
+
 // An administrator's role in server/members.
 pub const admin_role = 1
 
@@ -95,7 +109,7 @@ pub State is saved_state.Stored {
   // A change that breaks a rule saves nothing. state.tests breaks each of them on purpose.
   fn rules(before: State, after: State, edit tx: Tx) {
     // A new table won't compile until it's listed here. Give it a rule, or write `name: _`.
-    State { people, groups, listings, channels: _, messages, last_tick: _ } = after
+    State { people, groups, listings, channels: _, messages, mentions, last_tick: _ } = after
     me = people.find(it => it.account, tx.user_id).map(((name, _)) => name)
 
     // The other tables know people by name, so a name must never pass to someone else.
@@ -119,5 +133,15 @@ pub State is saved_state.Stored {
     })
 
     tx.guard_rule("only its author writes a message", by_authors)
+
+    mentions_fit = mentions.all_changes(before.mentions, ((id, person), _, now) => {
+      message = messages.get(id) else return false
+      message.author == me and person != me and (now is none or now?.place == message.place)
+    })
+
+    tx.guard_rule(
+      "a mention comes from its message's author, and is for someone else",
+      mentions_fit,
+    )
   }
 }

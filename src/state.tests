@@ -56,3 +56,14 @@ test "only its author writes a message" {
   expect broken_rule("bo", state => state.messages.put(1, message_by("bo"))) == rule
   expect broken_rule("root", state => state.messages.remove(1)) == rule
 }
+
+test "a mention comes from its message's author, and is for someone else" {
+  rule = "a mention comes from its message's author, and is for someone else"
+  mention = Mention { place: general, tick: 1, via: [] }
+  elsewhere = Mention { ..mention, place: Place.of_channel("other") }
+  expect broken_rule("ann", state => state.mentions.put((1, "bo"), mention)) == ""
+  expect broken_rule("root", state => state.mentions.put((1, "bo"), mention)) == rule
+  expect broken_rule("ann", state => state.mentions.put((1, "ann"), mention)) == rule
+  expect broken_rule("ann", state => state.mentions.put((2, "bo"), mention)) == rule
+  expect broken_rule("ann", state => state.mentions.put((1, "bo"), elsewhere)) == rule
+}

@@ -2,7 +2,7 @@
 // row isn't sent by accident.
 import json { Json }
 import /src/name { Name }
-import /src/state { Message, MessageId, State }
+import /src/state { Mention, MentionKey, Message, MessageId, State }
 import ./address { Address }
 
 pub data MessageView {
@@ -12,6 +12,7 @@ pub data MessageView {
   text: Text,
   posted_at: Moment,
   replies: Int,
+  mentioned: Int,
 }
 
 pub MessageView is Json { writes_null = true }
@@ -26,5 +27,23 @@ pub fn MessageView.of(state: State, id: MessageId, message: Message) -> MessageV
     text: message.text,
     posted_at: message.posted_at,
     replies: if is_reply { 0 } else { state.messages.count_by(it => it.history, thread) },
+    mentioned: state.mentions.count_under(id),
   }
+}
+
+pub type ReasonKind = direct | group
+
+// `via` goes from the group that was named to the one that lists the person.
+pub data Reason is Json { kind: ReasonKind, via: List<Name> }
+
+pub fn Reason.of(mention: Mention) -> Reason {
+  Reason { kind: if mention.via.is_empty() { :direct } else { :group }, via: mention.via }
+}
+
+pub data MentionView is Json { reason: Reason, message: MessageView }
+
+pub fn MentionView.of(state: State, key: MentionKey, mention: Mention) -> MentionView {
+  (id, _) = key
+  message = state.messages.get(id) else panic("a mention has a message")
+  MentionView { reason: Reason.of(mention), message: MessageView.of(state, id, message) }
 }
