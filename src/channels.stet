@@ -1,7 +1,8 @@
 // Channels, which any member may create, read and write in.
 import error
+import ./follows
 import ./name { Name }
-import ./state { Channel, State }
+import ./state { Channel, Place, State }
 
 const max_channels_per_person = 1_000
 
@@ -12,6 +13,7 @@ pub fn create(edit state: State, creator: Name, name: Name) {
   }
 
   state.channels.insert(name, Channel { creator })
+  follows.choose(edit state, creator, Place.of_channel(name))
 }
 
 test "a person may create 1,000 channels" {

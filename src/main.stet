@@ -11,6 +11,7 @@ import server/members
 import server/saved_state
 import ./api/account_routes
 import ./api/channel_routes
+import ./api/follow_routes
 import ./api/group_routes
 import ./api/mention_routes
 import ./api/message_routes
@@ -25,6 +26,7 @@ fn add_routes(edit router: http.Router<Text>) {
   channel_routes.add_routes(edit router)
   message_routes.add_routes(edit router)
   mention_routes.add_routes(edit router)
+  follow_routes.add_routes(edit router)
   router.health("/healthz", () => true)
 }
 

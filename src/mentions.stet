@@ -1,4 +1,5 @@
 // Whom each message addresses, and why.
+import ./follows
 import ./markup
 import ./name { Name }
 import ./reach { Chain, reach }
@@ -16,5 +17,6 @@ fn addressees(state: State, author: Name, text: Str) -> Map<Name, Chain> {
 pub fn record(edit state: State, id: MessageId, message: Message) {
   for person, via in addressees(state, message.author, message.text) {
     state.mentions.insert((id, person), Mention { place: message.place, tick: id, via })
+    follows.draw_in(edit state, person, message.place.thread_of(id), id)
   }
 }

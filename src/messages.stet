@@ -1,5 +1,6 @@
 // Messages, in channels and in the side threads that hang from them.
 import error
+import ./follows
 import ./mentions
 import ./name { Name }
 import ./state { Message, MessageId, MessageText, Place, State }
@@ -18,6 +19,8 @@ pub fn post(
   id = state.tick()
   message = Message { place, author, text, posted_at: now }
   state.messages.insert(id, message)
+  if place.thread() is none { follows.choose(edit state, author, place) }
+  follows.draw_in(edit state, author, place.thread_of(id), id)
   mentions.record(edit state, id, message)
   id
 }

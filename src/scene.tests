@@ -53,3 +53,8 @@ pub fn add_group(team: Team, name: Str, members: [Str]) {
     expect team.root.put("/groups/{name}/members/{member}", "").status() == 204
   }
 }
+
+// The names of a place's followers, with spaces between them.
+pub fn followers(team: Team, place: Str) -> Text {
+  json.decode<List<Text>>(team.root.get("/channels/{place}/followers").json_at("items")).join(" ")
+}

@@ -11,6 +11,7 @@ pub type State {
   pub channels: store.Table<Name, Channel, store.InMemory, ChannelIndexes> = store.Table(),
   pub messages: store.Table<MessageId, Message, store.InMemory, MessageIndexes> = store.Table(),
   pub mentions: store.Table<MentionKey, Mention, store.InMemory, MentionIndexes> = store.Table(),
+  pub follows: store.Table<(Place, Name), Follow, store.InMemory, FollowIndexes> = store.Table(),
   pub last_tick: Tick = 0,
 }
 
@@ -100,6 +101,15 @@ pub MentionIndexes is store.Indexes<MentionKey, Mention> {
   }
 }
 
+// Messages up to the tick `since` came before they followed. `is_chosen` is false if they only
+// follow because they wrote or were mentioned in a thread.
+pub data Follow { since: Tick, is_chosen: Bool }
+pub data FollowIndexes { by_person: store.Index<Name> }
+
+pub FollowIndexes is store.Indexes<(Place, Name), Follow> {
+  fn add_keys(edit self, key: (Place, Name), _follow: Follow) { @by_person.add(key.1) }
+}
+
 // An administrator's role in server/members.
 pub const admin_role = 1
 
@@ -109,7 +119,8 @@ pub State is saved_state.Stored {
   // A change that breaks a rule saves nothing. state.tests breaks each of them on purpose.
   fn rules(before: State, after: State, edit tx: Tx) {
     // A new table won't compile until it's listed here. Give it a rule, or write `name: _`.
-    State { people, groups, listings, channels: _, messages, mentions, last_tick: _ } = after
+    State { people, groups, listings, channels: _, messages, mentions, follows, last_tick: _ } =
+      after
     me = people.find(it => it.account, tx.user_id).map(((name, _)) => name)
 
     // The other tables know people by name, so a name must never pass to someone else.
@@ -143,5 +154,12 @@ pub State is saved_state.Stored {
       "a mention comes from its message's author, and is for someone else",
       mentions_fit,
     )
+
+    // A mention may draw someone else into a thread, but can't touch what they chose.
+    own_choices = follows.all_changes(before.follows, ((_, person), was, now) => {
+      person == me or (was?.is_chosen != true and now?.is_chosen != true)
+    })
+
+    tx.guard_rule("people choose for themselves what to follow", own_choices)
   }
 }

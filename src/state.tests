@@ -15,6 +15,7 @@ fn sample() -> State {
   state.groups.insert("eng", a_group)
   state.listings.insert(("eng", "ann"), :person)
   state.messages.insert(state.tick(), message_by("ann"))
+  state.follows.insert((general, "ann"), Follow { since: 0, is_chosen: true })
   state
 }
 
@@ -66,4 +67,12 @@ test "a mention comes from its message's author, and is for someone else" {
   expect broken_rule("ann", state => state.mentions.put((1, "ann"), mention)) == rule
   expect broken_rule("ann", state => state.mentions.put((2, "bo"), mention)) == rule
   expect broken_rule("ann", state => state.mentions.put((1, "bo"), elsewhere)) == rule
+}
+
+test "people choose for themselves what to follow" {
+  rule = "people choose for themselves what to follow"
+  chosen = Follow { since: 0, is_chosen: true }
+  expect broken_rule("bo", state => state.follows.put((general, "bo"), chosen)) == ""
+  expect broken_rule("ann", state => state.follows.put((general, "bo"), chosen)) == rule
+  expect broken_rule("bo", state => state.follows.remove((general, "ann"))) == rule
 }

@@ -1,0 +1,51 @@
+// Following channels and threads.
+import server/http { Request, Response, SignedIn }
+import server/verbs { Verbs }
+import /src/follows
+import /src/name { Name }
+import /src/people
+import /src/state { database }
+import ./address { Address }
+import ./paging { Page, Wanted }
+
+pub fn add_routes(edit router: http.Router<Text>) {
+  router.write("PUT /channels/:place/follow", follow)
+  router.write("DELETE /channels/:place/follow", unfollow)
+  router.read("GET /channels/:place/followers", list_followers)
+  router.read("GET /following", list_followed)
+}
+
+fn follow(caller: SignedIn<Text>, request: Request, place: Address) -> Response {
+  database.write(request, caller, (state, tx) => {
+    me = people.name_of(state, tx.user_id)
+    follows.choose(edit state, me, place.find(state))
+    http.empty(204)
+  })
+}
+
+fn unfollow(caller: SignedIn<Text>, request: Request, place: Address) -> Response {
+  database.write(request, caller, (state, tx) => {
+    me = people.name_of(state, tx.user_id)
+    follows.stop(edit state, me, place.find(state))
+    http.empty(204)
+  })
+}
+
+fn list_followers(
+  _: SignedIn<Text>,
+  request: Request,
+  place: Address,
+  wanted: Wanted,
+) -> Page<Name> {
+  database.read(request, state => {
+    rows = state.follows.all().under(place.find(state))
+    Page.of(rows.page<Name>(wanted.from, wanted.limit, ((_, name), _) => name))
+  })
+}
+
+fn list_followed(caller: SignedIn<Text>, request: Request, wanted: Wanted) -> Page<Address> {
+  database.read(request, state => {
+    rows = state.follows.all_with_key(it => it.by_person, people.name_of(state, caller.id))
+    Page.of(rows.page(wanted.from, wanted.limit, ((place, _), _) => Address.of(place)))
+  })
+}
