@@ -10,6 +10,7 @@ import server/http
 import server/members
 import server/saved_state
 import ./api/account_routes
+import ./api/badge_routes
 import ./api/channel_routes
 import ./api/follow_routes
 import ./api/group_routes
@@ -27,6 +28,7 @@ fn add_routes(edit router: http.Router<Text>) {
   message_routes.add_routes(edit router)
   mention_routes.add_routes(edit router)
   follow_routes.add_routes(edit router)
+  badge_routes.add_routes(edit router)
   router.health("/healthz", () => true)
 }
 

@@ -2,7 +2,7 @@
 import server/access_test { Customer }
 import server/request_search
 import server/scenarios
-import ./scene { named, say, signed_in, signed_up, with_server }
+import ./scene { named, read_through, say, signed_in, signed_up, with_server }
 
 // If one of these tests can't make a route's request work, send that route one here.
 fn set_up_member(name: Str) -> Customer {
@@ -14,6 +14,7 @@ fn set_up_member(name: Str) -> Customer {
   _ = member.post("/channels", named(name))
   first = say(member, name, "hello from {name}")
   _ = say(root, "{name}:{first}", "hello @{name}-team")
+  _ = read_through(member, name, first)
   Customer {
     people: [root, member],
     refused: [(member, "POST PUT DELETE /groups/*"), (member, "/admins/*")],

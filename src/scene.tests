@@ -1,6 +1,6 @@
 // Helpers for the tests that run the real server on a simulated network, disk and clock.
 import json
-import server/scenarios { TestClient, anonymous, as_user }
+import server/scenarios { Reply, TestClient, anonymous, as_user }
 import ./main
 
 // The server's owner is "root".
@@ -57,4 +57,26 @@ pub fn add_group(team: Team, name: Str, members: [Str]) {
 // The names of a place's followers, with spaces between them.
 pub fn followers(team: Team, place: Str) -> Text {
   json.decode<List<Text>>(team.root.get("/channels/{place}/followers").json_at("items")).join(" ")
+}
+
+pub fn read_through(reader: TestClient, place: Str, through: Int) -> Reply {
+  reader.post("/channels/{place}/read", json.object().put("through", through).finish())
+}
+
+data Badge is json.Json { place: Text, unread: Int, mentions: Int }
+data Badges is json.Json { unread: Int, mentions: Int, places: List<Badge> }
+
+// Someone's badges, as in "general 2/1" for two unread messages and one mention. This also checks
+// each of them against the list behind it.
+pub fn badges_of(client: TestClient) -> Text {
+  badges = json.decode<Badges>(client.get("/badges").body)
+  expect badges.unread == badges.places.sum(badge => badge.unread)
+  expect badges.mentions == badges.places.sum(badge => badge.mentions)
+  for badge in badges.places {
+    path = "/channels/{badge.place}"
+    expect client.get("{path}/unread").int_at("items.size") == badge.unread
+    expect client.get("{path}/unread-mentions").int_at("items.size") == badge.mentions
+  }
+
+  badges.places.map(badge => "{badge.place} {badge.unread}/{badge.mentions}").join(", ")
 }

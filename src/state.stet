@@ -12,6 +12,8 @@ pub type State {
   pub messages: store.Table<MessageId, Message, store.InMemory, MessageIndexes> = store.Table(),
   pub mentions: store.Table<MentionKey, Mention, store.InMemory, MentionIndexes> = store.Table(),
   pub follows: store.Table<(Place, Name), Follow, store.InMemory, FollowIndexes> = store.Table(),
+  // The tick through which a person has read a place.
+  pub read_marks: store.Table<(Name, Place), Tick> = store.Table(),
   pub last_tick: Tick = 0,
 }
 
@@ -82,10 +84,13 @@ pub type MessageText = Text
   where it.size <= 8_000 and not it.is_blank(), "must have 1 to 8000 bytes, and not be blank"
 
 pub data Message { place: Place, author: Name, text: MessageText, posted_at: Moment }
-pub data MessageIndexes { history: store.Index<Place> }
+pub data MessageIndexes { history: store.Index<Place>, by_author: store.Index<(Place, Name)> }
 
 pub MessageIndexes is store.Indexes<MessageId, Message> {
-  fn add_keys(edit self, _id: MessageId, message: Message) { @history.add(message.place) }
+  fn add_keys(edit self, _id: MessageId, message: Message) {
+    @history.add(message.place)
+    @by_author.add((message.place, message.author))
+  }
 }
 
 // A message and a person, so no message can mention anyone twice.
@@ -93,11 +98,16 @@ pub type MentionKey = (MessageId, Name)
 
 // `tick` is when the message began to mention them, and `via` is the chain of groups that did it.
 pub data Mention { place: Place, tick: Tick, via: List<Name> }
-pub data MentionIndexes { by_person: store.Index<(Name, Tick)> }
+
+pub data MentionIndexes {
+  by_person: store.Index<(Name, Tick)>,
+  by_place: store.Index<(Name, Place, Tick)>,
+}
 
 pub MentionIndexes is store.Indexes<MentionKey, Mention> {
   fn add_keys(edit self, key: MentionKey, mention: Mention) {
     @by_person.add((key.1, mention.tick))
+    @by_place.add((key.1, mention.place, mention.tick))
   }
 }
 
@@ -119,8 +129,18 @@ pub State is saved_state.Stored {
   // A change that breaks a rule saves nothing. state.tests breaks each of them on purpose.
   fn rules(before: State, after: State, edit tx: Tx) {
     // A new table won't compile until it's listed here. Give it a rule, or write `name: _`.
-    State { people, groups, listings, channels: _, messages, mentions, follows, last_tick: _ } =
-      after
+    State {
+      people,
+      groups,
+      listings,
+      channels: _,
+      messages,
+      mentions,
+      follows,
+      read_marks,
+      last_tick,
+    } = after
+
     me = people.find(it => it.account, tx.user_id).map(((name, _)) => name)
 
     // The other tables know people by name, so a name must never pass to someone else.
@@ -161,5 +181,12 @@ pub State is saved_state.Stored {
     })
 
     tx.guard_rule("people choose for themselves what to follow", own_choices)
+
+    own_marks = read_marks.all_changes(before.read_marks, ((person, _), _, _) => person == me)
+    tx.guard_rule("people mark things read for themselves", own_marks)
+
+    marks_in_the_past = last_tick >= before.last_tick
+      and read_marks.all_new_values(before.read_marks, mark => mark, mark => mark <= last_tick)
+    tx.guard_rule("nothing is read before it has happened", marks_in_the_past)
   }
 }

@@ -76,3 +76,13 @@ test "people choose for themselves what to follow" {
   expect broken_rule("ann", state => state.follows.put((general, "bo"), chosen)) == rule
   expect broken_rule("bo", state => state.follows.remove((general, "ann"))) == rule
 }
+
+test "people mark things read for themselves, and only what has happened" {
+  expect broken_rule("bo", state => state.read_marks.put(("bo", general), 1)) == ""
+  expect broken_rule("root", state => state.read_marks.put(("bo", general), 1))
+    == "people mark things read for themselves"
+
+  rule = "nothing is read before it has happened"
+  expect broken_rule("bo", state => state.read_marks.put(("bo", general), 2)) == rule
+  expect broken_rule("bo", state => { state.last_tick = 0 }) == rule
+}

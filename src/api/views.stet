@@ -1,8 +1,9 @@
 // What clients are sent. These are apart from the stored rows, so that a field that's added to a
 // row isn't sent by accident.
 import json { Json }
+import /src/badges
 import /src/name { Name }
-import /src/state { Mention, MentionKey, Message, MessageId, State }
+import /src/state { Mention, MentionKey, Message, MessageId, State, Tick }
 import ./address { Address }
 
 pub data MessageView {
@@ -40,10 +41,15 @@ pub fn Reason.of(mention: Mention) -> Reason {
   Reason { kind: if mention.via.is_empty() { :direct } else { :group }, via: mention.via }
 }
 
-pub data MentionView is Json { reason: Reason, message: MessageView }
+pub data MentionView is Json { tick: Tick, is_read: Bool, reason: Reason, message: MessageView }
 
 pub fn MentionView.of(state: State, key: MentionKey, mention: Mention) -> MentionView {
-  (id, _) = key
+  (id, person) = key
   message = state.messages.get(id) else panic("a mention has a message")
-  MentionView { reason: Reason.of(mention), message: MessageView.of(state, id, message) }
+  MentionView {
+    tick: mention.tick,
+    is_read: badges.is_mention_read(state, person, mention),
+    reason: Reason.of(mention),
+    message: MessageView.of(state, id, message),
+  }
 }

@@ -1,0 +1,84 @@
+// The caller's badges, what's behind them, and marking that as read.
+import json { Json }
+import server/http { Request, Response, SignedIn }
+import server/verbs { Verbs }
+import /src/badges
+import /src/people
+import /src/state { database, Place, State, Tick }
+import ./address { Address }
+import ./paging { Page, Wanted }
+import ./views { MentionView, MessageView }
+
+pub fn add_routes(edit router: http.Router<Text>) {
+  router.read("GET /badges", show_badges)
+  router.read("GET /channels/:place/unread", list_unread)
+  router.read("GET /channels/:place/unread-mentions", list_unread_mentions)
+  router.write("POST /channels/:place/read", mark_read)
+}
+
+data BadgeView is Json { place: Address, unread: Int, mentions: Int }
+
+fn BadgeView.of(place: Place, badge: badges.Badge) -> BadgeView {
+  BadgeView { place: Address.of(place), unread: badge.unread, mentions: badge.mentions }
+}
+
+// Reading a place through `as_of` clears just what's counted here, whatever has come since.
+data BadgesView is Json { unread: Int, mentions: Int, as_of: Tick, places: List<BadgeView> }
+
+fn show_badges(caller: SignedIn<Text>, request: Request) -> BadgesView {
+  database.read(request, state => {
+    me = people.name_of(state, caller.id)
+    places = badges.all_badges(state, me).map(((place, badge)) => BadgeView.of(place, badge))
+    BadgesView {
+      unread: places.sum(badge => badge.unread),
+      mentions: places.sum(badge => badge.mentions),
+      as_of: state.last_tick,
+      places,
+    }
+  })
+}
+
+fn list_unread(
+  caller: SignedIn<Text>,
+  request: Request,
+  place: Address,
+  wanted: Wanted,
+) -> Page<MessageView> {
+  database.read(request, state => {
+    me = people.name_of(state, caller.id)
+    page = badges.unread_page(state, me, place.find(state), wanted.from, wanted.limit)
+    Page {
+      items: page.items.map(((id, message)) => MessageView.of(state, id, message)),
+      next: page.next,
+    }
+  })
+}
+
+fn list_unread_mentions(
+  caller: SignedIn<Text>,
+  request: Request,
+  place: Address,
+  wanted: Wanted,
+) -> Page<MentionView> {
+  database.read(request, state => {
+    rows = badges.unread_mentions(state, people.name_of(state, caller.id), place.find(state))
+    Page.of(
+      rows.page(wanted.from, wanted.limit, (key, mention) => MentionView.of(state, key, mention))
+    )
+  })
+}
+
+data Reading is Json { through: Tick }
+
+fn mark_read(
+  caller: SignedIn<Text>,
+  request: Request,
+  place: Address,
+  reading: Reading,
+) -> Response {
+  database.write(request, caller, (state, tx) => {
+    (me, found) = (people.name_of(state, tx.user_id), place.find(state))
+    badges.mark_read(edit state, me, found, reading.through)
+    http.json_of(200, BadgeView.of(found, badges.badge(state, me, found)))
+  })
+}

@@ -1,0 +1,94 @@
+// What each person hasn't read. No count is stored, so none can drift: a badge counts a range of
+// an index, and the list behind it walks that range.
+import error
+import server/store
+import ./name { Name }
+import ./state { Mention, MentionKey, Message, MessageId, Place, State, Tick }
+
+pub data Badge { unread: Int, mentions: Int }
+
+pub fn badge(state: State, person: Name, place: Place) -> Badge {
+  Badge {
+    unread: count_unread(state, person, place),
+    mentions: unread_mentions(state, person, place).count(),
+  }
+}
+
+// Returns each of this person's badges that isn't zero, with a channel before its threads.
+pub fn all_badges(state: State, person: Name) -> List<(Place, Badge)> {
+  var places = places_with_mentions(state, person)
+  for row in state.follows.all_with_key(it => it.by_person, person) { places.push(row.key().0) }
+  places.sort()
+  places.dedup()
+  places
+    .map(place => (place, badge(state, person, place)))
+    .filter(((_, found)) => found.unread > 0 or found.mentions > 0)
+}
+
+// A mention counts even in a place that they don't follow. This visits one mention in each place.
+fn places_with_mentions(state: State, person: Name) -> List<Place> {
+  var places = List<Place>()
+  loop {
+    var rows = state.mentions.all_by(it => it.by_place).under(person)
+    if places.last() is some(last) { rows = rows.after((person, last)) }
+    row = rows.next() else return places
+    places.push(row.value().place)
+  }
+}
+
+// Marks what had happened in this place by `through` as read. A mark never moves back, so a slow
+// device can't undo what another has read.
+pub fn mark_read(edit state: State, person: Name, place: Place, through: Tick) {
+  if not 0 <= through <= state.last_tick {
+    fail error.bad_request("`through` hasn't happened yet, or is negative.")
+  }
+
+  if through > read_through(state, person, place) { state.read_marks.put((person, place), through) }
+}
+
+fn read_through(state: State, person: Name, place: Place) -> Tick {
+  state.read_marks.get((person, place)) else 0
+}
+
+// Other people's messages after this tick are unread. None are, if they don't follow the place.
+fn unread_after(state: State, person: Name, place: Place) -> Tick? {
+  follow = try state.follows.get((place, person))
+  max(follow.since, read_through(state, person, place))
+}
+
+fn count_unread(state: State, person: Name, place: Place) -> Int {
+  after = unread_after(state, person, place) else return 0
+  everyones = state.messages.all_with_key(it => it.history, place).after(after).count()
+  own = state.messages.all_with_key(it => it.by_author, (place, person)).after(after).count()
+  everyones - own
+}
+
+// The messages behind a badge's `unread`, oldest first.
+pub fn unread_page(
+  state: State,
+  person: Name,
+  place: Place,
+  cursor: Str,
+  limit: Int,
+) -> store.Page<(MessageId, Message)> {
+  after = unread_after(state, person, place) else return store.Page {}
+  rows = state.messages.all_with_key(it => it.history, place).after(after)
+  rows.page(cursor, limit, (id, message) => if message.author == person {
+    none
+  } else {
+    (id, message)
+  })
+}
+
+pub type MentionRows =
+  store.Iter<MentionKey, Mention, store.InMemory, store.ByIndex<(Name, Place, Tick)>>
+
+// The mentions behind a badge's `mentions`, oldest first.
+pub fn unread_mentions(state: State, person: Name, place: Place) -> MentionRows {
+  rows = state.mentions.all_by(it => it.by_place).under((person, place))
+  rows.after((person, place, read_through(state, person, place)))
+}
+
+pub fn is_mention_read(state: State, person: Name, mention: Mention) -> Bool {
+  mention.tick <= read_through(state, person, mention.place)
+}
