@@ -58,8 +58,8 @@ fn unread_after(state: State, person: Name, place: Place) -> Tick? {
 
 fn count_unread(state: State, person: Name, place: Place) -> Int {
   after = unread_after(state, person, place) else return 0
-  everyones = state.messages.all_with_key(it => it.history, place).after(after).count()
-  own = state.messages.all_with_key(it => it.by_author, (place, person)).after(after).count()
+  everyones = state.messages.all_with_key(it => it.live, place).after(after).count()
+  own = state.messages.all_with_key(it => it.live_by_author, (place, person)).after(after).count()
   everyones - own
 }
 
@@ -72,7 +72,7 @@ pub fn unread_page(
   limit: Int,
 ) -> store.Page<(MessageId, Message)> {
   after = unread_after(state, person, place) else return store.Page {}
-  rows = state.messages.all_with_key(it => it.history, place).after(after)
+  rows = state.messages.all_with_key(it => it.live, place).after(after)
   rows.page(cursor, limit, (id, message) => if message.author == person {
     none
   } else {

@@ -16,3 +16,22 @@ pub fn draw_in(edit state: State, person: Name, thread: Place, tick: Tick) {
   if state.follows.has((thread, person)) { return }
   state.follows.insert((thread, person), Follow { since: tick - 1, is_chosen: false })
 }
+
+// Takes someone out of a thread if all that drew them in has been edited away or deleted.
+pub fn release(edit state: State, person: Name, thread: Place) {
+  follow = state.follows.get((thread, person)) else return
+  if follow.is_chosen or is_involved(state, person, thread, follow.since) { return }
+  stop(edit state, person, thread)
+}
+
+// Whether they have a message or a mention in this thread, from after the tick `since`. Anything
+// earlier was there when they chose to leave, so it doesn't hold them.
+fn is_involved(state: State, person: Name, thread: Place, since: Tick) -> Bool {
+  root = state.messages.get(thread.root) else panic("a thread has a first message")
+  replies = state.messages.all_with_key(it => it.live_by_author, (thread, person))
+  mentions = state.mentions.all_by(it => it.by_place).under((person, thread))
+  (root.author == person and root.text is not none and thread.root > since)
+    or (state.mentions.get((thread.root, person)) is some(mention) and mention.tick > since)
+    or replies.after(since).count() > 0
+    or mentions.after((person, thread, since)).count() > 0
+}

@@ -2,7 +2,7 @@
 import server/access_test { Customer }
 import server/request_search
 import server/scenarios
-import ./scene { named, read_through, say, signed_in, signed_up, with_server }
+import ./scene { named, read_through, say, signed_in, signed_up, with_server, written }
 
 // If one of these tests can't make a route's request work, send that route one here.
 fn set_up_member(name: Str) -> Customer {
@@ -15,6 +15,8 @@ fn set_up_member(name: Str) -> Customer {
   first = say(member, name, "hello from {name}")
   _ = say(root, "{name}:{first}", "hello @{name}-team")
   _ = read_through(member, name, first)
+  _ = member.patch("/messages/{first}", written("hello @root, from {name}"))
+  _ = member.delete("/messages/{say(member, name, "a slip")}")
   Customer {
     people: [root, member],
     refused: [(member, "POST PUT DELETE /groups/*"), (member, "/admins/*")],

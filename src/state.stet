@@ -21,7 +21,8 @@ pub State is store.Tables
 
 pub const database = saved_state.Database<State>.new()
 
-// Messages are numbered in the order that they're saved, from 1. A clock could be set back.
+// Posts, edits and deletions are numbered in the order that they're saved, from 1. Times wouldn't
+// do, since two may be equal, and a clock can be set back.
 pub type Tick = Int
 
 // The tick at which the message was posted.
@@ -83,13 +84,28 @@ pub fn Place.thread_of(self, id: MessageId) -> Place {
 pub type MessageText = Text
   where it.size <= 8_000 and not it.is_blank(), "must have 1 to 8000 bytes, and not be blank"
 
-pub data Message { place: Place, author: Name, text: MessageText, posted_at: Moment }
-pub data MessageIndexes { history: store.Index<Place>, by_author: store.Index<(Place, Name)> }
+// A deleted message has no text. Its row stays, so that its thread does.
+pub data Message {
+  place: Place,
+  author: Name,
+  text: MessageText?,
+  posted_at: Moment,
+  edited_at: Moment? = none,
+}
+
+// Only `history` has the deleted messages.
+pub data MessageIndexes {
+  history: store.Index<Place>,
+  live: store.Index<Place>,
+  live_by_author: store.Index<(Place, Name)>,
+}
 
 pub MessageIndexes is store.Indexes<MessageId, Message> {
   fn add_keys(edit self, _id: MessageId, message: Message) {
     @history.add(message.place)
-    @by_author.add((message.place, message.author))
+    if message.text is none { return }
+    @live.add(message.place)
+    @live_by_author.add((message.place, message.author))
   }
 }
 
@@ -165,6 +181,12 @@ pub State is saved_state.Stored {
 
     tx.guard_rule("only its author writes a message", by_authors)
 
+    stays_put = messages.all_changes(before.messages, (_, was, now) => {
+      was is none or (was?.text is not none and was?.place == now?.place)
+    })
+
+    tx.guard_rule("a message stays in its place, and stays deleted", stays_put)
+
     mentions_fit = mentions.all_changes(before.mentions, ((id, person), _, now) => {
       message = messages.get(id) else return false
       message.author == me and person != me and (now is none or now?.place == message.place)
@@ -174,6 +196,16 @@ pub State is saved_state.Stored {
       "a mention comes from its message's author, and is for someone else",
       mentions_fit,
     )
+
+    none_left = messages.all_changes(before.messages, (id, _, now) => {
+      now?.text is not none or mentions.count_under(id) == 0
+    })
+
+    none_added = mentions.all_changes(before.mentions, ((id, _), _, now) => {
+      now is none or messages.get(id)?.text is not none
+    })
+
+    tx.guard_rule("a deleted message mentions nobody", none_left and none_added)
 
     // A mention may draw someone else into a thread, but can't touch what they chose.
     own_choices = follows.all_changes(before.follows, ((_, person), was, now) => {

@@ -9,12 +9,16 @@ fn message_by(author: Name) -> Message {
   Message { place: general, author, text: "hello", posted_at: Moment.epoch() }
 }
 
+const deleted = Message { ..message_by("ann"), text: none }
+
 fn sample() -> State {
   var state = State {}
   for name in ["ann", "bo", "root"] { state.people.insert(name, Person { account: "id-{name}" }) }
   state.groups.insert("eng", a_group)
   state.listings.insert(("eng", "ann"), :person)
   state.messages.insert(state.tick(), message_by("ann"))
+  state.messages.insert(state.tick(), deleted)
+  state.mentions.insert((1, "root"), Mention { place: general, tick: 1, via: [] })
   state.follows.insert((general, "ann"), Follow { since: 0, is_chosen: true })
   state
 }
@@ -52,8 +56,8 @@ test "only an administrator changes a group" {
 
 test "only its author writes a message" {
   rule = "only its author writes a message"
-  expect broken_rule("bo", state => state.messages.put(2, message_by("bo"))) == ""
-  expect broken_rule("bo", state => state.messages.put(2, message_by("ann"))) == rule
+  expect broken_rule("bo", state => state.messages.put(3, message_by("bo"))) == ""
+  expect broken_rule("bo", state => state.messages.put(3, message_by("ann"))) == rule
   expect broken_rule("bo", state => state.messages.put(1, message_by("bo"))) == rule
   expect broken_rule("root", state => state.messages.remove(1)) == rule
 }
@@ -65,7 +69,7 @@ test "a mention comes from its message's author, and is for someone else" {
   expect broken_rule("ann", state => state.mentions.put((1, "bo"), mention)) == ""
   expect broken_rule("root", state => state.mentions.put((1, "bo"), mention)) == rule
   expect broken_rule("ann", state => state.mentions.put((1, "ann"), mention)) == rule
-  expect broken_rule("ann", state => state.mentions.put((2, "bo"), mention)) == rule
+  expect broken_rule("ann", state => state.mentions.put((3, "bo"), mention)) == rule
   expect broken_rule("ann", state => state.mentions.put((1, "bo"), elsewhere)) == rule
 }
 
@@ -83,6 +87,20 @@ test "people mark things read for themselves, and only what has happened" {
     == "people mark things read for themselves"
 
   rule = "nothing is read before it has happened"
-  expect broken_rule("bo", state => state.read_marks.put(("bo", general), 2)) == rule
+  expect broken_rule("bo", state => state.read_marks.put(("bo", general), 3)) == rule
   expect broken_rule("bo", state => { state.last_tick = 0 }) == rule
+}
+
+test "a message stays in its place, and stays deleted" {
+  rule = "a message stays in its place, and stays deleted"
+  moved = Message { ..message_by("ann"), place: Place.of_channel("other") }
+  expect broken_rule("ann", state => state.messages.put(1, moved)) == rule
+  expect broken_rule("ann", state => state.messages.put(2, message_by("ann"))) == rule
+}
+
+test "a deleted message mentions nobody" {
+  rule = "a deleted message mentions nobody"
+  mention = Mention { place: general, tick: 2, via: [] }
+  expect broken_rule("ann", state => state.messages.put(1, deleted)) == rule
+  expect broken_rule("ann", state => state.mentions.put((2, "bo"), mention)) == rule
 }

@@ -1,4 +1,4 @@
-// Writing and reading messages.
+// Writing, reading, editing and deleting messages.
 import json { Json }
 import server/http { Created, Reply, Request, Response, SignedIn }
 import server/verbs { Verbs }
@@ -13,6 +13,8 @@ pub fn add_routes(edit router: http.Router<Text>) {
   router.read("GET /channels/:place/messages", list)
   router.write("POST /channels/:place/messages", post)
   router.read("GET /messages/:id", show)
+  router.write("PATCH /messages/:id", rewrite)
+  router.write("DELETE /messages/:id", delete)
 }
 
 fn list(_: SignedIn<Text>, request: Request, place: Address, wanted: Wanted) -> Page<MessageView> {
@@ -36,4 +38,20 @@ fn post(caller: SignedIn<Text>, request: Request, place: Address, written: Writt
 
 fn show(_: SignedIn<Text>, request: Request, id: MessageId) -> MessageView {
   database.read(request, state => MessageView.of(state, id, messages.find(state, id)))
+}
+
+fn rewrite(caller: SignedIn<Text>, request: Request, id: MessageId, written: Written) -> Response {
+  database.write(request, caller, (state, tx) => {
+    me = people.name_of(state, tx.user_id)
+    messages.rewrite(edit state, me, id, written.text, tx.now)
+    http.json_of(200, MessageView.of(state, id, messages.find(state, id)))
+  })
+}
+
+fn delete(caller: SignedIn<Text>, request: Request, id: MessageId) -> Response {
+  database.write(request, caller, (state, tx) => {
+    me = people.name_of(state, tx.user_id)
+    messages.delete(edit state, me, id)
+    http.empty(204)
+  })
 }

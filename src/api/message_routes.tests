@@ -1,5 +1,5 @@
-import server/scenarios
-import /src/scene { named, say, with_team, written }
+import server/scenarios { TestClient }
+import /src/scene { badges_of, followers, named, read_through, say, with_team, written }
 
 with scenarios
 
@@ -47,5 +47,65 @@ test "channels have names of their own" {
     expect team.bo.post("/channels", named("general")).status() == 409
     expect team.bo.post("/channels", named("ann")).status() == 201
     expect team.ann.get("/channels").json_at("items") == `["ann","general"]`
+  })
+}
+
+fn edit_to(author: TestClient, id: Int, text: Str) -> Int {
+  author.patch("/messages/{id}", written(text)).status()
+}
+
+test "only its author can edit or delete a message" {
+  with_team(team => {
+    id = say(team.ann, "general", "one")
+    expect edit_to(team.root, id, "two") == 403
+      and team.root.delete("/messages/{id}").status() == 403
+    expect edit_to(team.ann, id, "two") == 200 and edit_to(team.ann, 99, "two") == 404
+    shown = team.bo.get("/messages/{id}")
+    expect shown.text_at("text") == "two" and shown.json_at("edited_at") != "null"
+
+    for _ in 0..2 { expect team.ann.delete("/messages/{id}").status() == 204 }
+    expect team.bo.get("/channels/general/messages").json_at("items.0.text") == "null"
+    expect edit_to(team.ann, id, "three") == 409
+  })
+}
+
+test "an edit moves the mention, and the thread, to whoever is addressed now" {
+  with_team(team => {
+    id = say(team.ann, "general", "@bo look")
+    _ = say(team.ann, "general:{id}", "here")
+    expect edit_to(team.ann, id, "@cy look, not `@bo`") == 200
+    expect badges_of(team.bo) == "" and badges_of(team.cy) == "general 0/1"
+    expect followers(team, "general:{id}") == "ann cy"
+  })
+}
+
+test "an edit alerts only those whom it adds, even if they've read the message" {
+  with_team(team => {
+    id = say(team.ann, "general", "@bo look")
+    _ = read_through(team.bo, "general", id)
+    expect edit_to(team.ann, id, "@bo @cy look") == 200
+    _ = read_through(team.cy, "general", id)  // Cy's screen still had the first text.
+    expect badges_of(team.bo) == "" and badges_of(team.cy) == "general 0/1"
+
+    _ = read_through(team.cy, "general", team.cy.get("/mentions").int_at("items.0.tick"))
+    expect badges_of(team.cy) == ""
+  })
+}
+
+test "a deleted message leaves every badge, and its thread goes on" {
+  with_team(team => {
+    _ = team.bo.put("/channels/general/follow", "")
+    id = say(team.ann, "general", "@bo @root look")
+    _ = team.bo.put("/channels/general:{id}/follow", "")
+    reply = say(team.cy, "general:{id}", "@bo yes")
+    expect badges_of(team.bo) == "general 1/1, general:1 1/1"
+
+    _ = team.ann.delete("/messages/{id}")
+    expect badges_of(team.bo) == "general:1 1/1" and badges_of(team.root) == ""
+    expect followers(team, "general:{id}") == "bo cy"
+
+    _ = team.cy.delete("/messages/{reply}")
+    expect badges_of(team.bo) == "" and team.bo.get("/mentions").json_at("items") == "[]"
+    expect team.bo.get("/messages/{id}").int_at("replies") == 0
   })
 }

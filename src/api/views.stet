@@ -10,8 +10,9 @@ pub data MessageView {
   id: MessageId,
   place: Address,
   author: Name,
-  text: Text,
+  text: Text?,  // none if it was deleted
   posted_at: Moment,
+  edited_at: Moment?,
   replies: Int,
   mentioned: Int,
 }
@@ -27,7 +28,8 @@ pub fn MessageView.of(state: State, id: MessageId, message: Message) -> MessageV
     author: message.author,
     text: message.text,
     posted_at: message.posted_at,
-    replies: if is_reply { 0 } else { state.messages.count_by(it => it.history, thread) },
+    edited_at: message.edited_at,
+    replies: if is_reply { 0 } else { state.messages.count_by(it => it.live, thread) },
     mentioned: state.mentions.count_under(id),
   }
 }
