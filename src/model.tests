@@ -1,0 +1,116 @@
+// A slow, plain version of the service, written from README.md and NOTES.md. It calls none of the
+// real code, and works the other way round: it hands each person every item to read, and takes the
+// item back when it's read or withdrawn. badges.tests compares the two.
+
+pub const team: List<Text> = ["ann", "bo", "cy"]
+
+// A channel, and the id of a thread's first message, or 0 for the channel itself.
+pub type Spot = (Text, Int)
+
+pub data Post {
+  id: Int,
+  spot: Spot,
+  thread: Spot,
+  author: Text,
+  is_deleted: Bool = false,
+  mentioned: Set<Text> = Set(),
+}
+
+// `held_by` has the posts that keep them in a thread.
+pub data Follower { person: Text, spot: Spot, is_chosen: Bool, held_by: Set<Int> = Set() }
+pub data Item { person: Text, spot: Spot, id: Int, tick: Int }
+
+pub data Model {
+  tick: Int = 0,
+  listed: List<(Text, Text)> = [],
+  posts: List<Post> = [],
+  followers: List<Follower> = [],
+  unread: List<Item> = [],
+  unread_mentions: List<Item> = [],
+}
+
+pub fn Model.reached(self, names: [Text]) -> Set<Text> {
+  var reached = Set.of(names)
+  for _ in 0..@listed.size {
+    for (group, member) in @listed {
+      if reached.has(group) { reached.add(member) }
+    }
+  }
+
+  reached
+}
+
+pub fn Model.follow(edit self, person: Text, spot: Spot) {
+  @followers.retain(each_one => (each_one.person, each_one.spot) != (person, spot))
+  @followers.push(Follower { person, spot, is_chosen: true })
+}
+
+pub fn Model.unfollow(edit self, person: Text, spot: Spot) {
+  @followers.retain(each_one => (each_one.person, each_one.spot) != (person, spot))
+  @unread.retain(item => (item.person, item.spot) != (person, spot))
+}
+
+pub fn Model.read(edit self, person: Text, spot: Spot, through: Int) {
+  @unread.retain(item => (item.person, item.spot) != (person, spot) or item.tick > through)
+  @unread_mentions.retain(item => (item.person, item.spot) != (person, spot) or item.tick > through)
+}
+
+pub fn Model.post(edit self, author: Text, spot: Spot, names: [Text]) {
+  id = @tick + 1
+  thread = if spot.1 == 0 { (spot.0, id) } else { spot }
+  @posts.push(Post { id, spot, thread, author })
+  if spot.1 == 0 { @follow(author, spot) }
+  @hold(author, thread, id)
+  @rewrite(@posts.size - 1, names)
+  for follower in @followers {
+    if follower.spot == spot and follower.person != author {
+      @unread.push(Item { person: follower.person, spot, id, tick: id })
+    }
+  }
+}
+
+pub fn Model.rewrite(edit self, index: Int, names: [Text]) {
+  @tick += 1
+  post = copy @posts[index]
+  reached = @reached(names)
+  mentioned = Set.of(team.filter(person => person != post.author and reached.has(person)))
+  for person in mentioned.difference(post.mentioned) {
+    @unread_mentions.push(Item { person, spot: post.spot, id: post.id, tick: @tick })
+    @hold(person, post.thread, post.id)
+  }
+
+  for person in post.mentioned.difference(mentioned) {
+    @unread_mentions.retain(item => (item.person, item.id) != (person, post.id))
+    @let_go(person, post.thread, post.id)
+  }
+
+  @posts[index].mentioned = mentioned
+}
+
+pub fn Model.delete(edit self, index: Int) {
+  post = copy @posts[index]
+  @rewrite(index, [])
+  @posts[index].is_deleted = true
+  @unread.retain(item => item.id != post.id)
+  @let_go(post.author, post.thread, post.id)
+}
+
+fn Model.find_follower(self, person: Text, spot: Spot) -> Int? {
+  @followers.find_where(each_one => (each_one.person, each_one.spot) == (person, spot))
+}
+
+fn Model.hold(edit self, person: Text, thread: Spot, id: Int) {
+  match @find_follower(person, thread) {
+    some(at) => @followers[at].held_by.add(id)
+    none =>
+      @followers.push(Follower { person, spot: thread, is_chosen: false, held_by: Set.of([id]) })
+  }
+}
+
+fn Model.let_go(edit self, person: Text, thread: Spot, id: Int) {
+  at = @find_follower(person, thread) else return
+  @followers[at].held_by.retain(other => other != id)
+  if not @followers[at].is_chosen and @followers[at].held_by.is_empty() {
+    @unfollow(person, thread)
+  }
+}
