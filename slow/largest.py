@@ -1,0 +1,132 @@
+#!/usr/bin/env python3
+"""Runs a built server at its limits, checks its answers and prints how long each takes.
+
+Usage: slow/largest.py PROGRAM [PORT]. It needs Linux, and takes a few minutes.
+"""
+import http.client
+import json
+import os
+import subprocess
+import sys
+import tempfile
+import threading
+import time
+from concurrent.futures import ThreadPoolExecutor
+
+PROGRAM = os.path.abspath(sys.argv[1])
+PORT = int(sys.argv[2]) if len(sys.argv) > 2 else 8471
+PEOPLE, GROUPS, LISTINGS, DEPTH, BACKLOG = 5_000, 2_000, 100_000, 32, 200_000
+PASSWORD = "a long password"
+connections = threading.local()
+
+
+def call(token, method, path, body=None, source=None):
+    if source or not hasattr(connections, "open"):
+        address = (source or "127.0.0.1", 0)
+        connections.open = http.client.HTTPConnection("127.0.0.1", PORT, 60, address)
+    headers = {"content-type": "application/json"}
+    if token:
+        headers["authorization"] = f"Bearer {token}"
+    connections.open.request(method, path, body and json.dumps(body).encode(), headers)
+    response = connections.open.getresponse()
+    reply = response.read()
+    assert response.status < 300, (method, path, response.status, reply)
+    return json.loads(reply) if reply else None
+
+
+def timed(label, work):
+    began = time.monotonic()
+    result = work()
+    print(f"{(time.monotonic() - began) * 1000:9.0f} ms  {label}", flush=True)
+    return result
+
+
+def in_parallel(label, work, items, workers=16):
+    with ThreadPoolExecutor(workers) as pool:
+        return timed(label, lambda: list(pool.map(work, items)))
+
+
+def start(folder):
+    vars(connections).clear()
+    settings = {"PORT": str(PORT), "DATA": folder, "ADMIN_NAME": "root", "ADMIN_PASSWORD": PASSWORD}
+    server = subprocess.Popen(PROGRAM, env=settings, stdout=subprocess.PIPE, stderr=subprocess.DEVNULL)
+    assert server.stdout.readline(), "the server didn't start"
+    return server
+
+
+def fill_groups(root, people):
+    """Returns the groups. The first holds everyone, at the end of the longest chain."""
+    groups = [f"g{i:031}" for i in range(GROUPS)]
+    in_parallel("create the groups", lambda name: call(root, "POST", "/groups", {"name": name}), groups)
+    pairs = list(zip(groups, groups[1:DEPTH])) + [(groups[DEPTH - 1], name) for name in people]
+    hub, rest = groups[DEPTH], groups[DEPTH + 1:]
+    pairs += [(hub, group) for group in rest]
+    pairs += [(rest[i % len(rest)], people[i // len(rest)]) for i in range(LISTINGS - len(pairs) - 1)]
+    put = lambda pair: call(root, "PUT", "/groups/%s/members/%s" % pair)
+    in_parallel("fill the groups", put, pairs)
+    timed("nest the group that holds the most", lambda: put((groups[DEPTH - 3], hub)))
+    return groups
+
+
+def mention_everyone(root, reader, groups):
+    text = {"text": f"@{groups[0]} ".ljust(8_000, "x")}
+    posted = timed("mention everyone", lambda: call(root, "POST", "/channels/all/messages", text))
+    assert posted["mentioned"] == PEOPLE - 1
+    path = f"/messages/{posted['id']}"
+    page = timed("list its reasons", lambda: call(root, "GET", f"{path}/mentions?limit=200"))
+    assert page["items"][0]["reason"]["via"] == groups[:DEPTH]
+    timed("edit it", lambda: call(root, "PATCH", path, {"text": f"@{groups[1]}"}))
+    timed("reply to it", lambda: call(root, "POST", f"/channels/all:{posted['id']}/messages", text))
+    timed("delete it", lambda: call(root, "DELETE", path))
+    assert call(reader, "GET", "/badges")["mentions"] == 1
+    timed("delete the reply", lambda: call(root, "DELETE", f"/messages/{posted['id'] + 2}"))
+    assert call(reader, "GET", "/badges")["places"] == []
+    timed("delete the largest group", lambda: call(root, "DELETE", f"/groups/{groups[DEPTH - 1]}"))
+
+
+def build_backlog(root, reader, name):
+    post = lambda _: call(root, "POST", "/channels/all/messages", {"text": f"@{name} hello"})
+    in_parallel(f"post {BACKLOG} mentions", post, range(BACKLOG))
+    badges = timed("count the badges", lambda: call(reader, "GET", "/badges"))
+    assert (badges["unread"], badges["mentions"]) == (BACKLOG, BACKLOG)
+    for path in ["/mentions", "/following", "/channels/all/messages", "/channels/all/unread",
+                 "/channels/all/unread-mentions"]:
+        page = timed(f"GET {path}", lambda: call(reader, "GET", f"{path}?limit=200"))
+        assert len(page["items"]) == 200
+    own = timed("skip one's own messages", lambda: call(root, "GET", "/channels/all/unread"))
+    assert own["items"] == []
+    through = {"through": badges["as_of"] - 1}
+    timed("read all but one", lambda: call(reader, "POST", "/channels/all/read", through))
+
+
+def main(folder):
+    server = start(folder)
+    try:
+        root = call(None, "POST", "/login", {"name": "root", "password": PASSWORD})["token"]
+        people = [f"p{i:031}" for i in range(PEOPLE - 1)]
+
+        # One address may only sign up so many people in an hour.
+        def join(i):
+            login = {"name": people[i], "password": PASSWORD}
+            return call(None, "POST", "/join", login, f"127.0.1.{1 + i % 200}")["token"]
+
+        reader = in_parallel("sign everyone up", join, range(len(people)), workers=4)[0]
+        vars(connections).clear()
+        call(root, "POST", "/channels", {"name": "all"})
+        call(reader, "PUT", "/channels/all/follow")
+        mention_everyone(root, reader, fill_groups(root, people))
+        build_backlog(root, reader, people[0])
+        with open(f"/proc/{server.pid}/status") as status:
+            print(next(line for line in status if line.startswith("VmHWM")), end="")
+
+        server.kill()
+        server.wait()
+        server = timed("start again after a kill", lambda: start(folder))
+        assert call(reader, "GET", "/badges")["places"] == [{"place": "all", "unread": 1, "mentions": 1}]
+    finally:
+        server.kill()
+        server.wait()
+
+
+with tempfile.TemporaryDirectory() as data:
+    main(data)
