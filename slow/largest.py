@@ -84,6 +84,15 @@ def mention_everyone(root, reader, groups):
     timed("delete the largest group", lambda: call(root, "DELETE", f"/groups/{groups[DEPTH - 1]}"))
 
 
+def fill_channel(root, tokens):
+    call(root, "POST", "/channels", {"name": "news"})
+    in_parallel("everyone follows a channel", lambda token: call(token, "PUT", "/channels/news/follow"), tokens)
+    for label in ["post to them all", "post to them again"]:
+        posted = timed(label, lambda: call(root, "POST", "/channels/news/messages", {"text": "hello"}))
+    assert call(tokens[0], "POST", "/channels/news/read", {"through": posted["id"]})["unread"] == 0
+    assert call(tokens[1], "GET", "/badges")["unread"] == 2
+
+
 def build_backlog(root, reader, name):
     post = lambda _: call(root, "POST", "/channels/all/messages", {"text": f"@{name} hello"})
     in_parallel(f"post {BACKLOG} mentions", post, range(BACKLOG))
@@ -110,11 +119,13 @@ def main(folder):
             login = {"name": people[i], "password": PASSWORD}
             return call(None, "POST", "/join", login, f"127.0.1.{1 + i % 200}")["token"]
 
-        reader = in_parallel("sign everyone up", join, range(len(people)), workers=4)[0]
+        tokens = in_parallel("sign everyone up", join, range(len(people)), workers=4)
+        reader = tokens[0]
         vars(connections).clear()
         call(root, "POST", "/channels", {"name": "all"})
         call(reader, "PUT", "/channels/all/follow")
         mention_everyone(root, reader, fill_groups(root, people))
+        fill_channel(root, tokens)
         build_backlog(root, reader, people[0])
         with open(f"/proc/{server.pid}/status") as status:
             print(next(line for line in status if line.startswith("VmHWM")), end="")

@@ -7,6 +7,8 @@ import ./state { Mention, MentionKey, Message, MessageId, Place, State, Tick }
 
 pub data Badge { unread: Int, mentions: Int }
 
+pub fn Badge.is_zero(self) -> Bool { @unread == 0 and @mentions == 0 }
+
 pub fn badge(state: State, person: Name, place: Place) -> Badge {
   Badge {
     unread: count_unread(state, person, place),
@@ -16,24 +18,14 @@ pub fn badge(state: State, person: Name, place: Place) -> Badge {
 
 // Returns each of this person's badges that isn't zero, with a channel before its threads.
 pub fn all_badges(state: State, person: Name) -> List<(Place, Badge)> {
-  var places = places_with_mentions(state, person)
-  for row in state.follows.all_with_key(it => it.by_person, person) { places.push(row.key().0) }
-  places.sort()
-  places.dedup()
-  places
-    .map(place => (place, badge(state, person, place)))
-    .filter(((_, found)) => found.unread > 0 or found.mentions > 0)
+  state.news.keys_in(:under(person))
+    .map(((_, place)) => (place, badge(state, person, place)))
+    .filter(((_, found)) => not found.is_zero())
 }
 
-// A mention counts even in a place that they don't follow. This visits one mention in each place.
-fn places_with_mentions(state: State, person: Name) -> List<Place> {
-  var places = List<Place>()
-  loop {
-    var rows = state.mentions.all_by(it => it.by_place).under(person)
-    if places.last() is some(last) { rows = rows.after((person, last)) }
-    row = rows.next() else return places
-    places.push(row.value().place)
-  }
+// Call this whenever someone gets an item to read, or `all_badges` won't look in that place.
+pub fn note_news(edit state: State, person: Name, place: Place) {
+  if not state.news.has((person, place)) { state.news.insert((person, place), ()) }
 }
 
 // Marks what had happened in this place by `through` as read. A mark never moves back, so a slow
@@ -44,6 +36,7 @@ pub fn mark_read(edit state: State, person: Name, place: Place, through: Tick) {
   }
 
   if through > read_through(state, person, place) { state.read_marks.put((person, place), through) }
+  if badge(state, person, place).is_zero() { state.news.remove((person, place)) }
 }
 
 fn read_through(state: State, person: Name, place: Place) -> Tick {

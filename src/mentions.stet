@@ -1,4 +1,5 @@
 // Whom each message addresses, and why.
+import ./badges
 import ./follows
 import ./markup
 import ./name { Name }
@@ -28,6 +29,9 @@ pub fn update(edit state: State, id: MessageId, message: Message, tick: Tick) {
   for person, via in addressed {
     earlier = state.mentions.get((id, person))?.tick
     state.mentions.put((id, person), Mention { place: message.place, tick: earlier else tick, via })
-    if earlier is none { follows.draw_in(edit state, person, thread, tick) }
+    if earlier is none {
+      follows.draw_in(edit state, person, thread, tick)
+      badges.note_news(edit state, person, message.place)
+    }
   }
 }

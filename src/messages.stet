@@ -1,5 +1,6 @@
 // Messages, in channels and in the side threads that hang from them.
 import error
+import ./badges
 import ./follows
 import ./mentions
 import ./name { Name }
@@ -22,6 +23,10 @@ pub fn post(
   if place.thread() is none { follows.choose(edit state, author, place) }
   follows.draw_in(edit state, author, place.thread_of(id), id)
   mentions.update(edit state, id, message, id)
+  for (_, follower) in state.follows.keys_in(:under(place)) {
+    if follower != author { badges.note_news(edit state, follower, place) }
+  }
+
   id
 }
 

@@ -2,6 +2,7 @@
 // each change is synced to a log on disk before its response is sent.
 import server/saved_state { Tx }
 import server/store
+import ./badges
 import ./name { Name }
 
 pub type State {
@@ -14,6 +15,9 @@ pub type State {
   pub follows: store.Table<(Place, Name), Follow, store.InMemory, FollowIndexes> = store.Table(),
   // The tick through which a person has read a place.
   pub read_marks: store.Table<(Name, Place), Tick> = store.Table(),
+  // The places where a person may have a badge, so that finding those doesn't take a look at every
+  // thread that they ever followed. A row may outlast its badge, as when a message is deleted.
+  pub news: store.Table<(Name, Place), ()> = store.Table(),
   pub last_tick: Tick = 0,
 }
 
@@ -154,6 +158,7 @@ pub State is saved_state.Stored {
       mentions,
       follows,
       read_marks,
+      news,
       last_tick,
     } = after
 
@@ -220,5 +225,11 @@ pub State is saved_state.Stored {
     marks_in_the_past = last_tick >= before.last_tick
       and read_marks.all_new_values(before.read_marks, mark => mark, mark => mark <= last_tick)
     tx.guard_rule("nothing is read before it has happened", marks_in_the_past)
+
+    news_is_kept = news.all_changes(before.news, ((person, place), _, now) => {
+      now is not none or badges.badge(after, person, place).is_zero()
+    })
+
+    tx.guard_rule("a badge is listed until it's zero", news_is_kept)
   }
 }

@@ -19,6 +19,7 @@ fn sample() -> State {
   state.messages.insert(state.tick(), message_by("ann"))
   state.messages.insert(state.tick(), deleted)
   state.mentions.insert((1, "root"), Mention { place: general, tick: 1, via: [] })
+  for name in ["bo", "root"] { state.news.insert((name, general), ()) }
   state.follows.insert((general, "ann"), Follow { since: 0, is_chosen: true })
   state
 }
@@ -103,4 +104,10 @@ test "a deleted message mentions nobody" {
   mention = Mention { place: general, tick: 2, via: [] }
   expect broken_rule("ann", state => state.messages.put(1, deleted)) == rule
   expect broken_rule("ann", state => state.mentions.put((2, "bo"), mention)) == rule
+}
+
+test "a badge is listed until it's zero" {
+  rule = "a badge is listed until it's zero"
+  expect broken_rule("bo", state => state.news.remove(("bo", general))) == ""
+  expect broken_rule("root", state => state.news.remove(("root", general))) == rule
 }
