@@ -4,11 +4,25 @@ import ./follows
 import ./markup
 import ./name { Name }
 import ./reach { Chain, reach }
-import ./state { Mention, Message, MessageId, State, Tick }
+import ./state { Mention, Mentions, Message, MessageId, Place, State, Tick }
 
 // Returns the people whom this message addresses, each with the groups that lead to them. Nobody
 // addresses themselves.
 fn addressees(state: State, message: Message) -> Map<Name, Chain> {
+  claim if message.text is some(text) {
+    every person: Name {
+      is_other_person = person != message.author and state.people.row(person) is not none
+      result.get(person)
+        == if is_other_person {
+          reach(state.listings, markup.names_in(text)).get(person)
+        } else {
+          none
+        }
+    }
+  } else {
+    result.is_empty()
+  }
+
   text = message.text else return Map()
   var reached = reach(state.listings, markup.names_in(text))
   reached.retain((name, _) => name != message.author and state.people.has(name))
@@ -16,22 +30,83 @@ fn addressees(state: State, message: Message) -> Map<Name, Chain> {
 }
 
 // Makes a message's mentions match its text, after it was posted, edited or deleted at `tick`.
-// Someone who was already mentioned keeps their tick, so an edit doesn't alert them again.
 pub fn update(edit state: State, id: MessageId, message: Message, tick: Tick) {
-  addressed = addressees(state, message)
-  thread = message.place.thread_of(id)
-  for (_, person) in state.mentions.keys_in(:under(id)) {
-    if addressed.has(person) { continue }
-    state.mentions.remove((id, person))
-    follows.release(edit state, person, thread)
+  // What's saved is exactly whom the message addresses now, with those reasons.
+  claim every person: Name {
+    state.mentions.row((id, person))?.via == addressees(old state, message).get(person)
   }
 
-  for person, via in addressed {
-    earlier = state.mentions.get((id, person))?.tick
-    state.mentions.put((id, person), Mention { place: message.place, tick: earlier else tick, via })
-    if earlier is none {
-      follows.draw_in(edit state, person, thread, tick)
-      badges.note_news(edit state, person, message.place)
+  addressed = addressees(state, message)
+  thread = message.place.thread_of(id)
+  dropped = remove_others(edit state.mentions, id, addressed)
+  added = save(edit state.mentions, id, addressed, message.place, tick)
+  for person in dropped { follows.release(edit state, person, thread) }
+  for person in added {
+    follows.draw_in(edit state, person, thread, tick)
+    badges.note_news(edit state, person, message.place)
+  }
+}
+
+// Removes this message's mentions of those who aren't addressed, and returns their names.
+fn remove_others(
+  edit mentions: Mentions,
+  id: MessageId,
+  addressed: Map<Name, Chain>,
+) -> List<Name> {
+  claim every person: Name {
+    mentions.row((id, person))
+      == if addressed.has(person) { (old mentions).row((id, person)) } else { none }
+  }
+
+  dropped =
+    mentions.keys_in(:under(id)).map(key => key.1).filter(person => not addressed.has(person))
+  for done, person in dropped {
+    invariant every other: Name {
+      mentions.row((id, other))
+        == if dropped[..done].has(other) { none } else { (old mentions).row((id, other)) }
+    }
+
+    mentions.remove((id, person))
+  }
+
+  dropped
+}
+
+// Saves a mention of everyone who's addressed, and returns the names that are new.
+fn save(
+  edit mentions: Mentions,
+  id: MessageId,
+  addressed: Map<Name, Chain>,
+  place: Place,
+  tick: Tick,
+) -> List<Name> {
+  claim every person: Name {
+    was = (old mentions).row((id, person))
+    now = mentions.row((id, person))
+    if addressed.get(person) is some(via) {
+      now?.via == via and now?.tick == (was?.tick else tick)
+    } else {
+      now == was
     }
   }
+
+  var added = List<Name>()
+  for person, via in addressed {
+    invariant every other: Name {
+      was = (old mentions).row((id, other))
+      now = mentions.row((id, other))
+      if addressed.get(other) is some(chain) and not _rest.has(other) {
+        now?.via == chain and now?.tick == (was?.tick else tick)
+      } else {
+        now == was
+      }
+    }
+
+    // Someone who was already mentioned keeps their tick, so that an edit doesn't alert them again.
+    earlier = mentions.get((id, person))?.tick
+    mentions.put((id, person), Mention { place, tick: earlier else tick, via })
+    if earlier is none { added.push(person) }
+  }
+
+  added
 }

@@ -11,7 +11,7 @@ pub type State {
   pub listings: Listings = store.Table(),
   pub channels: store.Table<Name, Channel, store.InMemory, ChannelIndexes> = store.Table(),
   pub messages: store.Table<MessageId, Message, store.InMemory, MessageIndexes> = store.Table(),
-  pub mentions: store.Table<MentionKey, Mention, store.InMemory, MentionIndexes> = store.Table(),
+  pub mentions: Mentions = store.Table(),
   pub follows: store.Table<(Place, Name), Follow, store.InMemory, FollowIndexes> = store.Table(),
   // The tick through which a person has read a place.
   pub read_marks: store.Table<(Name, Place), Tick> = store.Table(),
@@ -112,6 +112,8 @@ pub MessageIndexes is store.Indexes<MessageId, Message> {
     @live_by_author.add((message.place, message.author))
   }
 }
+
+pub type Mentions = store.Table<MentionKey, Mention, store.InMemory, MentionIndexes>
 
 // A message and a person, so no message can mention anyone twice.
 pub type MentionKey = (MessageId, Name)
