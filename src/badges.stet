@@ -50,10 +50,29 @@ fn unread_after(state: State, person: Name, place: Place) -> Tick? {
 }
 
 fn count_unread(state: State, person: Name, place: Place) -> Int {
-  after = unread_after(state, person, place) else return 0
-  everyones = state.messages.all_with_key(it => it.live, place).after(after).count()
-  own = state.messages.all_with_key(it => it.live_by_author, (place, person)).after(after).count()
-  everyones - own
+  // The store counts no further than 2^50.
+  claim if state.messages.contents().size() <= 1 << 50 {
+    result == unread_messages(state, person, place).size()
+  }
+
+  after = unread_after(state, person, place) else {
+    proof sizes_add(
+      SpecMap<MessageId, Message>(),
+      SpecMap<MessageId, Message>(),
+      unread_messages(state, person, place),
+    )
+    return 0
+  }
+
+  everyones = state.messages.all_with_key(it => it.live, place).after(after)
+  own = state.messages.all_with_key(it => it.live_by_author, (place, person)).after(after)
+  proof sizes_add(everyones.plan.rows, own.plan.rows, unread_messages(state, person, place))
+  proof sizes_add(
+    state.messages.contents(),
+    everyones.plan.rows,
+    state.messages.contents().filter((id, _) => not everyones.plan.rows.has(id)),
+  )
+  everyones.count() - own.count()
 }
 
 // The messages behind a badge's `unread`, oldest first.
@@ -64,8 +83,18 @@ pub fn unread_page(
   cursor: Str,
   limit: Int,
 ) -> store.Page<(MessageId, Message)> {
+  claim if succeeds {
+    every item in result.items { unread_messages(state, person, place).has(item.0) }
+  }
+
   after = unread_after(state, person, place) else return store.Page {}
   rows = state.messages.all_with_key(it => it.live, place).after(after)
+  prove every id: MessageId {
+    if rows.plan.rows.get(id) is some(message) and message.author != person {
+      unread_messages(state, person, place).has(id)
+    }
+  }
+
   rows.page(cursor, limit, (id, message) => if message.author == person {
     none
   } else {
@@ -84,4 +113,34 @@ pub fn unread_mentions(state: State, person: Name, place: Place) -> MentionRows 
 
 pub fn is_mention_read(state: State, person: Name, mention: Mention) -> Bool {
   mention.tick <= read_through(state, person, mention.place)
+}
+
+// What's unread, by a look at every message: those by other people that are still there, and came
+// after the person both followed this place and last read it.
+spec fn unread_messages(state: State, person: Name, place: Place) -> SpecMap<MessageId, Message> {
+  state.messages.contents().filter((id, message) => {
+    state.follows.row((place, person)) is some(follow)
+      and message.place == place
+      and message.text is not none
+      and message.author != person
+      and id > follow.since
+      and id > (state.read_marks.row((person, place)) else 0)
+  })
+}
+
+// If each key of `whole` is in just one of the two parts, their sizes add up to its own.
+proof fn sizes_add<K: Key, V>(whole: SpecMap<K, V>, left: SpecMap<K, V>, right: SpecMap<K, V>) {
+  require every key: K {
+    Int(whole.has(key)) == Int(left.has(key)) + Int(right.has(key))
+  }
+
+  claim whole.size() == left.size() + right.size()
+  decreases whole.size()
+
+  if whole.keys().first() is some(key) {
+    sizes_add(whole.without(key), left.without(key), right.without(key))
+  } else {
+    prove if left.keys().first() is some(key) { left.has(key) }
+    prove if right.keys().first() is some(key) { right.has(key) }
+  }
 }
