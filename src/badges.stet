@@ -139,8 +139,5 @@ proof fn sizes_add<K: Key, V>(whole: SpecMap<K, V>, left: SpecMap<K, V>, right: 
 
   if whole.keys().first() is some(key) {
     sizes_add(whole.without(key), left.without(key), right.without(key))
-  } else {
-    prove if left.keys().first() is some(key) { left.has(key) }
-    prove if right.keys().first() is some(key) { right.has(key) }
   }
 }

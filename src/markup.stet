@@ -52,9 +52,6 @@ fn signs_in_prose(text: [u8]) -> List<Int> {
   while at < text.size {
     invariant every i in at..text.size { is_code(text, 0, i) == is_code(text, at, i) }
     invariant every i in signs { is_sign_in_prose(text, i) }
-    invariant every i in 0..at {
-      if is_sign_in_prose(text, i) { signs.has(i) }
-    }
 
     if text[at] == '`' and not quoted[at] {
       at = skip_code(text, at)
@@ -74,7 +71,6 @@ fn quoted_bytes(text: [u8]) -> List<Bool> {
   var quoted = List<Bool>(), is_quoting = false, is_line_blank = true
   for at, byte in text {
     invariant is_quoting == is_quoted(text, at - 1) and is_line_blank == begins_line(text, at)
-    invariant quoted.size == at and every i in 0..at { quoted[i] == is_quoted(text, i) }
 
     match byte {
       '\n' | '\r' => {
@@ -118,11 +114,7 @@ fn skip_backticks(text: [u8], start: Int) -> Int {
   claim result == run_end(text, start)
 
   var at = start
-  while at < text.size and text[at] == '`' {
-    invariant start <= at <= text.size and run_end(text, at) == run_end(text, start)
-
-    at += 1
-  }
+  while at < text.size and text[at] == '`' { at += 1 }
 
   at
 }

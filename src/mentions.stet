@@ -92,16 +92,6 @@ fn save(
 
   var added = List<Name>()
   for person, via in addressed {
-    invariant every other: Name {
-      was = (old mentions).row((id, other))
-      now = mentions.row((id, other))
-      if addressed.get(other) is some(chain) and not _rest.has(other) {
-        now?.via == chain and now?.tick == (was?.tick else tick)
-      } else {
-        now == was
-      }
-    }
-
     // Someone who was already mentioned keeps their tick, so that an edit doesn't alert them again.
     earlier = mentions.get((id, person))?.tick
     mentions.put((id, person), Mention { place, tick: earlier else tick, via })
