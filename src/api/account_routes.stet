@@ -33,7 +33,7 @@ pub fn add_owner() {
     database,
     admin_role + 1,
     (Draft { state, .. }, owner) => {
-      name = Name.of(owner.name) else fail error.other("ADMIN_NAME can't be mentioned")
+      name = Name.of(owner.name) else fail error.other("ADMIN_NAME may only have a-z, 0-9, - and _")
       people.add(edit state, name, owner.id)
     },
   )
