@@ -17,3 +17,41 @@
 5. Nothing is marked read for me by anyone else, or before it has happened.
 6. Only its author can change a message, and only an administrator can change a group.
 7. What the service has acknowledged survives a crash, and a retry doesn't post twice.
+
+## Other rules
+Names and groups
+- A name is 1 to 32 of `a-z`, `0-9`, `-` and `_`, and begins and ends with a letter or a digit.
+  People and groups share one set of names, and channels have their own.
+- A group can't contain itself, however indirectly (409 `cycle`).
+- Deleting a group takes it out of the groups that listed it. Old reasons still name it.
+
+Markup
+- A `>` may have spaces or tabs before it, and quotes just its own line. A backtick on that line
+  can close a code span, but can't open one.
+- One or two backticks that nothing closes are plain text. Three or more hide the rest of the text.
+- The whole word after `@` has to be the name, less any `-` or `_` at its end, so `@josé` doesn't
+  mention `jos`. An `@` straight after a letter or a digit, in any script, mentions nobody.
+- A name that belongs to nobody is plain text.
+
+Mentions
+- A mention has one reason. Being named beats any group, and a shorter chain beats a longer one. A
+  tie goes to the group that was written first, and then by the alphabet.
+- An edit alerts only those whom it adds. Those who stay keep their mention, read or unread, with
+  its reason brought up to date, and the rest lose theirs. It never makes a message unread.
+- A mention in a thread's first message counts in the channel's badge, and not the thread's.
+
+Threads and following
+- Threads don't nest. Reading or leaving a channel does nothing to its threads.
+- A deleted message stays in the history with a null `text`. It can't be edited (409 `deleted`), and
+  its thread goes on.
+- Someone who didn't ask to follow a thread stops once all of their messages and mentions in it are
+  deleted or edited away.
+- Someone who leaves a thread stays out until they ask, write in it or are newly mentioned in it.
+- Leaving a place clears its `unread` for good, and keeps its `mentions`.
+- Writing marks nothing as read, and a read mark never moves back.
+
+Limits
+- A message has up to 8,000 bytes, and can't be blank.
+- A team has up to 5,000 people and 2,000 groups, which list up to 100,000 members in all, and nest
+  up to 32 deep.
+- A person may create 1,000 channels, and post 1,000,000 messages, counting deleted ones.
