@@ -122,10 +122,12 @@ fn skip_backticks(text: [u8], start: Int) -> Int {
 // Returns the name that the `@` at this position mentions, if any. The whole word has to be a name,
 // so that `@josé` doesn't reach "jos".
 fn name_at(text: Str, sign: Int) -> Name? {
-  if not may_precede_mention(text[..sign]) { return none }
   (word, _) = unicode.split_prefix_where(text[sign + 1..], c => is_in_word(c) or c is '-' | '_')
-  (name, _) = unicode.split_suffix_where(word, c => c is '-' | '_')
-  Name.of(name.lower_ascii())
+  (trimmed, _) = unicode.split_suffix_where(word, c => c is '-' | '_')
+  name = try Name.of(trimmed.lower_ascii())
+
+  // This comes last because it may look a long way back, and a text can be nothing but `@`.
+  if may_precede_mention(text[..sign]) { name } else { none }
 }
 
 fn may_precede_mention(before: Str) -> Bool {
