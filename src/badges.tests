@@ -1,5 +1,5 @@
 // Takes long runs of random steps in the real code and in the plain model, and compares every
-// badge, list, mention and follower after each step.
+// badge, list, mention, reason and follower after each step.
 import random
 import server/saved_state
 import ./follows
@@ -9,7 +9,7 @@ import ./model { Item, Model, Spot, team }
 import ./people
 import ./state { admin_role }
 
-const group_names: List<Text> = ["g1", "g2", "g3"]
+const group_names: List<Text> = ["g1", "g2", "g3", "g4"]
 const now = Moment.epoch()
 
 fn place_of(spot: Spot) -> Place { Place { channel: spot.0, root: spot.1 } }
@@ -49,7 +49,7 @@ fn take_step(edit rng: random.Rng, edit state: State, edit model: Model, me: Tex
   (group, member) = (pick(edit rng, group_names), pick(edit rng, team + group_names))
   mine = model.posts.filter(post => post.author == me and not post.is_deleted).map(post => post.id)
   target = rng.choice(mine).map(id => (id, model.posts.count(post => post.id < id)))
-  match rng.below(16) {
+  match rng.below(22) {
     0..=4 => {
       _ = messages.post(edit state, me, place_of(spot), text, now)
       model.post(me, spot, names)
@@ -75,11 +75,22 @@ fn take_step(edit rng: random.Rng, edit state: State, edit model: Model, me: Tex
       mark_read(edit state, me, place_of(spot), through)
       model.read(me, spot, through)
     }
+    // A name that's deleted comes back, as a group with nothing in it.
+    _ if not model.groups.has(group) => {
+      groups.create(edit state, group, now)
+      model.groups.push(group)
+    }
     13 => {
+      groups.delete(edit state, group)
+      model.delete_group(group)
+    }
+    14 => {
       groups.remove_member(edit state, group, member)
       model.listed.retain(pair => pair != (group, member))
     }
-    else => if model.reached([member]).has(group) {
+    else => if not (team + model.groups).has(member) {
+      expect groups.add_member(edit state, group, member) fails error.Error { status: 404, .. }
+    } else if model.paths([member]).any(path => path.has(group)) {
       expect groups.add_member(edit state, group, member) fails error.Error { code: "cycle", .. }
     } else {
       groups.add_member(edit state, group, member)
@@ -121,15 +132,19 @@ fn compare(state: State, model: Model) {
   for ((id, person), mention) in state.mentions.all().to_list() {
     is_unread = model.unread_mentions.any(item => item.person == person and item.id == id)
     expect is_mention_read(state, person, mention) == not is_unread
+    expect model.posts.first_where(post => post.id == id)?.mentioned.get(person)
+      == mention.via.map<Text>(group => group)
   }
+
+  expect state.listings.all().keys().map<(Text, Text)>(key => key) == model.listed.sorted()
 }
 
 test "the service agrees with a plain model, and breaks no rule" (seed: u64) {
   set_time_limit(120s)
-  var rng = random.new(seed), state = State {}, model = Model {}
+  var rng = random.new(seed), state = State {}, model = Model { groups: group_names }
   for person in team { people.add(edit state, person, "id-{person}") }
   for group in group_names { groups.create(edit state, group, now) }
-  for _ in 0..80 {
+  for _ in 0..110 {
     me = pick(edit rng, team)
     before = copy state
     take_step(edit rng, edit state, edit model, me)

@@ -13,7 +13,7 @@ pub data Post {
   thread: Spot,
   author: Text,
   is_deleted: Bool = false,
-  mentioned: Set<Text> = Set(),
+  mentioned: Map<Text, List<Text>> = Map(),  // each person, with the groups that lead to them
 }
 
 // `held_by` has the posts that keep them in a thread.
@@ -22,6 +22,7 @@ pub data Item { person: Text, spot: Spot, id: Int, tick: Int }
 
 pub data Model {
   tick: Int = 0,
+  groups: List<Text> = [],
   listed: List<(Text, Text)> = [],
   posts: List<Post> = [],
   followers: List<Follower> = [],
@@ -29,15 +30,31 @@ pub data Model {
   unread_mentions: List<Item> = [],
 }
 
-pub fn Model.reached(self, names: [Text]) -> Set<Text> {
-  var reached = Set.of(names)
-  for _ in 0..@listed.size {
+// Every way down from one of `names`, each as the names along it, from the first to the last.
+pub fn Model.paths(self, names: [Text]) -> List<List<Text>> {
+  var paths = names.map<List<Text>>(name => [name]), done = 0
+  while done < paths.size {
+    path = copy paths[done]
     for (group, member) in @listed {
-      if reached.has(group) { reached.add(member) }
+      if path.last() == group { paths.push(path + [member]) }
     }
+
+    done += 1
   }
 
-  reached
+  paths
+}
+
+// The shortest way to a person wins, then the one that was written first, and then the alphabet.
+fn Model.reason(self, names: [Text], person: Text) -> List<Text>? {
+  ways = @paths(names).filter(path => path.last() == person).sorted()
+  best = try ways.min_by(path => (path.size, names.find(path[0]) else panic("it starts at a name")))
+  copy best[..best.size - 1]
+}
+
+pub fn Model.delete_group(edit self, group: Text) {
+  @groups.retain(other => other != group)
+  @listed.retain(((outer, inner)) => outer != group and inner != group)
 }
 
 pub fn Model.follow(edit self, person: Text, spot: Spot) {
@@ -72,14 +89,17 @@ pub fn Model.post(edit self, author: Text, spot: Spot, names: [Text]) {
 pub fn Model.rewrite(edit self, index: Int, names: [Text]) {
   @tick += 1
   post = copy @posts[index]
-  reached = @reached(names)
-  mentioned = Set.of(team.filter(person => person != post.author and reached.has(person)))
-  for person in mentioned.difference(post.mentioned) {
+  var mentioned = Map<Text, List<Text>>()
+  for person in team {
+    if person != post.author and @reason(names, person) is some(via) { mentioned[person] = via }
+  }
+
+  for person in mentioned.keys().filter(person => not post.mentioned.has(person)) {
     @unread_mentions.push(Item { person, spot: post.spot, id: post.id, tick: @tick })
     @hold(person, post.thread, post.id)
   }
 
-  for person in post.mentioned.difference(mentioned) {
+  for person in post.mentioned.keys().filter(person => not mentioned.has(person)) {
     @unread_mentions.retain(item => (item.person, item.id) != (person, post.id))
     @let_go(person, post.thread, post.id)
   }

@@ -32,3 +32,8 @@ test "each chain is as short as can be, even around a cycle" (
   expect reached.size == distances.size
   for node, distance in distances { expect reached["n{node}"].size == distance }
 }
+
+test "a tie between long chains is settled by their first groups, and not their last" {
+  listings = listings_of([(5, 1), (5, 2), (1, 4), (2, 3), (3, 0), (4, 0)])
+  expect reach(listings, ["n5"])["n0"] == ["n5", "n1", "n4"]
+}
