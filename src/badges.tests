@@ -5,98 +5,34 @@ import server/saved_state
 import ./follows
 import ./groups
 import ./messages
-import ./model { Item, Model, Spot, team }
+import ./history { group_names, next_step, pick, spots }
+import ./model { ids_of, Model, Spot, Step, team }
 import ./people
 import ./state { admin_role }
 
-const group_names: List<Text> = ["g1", "g2", "g3", "g4"]
 const now = Moment.epoch()
 
 fn place_of(spot: Spot) -> Place { Place { channel: spot.0, root: spot.1 } }
 
-// Two channels and their first few threads, so that steps often meet.
-fn spots(model: Model) -> List<Spot> {
-  threads = model.posts.filter(post => post.spot.1 == 0).map(post => post.thread)
-  channels: List<Spot> = [("a", 0), ("b", 0)]
-  channels + threads.first_items(3)
-}
-
-fn pick<T: Copy + Owned>(edit rng: random.Rng, choices: [T]) -> T {
-  choices[rng.below(choices.size)]
-}
-
-// Returns a text, and the names that it really mentions.
-fn compose(edit rng: random.Rng) -> (Text, List<Text>) {
-  var text = "hi", names = List<Text>()
-  for _ in 0..rng.below(4) {
-    name = pick(edit rng, team + group_names)
-    match rng.below(5) {
-      0 => text.add("\n> @{name}\n")
-      1 => text.add(" `@{name}`")
-      else => {
-        text.add(" @{name}")
-        names.push(name)
-      }
-    }
+fn take_step(edit state: State, me: Text, step: Step) {
+  match step {
+    :post(spot, written) => _ = messages.post(edit state, me, place_of(spot), written.text, now)
+    :rewrite(id, written) => messages.rewrite(edit state, me, id, written.text, now)
+    :delete(id) => messages.delete(edit state, me, id)
+    :follow(spot) => follows.choose(edit state, me, place_of(spot))
+    :unfollow(spot) => follows.stop(edit state, me, place_of(spot))
+    :read(spot, through) => mark_read(edit state, me, place_of(spot), through)
+    :create_group(group) => groups.create(edit state, group, now)
+    :delete_group(group) => groups.delete(edit state, group)
+    :add_member(group, member) => groups.add_member(edit state, group, member)
+    :remove_member(group, member) => groups.remove_member(edit state, group, member)
   }
-
-  (text, names)
 }
 
-fn take_step(edit rng: random.Rng, edit state: State, edit model: Model, me: Text) {
-  spot = pick(edit rng, spots(model))
-  (text, names) = compose(edit rng)
-  (group, member) = (pick(edit rng, group_names), pick(edit rng, team + group_names))
-  mine = model.posts.filter(post => post.author == me and not post.is_deleted).map(post => post.id)
-  target = rng.choice(mine).map(id => (id, model.posts.count(post => post.id < id)))
-  match rng.below(22) {
-    0..=4 => {
-      _ = messages.post(edit state, me, place_of(spot), text, now)
-      model.post(me, spot, names)
-    }
-    5..=7 => if target is some((id, index)) {
-      messages.rewrite(edit state, me, id, text, now)
-      model.rewrite(index, names)
-    }
-    8 | 9 => if target is some((id, index)) {
-      messages.delete(edit state, me, id)
-      model.delete(index)
-    }
-    10 => {
-      follows.choose(edit state, me, place_of(spot))
-      model.follow(me, spot)
-    }
-    11 => {
-      follows.stop(edit state, me, place_of(spot))
-      model.unfollow(me, spot)
-    }
-    12 => {
-      through = rng.below(model.tick + 1)
-      mark_read(edit state, me, place_of(spot), through)
-      model.read(me, spot, through)
-    }
-    // A name that's deleted comes back, as a group with nothing in it.
-    _ if not model.groups.has(group) => {
-      groups.create(edit state, group, now)
-      model.groups.push(group)
-    }
-    13 => {
-      groups.delete(edit state, group)
-      model.delete_group(group)
-    }
-    14 => {
-      groups.remove_member(edit state, group, member)
-      model.listed.retain(pair => pair != (group, member))
-    }
-    else => if not (team + model.groups).has(member) {
-      expect groups.add_member(edit state, group, member) fails error.Error { status: 404, .. }
-    } else if model.paths([member]).any(path => path.has(group)) {
-      expect groups.add_member(edit state, group, member) fails error.Error { code: "cycle", .. }
-    } else {
-      groups.add_member(edit state, group, member)
-      model.listed.push_unique((group, member))
-    }
-  }
+// Takes a step, and returns the status that it was refused with.
+fn refusal_of(edit state: State, me: Text, step: Step) -> Int? {
+  take_step(edit state, me, step) catch e { return e.status }
+  none
 }
 
 fn compare_badges(state: State, model: Model, person: Text) {
@@ -113,10 +49,6 @@ fn compare_badges(state: State, model: Model, person: Text) {
   }
 
   expect all_badges(state, person) == expected
-}
-
-fn ids_of(items: [Item], person: Text, spot: Spot) -> List<Int> {
-  items.filter(item => item.person == person and item.spot == spot).map(item => item.id)
 }
 
 fn compare(state: State, model: Model) {
@@ -144,10 +76,11 @@ test "the service agrees with a plain model, and breaks no rule" (seed: u64) {
   var rng = random.new(seed), state = State {}, model = Model { groups: group_names }
   for person in team { people.add(edit state, person, "id-{person}") }
   for group in group_names { groups.create(edit state, group, now) }
-  for _ in 0..110 {
+  for _ in 0..130 {
     me = pick(edit rng, team)
     before = copy state
-    take_step(edit rng, edit state, edit model, me)
+    step = next_step(edit rng, model, me)
+    expect refusal_of(edit state, me, step) == model.take_step(me, step)
     var tx = saved_state.fake_tx("id-{me}", now, admin_role)
     saved_state.run_rules(before, state, edit tx)
     expect tx.broken_rule is none

@@ -1,11 +1,26 @@
 // A slow, plain version of the service, written from README.md and NOTES.md. It calls none of the
 // real code, and works the other way round: it hands each person every item to read, and takes the
-// item back when it's read or withdrawn. badges.tests compares the two.
+// item back when it's read or withdrawn. history.tests draws steps to compare the two on.
 
 pub const team: List<Text> = ["ann", "bo", "cy"]
 
 // A channel, and the id of a thread's first message, or 0 for the channel itself.
 pub type Spot = (Text, Int)
+
+// A text, and the names that it really mentions.
+pub data Written { text: Text, names: List<Text> }
+
+pub type Step =
+  | post(Spot, Written)
+  | rewrite(Int, Written)
+  | delete(Int)
+  | follow(Spot)
+  | unfollow(Spot)
+  | read(Spot, Int)
+  | create_group(Text)
+  | delete_group(Text)
+  | add_member(Text, Text)
+  | remove_member(Text, Text)
 
 pub data Post {
   id: Int,
@@ -30,8 +45,47 @@ pub data Model {
   unread_mentions: List<Item> = [],
 }
 
+// Takes a step, unless it has to be refused, and returns the status that it's refused with.
+pub fn Model.take_step(edit self, me: Text, step: Step) -> Int? {
+  if @refusal(me, step) is some(status) { return status }
+  match step {
+    :post(spot, written) => @post(me, spot, written.names)
+    :rewrite(id, written) => @rewrite(@index_of(id), written.names)
+    :delete(id) => if not @posts[@index_of(id)].is_deleted { @delete(@index_of(id)) }
+    :follow(spot) => @follow(me, spot)
+    :unfollow(spot) => @unfollow(me, spot)
+    :read(spot, through) => @read(me, spot, through)
+    :create_group(group) => @groups.push(group)
+    :delete_group(group) => @delete_group(group)
+    :add_member(group, member) => @listed.push_unique((group, member))
+    :remove_member(group, member) => @listed.retain(pair => pair != (group, member))
+  }
+
+  none
+}
+
+fn Model.refusal(self, me: Text, step: Step) -> Int? {
+  match step {
+    :rewrite(id, _) | :delete(id) => {
+      post = @posts.first_where(post => post.id == id) else return 404
+      if post.author != me { return 403 }
+      if post.is_deleted and step is :rewrite(_, _) { return 409 }
+    }
+    :read(_, through) => if through > @tick { return 400 }
+    :add_member(group, member) => {
+      if not (team + @groups).has(member) { return 404 }
+      if @paths([member]).any(path => path.has(group)) { return 409 }
+    }
+    else => {}
+  }
+
+  none
+}
+
+fn Model.index_of(self, id: Int) -> Int { @posts.count(post => post.id < id) }
+
 // Every way down from one of `names`, each as the names along it, from the first to the last.
-pub fn Model.paths(self, names: [Text]) -> List<List<Text>> {
+fn Model.paths(self, names: [Text]) -> List<List<Text>> {
   var paths = names.map<List<Text>>(name => [name]), done = 0
   while done < paths.size {
     path = copy paths[done]
@@ -52,27 +106,27 @@ fn Model.reason(self, names: [Text], person: Text) -> List<Text>? {
   copy best[..best.size - 1]
 }
 
-pub fn Model.delete_group(edit self, group: Text) {
+fn Model.delete_group(edit self, group: Text) {
   @groups.retain(other => other != group)
   @listed.retain(((outer, inner)) => outer != group and inner != group)
 }
 
-pub fn Model.follow(edit self, person: Text, spot: Spot) {
+fn Model.follow(edit self, person: Text, spot: Spot) {
   @followers.retain(each_one => (each_one.person, each_one.spot) != (person, spot))
   @followers.push(Follower { person, spot, is_chosen: true })
 }
 
-pub fn Model.unfollow(edit self, person: Text, spot: Spot) {
+fn Model.unfollow(edit self, person: Text, spot: Spot) {
   @followers.retain(each_one => (each_one.person, each_one.spot) != (person, spot))
   @unread.retain(item => (item.person, item.spot) != (person, spot))
 }
 
-pub fn Model.read(edit self, person: Text, spot: Spot, through: Int) {
+fn Model.read(edit self, person: Text, spot: Spot, through: Int) {
   @unread.retain(item => (item.person, item.spot) != (person, spot) or item.tick > through)
   @unread_mentions.retain(item => (item.person, item.spot) != (person, spot) or item.tick > through)
 }
 
-pub fn Model.post(edit self, author: Text, spot: Spot, names: [Text]) {
+fn Model.post(edit self, author: Text, spot: Spot, names: [Text]) {
   id = @tick + 1
   thread = if spot.1 == 0 { (spot.0, id) } else { spot }
   @posts.push(Post { id, spot, thread, author })
@@ -86,7 +140,7 @@ pub fn Model.post(edit self, author: Text, spot: Spot, names: [Text]) {
   }
 }
 
-pub fn Model.rewrite(edit self, index: Int, names: [Text]) {
+fn Model.rewrite(edit self, index: Int, names: [Text]) {
   @tick += 1
   post = copy @posts[index]
   var mentioned = Map<Text, List<Text>>()
@@ -107,7 +161,7 @@ pub fn Model.rewrite(edit self, index: Int, names: [Text]) {
   @posts[index].mentioned = mentioned
 }
 
-pub fn Model.delete(edit self, index: Int) {
+fn Model.delete(edit self, index: Int) {
   post = copy @posts[index]
   @rewrite(index, [])
   @posts[index].is_deleted = true
@@ -133,4 +187,9 @@ fn Model.let_go(edit self, person: Text, thread: Spot, id: Int) {
   if not @followers[at].is_chosen and @followers[at].held_by.is_empty() {
     @unfollow(person, thread)
   }
+}
+
+// The ids of the messages behind one of a person's counts in a place, oldest first.
+pub fn ids_of(items: [Item], person: Text, spot: Spot) -> List<Int> {
+  items.filter(item => item.person == person and item.spot == spot).map(item => item.id)
 }
