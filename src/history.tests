@@ -1,5 +1,5 @@
 // Draws the steps of a random history, including some that have to be refused. badges.tests takes
-// them on a plain State, and api/history.tests takes them through the routes.
+// them on a plain State, and api/routes.tests takes them through the routes.
 import random
 import ./model { Model, Spot, Step, team, Written }
 

@@ -27,8 +27,10 @@ pub data Post {
   spot: Spot,
   thread: Spot,
   author: Text,
+  text: Text = "",
   is_deleted: Bool = false,
   mentioned: Map<Text, List<Text>> = Map(),  // each person, with the groups that lead to them
+  mentioned_at: Map<Text, Int> = Map(),      // the tick at which each was last added
 }
 
 // `held_by` has the posts that keep them in a thread.
@@ -49,8 +51,8 @@ pub data Model {
 pub fn Model.take_step(edit self, me: Text, step: Step) -> Int? {
   if @refusal(me, step) is some(status) { return status }
   match step {
-    :post(spot, written) => @post(me, spot, written.names)
-    :rewrite(id, written) => @rewrite(@index_of(id), written.names)
+    :post(spot, written) => @post(me, spot, written)
+    :rewrite(id, written) => @rewrite(@index_of(id), written)
     :delete(id) => if not @posts[@index_of(id)].is_deleted { @delete(@index_of(id)) }
     :follow(spot) => @follow(me, spot)
     :unfollow(spot) => @unfollow(me, spot)
@@ -126,13 +128,13 @@ fn Model.read(edit self, person: Text, spot: Spot, through: Int) {
   @unread_mentions.retain(item => (item.person, item.spot) != (person, spot) or item.tick > through)
 }
 
-fn Model.post(edit self, author: Text, spot: Spot, names: [Text]) {
+fn Model.post(edit self, author: Text, spot: Spot, written: Written) {
   id = @tick + 1
   thread = if spot.1 == 0 { (spot.0, id) } else { spot }
   @posts.push(Post { id, spot, thread, author })
   if spot.1 == 0 { @follow(author, spot) }
   @hold(author, thread, id)
-  @rewrite(@posts.size - 1, names)
+  @rewrite(@posts.size - 1, written)
   for follower in @followers {
     if follower.spot == spot and follower.person != author {
       @unread.push(Item { person: follower.person, spot, id, tick: id })
@@ -140,16 +142,19 @@ fn Model.post(edit self, author: Text, spot: Spot, names: [Text]) {
   }
 }
 
-fn Model.rewrite(edit self, index: Int, names: [Text]) {
+fn Model.rewrite(edit self, index: Int, written: Written) {
   @tick += 1
   post = copy @posts[index]
   var mentioned = Map<Text, List<Text>>()
   for person in team {
-    if person != post.author and @reason(names, person) is some(via) { mentioned[person] = via }
+    if person != post.author and @reason(written.names, person) is some(via) {
+      mentioned[person] = via
+    }
   }
 
   for person in mentioned.keys().filter(person => not post.mentioned.has(person)) {
     @unread_mentions.push(Item { person, spot: post.spot, id: post.id, tick: @tick })
+    @posts[index].mentioned_at[person] = @tick
     @hold(person, post.thread, post.id)
   }
 
@@ -158,12 +163,13 @@ fn Model.rewrite(edit self, index: Int, names: [Text]) {
     @let_go(person, post.thread, post.id)
   }
 
+  @posts[index].text = written.text
   @posts[index].mentioned = mentioned
 }
 
 fn Model.delete(edit self, index: Int) {
   post = copy @posts[index]
-  @rewrite(index, [])
+  @rewrite(index, Written { text: "", names: [] })
   @posts[index].is_deleted = true
   @unread.retain(item => item.id != post.id)
   @let_go(post.author, post.thread, post.id)
