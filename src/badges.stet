@@ -2,14 +2,23 @@
 // an index, and the list behind it walks that range.
 import error
 import server/store
+import ./badges_spec {
+  all_unread, all_unread_mentions, is_countable, is_unread, is_unread_mention, mark,
+}
 import ./name { Name }
-import ./state { Mention, MentionKey, Message, MessageId, Place, State, Tick }
+import ./state {
+  Inbox, inbox, inboxes_differ, Mention, MentionKey, Message, MessageId, Place, State, Tick,
+}
 
 pub data Badge { unread: Int, mentions: Int }
 
 pub fn Badge.is_zero(self) -> Bool { @unread == 0 and @mentions == 0 }
 
 pub fn badge(state: State, person: Name, place: Place) -> Badge {
+  claim if is_countable(state) { result.unread == all_unread(state, person, place).size() }
+  claim result.mentions == unread_mentions(state, person, place).count()
+  tested claim result.mentions == all_unread_mentions(state, person, place).size()
+
   Badge {
     unread: count_unread(state, person, place),
     mentions: unread_mentions(state, person, place).count(),
@@ -50,23 +59,20 @@ fn unread_after(state: State, person: Name, place: Place) -> Tick? {
 }
 
 fn count_unread(state: State, person: Name, place: Place) -> Int {
-  // The store counts no further than 2^50.
-  claim if state.messages.contents().size() <= 1 << 50 {
-    result == unread_messages(state, person, place).size()
-  }
+  claim if is_countable(state) { result == all_unread(state, person, place).size() }
 
   after = unread_after(state, person, place) else {
     proof sizes_add(
       SpecMap<MessageId, Message>(),
       SpecMap<MessageId, Message>(),
-      unread_messages(state, person, place),
+      all_unread(state, person, place),
     )
     return 0
   }
 
   everyones = state.messages.all_with_key(it => it.live, place).after(after)
   own = state.messages.all_with_key(it => it.live_by_author, (place, person)).after(after)
-  proof sizes_add(everyones.plan.rows, own.plan.rows, unread_messages(state, person, place))
+  proof sizes_add(everyones.plan.rows, own.plan.rows, all_unread(state, person, place))
   proof sizes_add(
     state.messages.contents(),
     everyones.plan.rows,
@@ -84,17 +90,10 @@ pub fn unread_page(
   limit: Int,
 ) -> store.Page<(MessageId, Message)> {
   claim if succeeds {
-    every item in result.items { unread_messages(state, person, place).has(item.0) }
+    every item in result.items { is_unread(state, person, place, item.0) }
   }
 
-  after = unread_after(state, person, place) else return store.Page {}
-  rows = state.messages.all_with_key(it => it.live, place).after(after)
-  prove every id: MessageId {
-    if rows.plan.rows.get(id) is some(message) and message.author != person {
-      unread_messages(state, person, place).has(id)
-    }
-  }
-
+  rows = unread_and_own(state, person, place) else return store.Page {}
   rows.page(cursor, limit, (id, message) => if message.author == person {
     none
   } else {
@@ -102,30 +101,68 @@ pub fn unread_page(
   })
 }
 
-pub type MentionRows =
-  store.Iter<MentionKey, Mention, store.InMemory, store.ByIndex<(Name, Place, Tick)>>
+type MessageRows = store.Iter<MessageId, Message, store.InMemory, store.ByIndex<MessageId>>
+
+// The rows that `unread_page` goes through, or none if they don't follow the place.
+fn unread_and_own(state: State, person: Name, place: Place) -> MessageRows? {
+  // Apart from their own messages, it has each unread message once, and no others.
+  claim if result is some(rows) {
+    rows.plan.is_exact and not rows.plan.is_limited and not rows.has_started
+  }
+
+  claim every id: MessageId {
+    is_unread(state, person, place, id)
+      == (result is some(rows)
+        and rows.plan.rows.get(id) is some(message)
+        and message.author != person)
+  }
+
+  state.messages.all_with_key(it => it.live, place).after(try unread_after(state, person, place))
+}
+
+pub type MentionRows = store.Iter<MentionKey, Mention, store.InMemory, store.ByIndex<(Inbox, Tick)>>
 
 // The mentions behind a badge's `mentions`, oldest first.
 pub fn unread_mentions(state: State, person: Name, place: Place) -> MentionRows {
-  rows = state.mentions.all_by(it => it.by_place).under((person, place))
-  rows.after((person, place, read_through(state, person, place)))
+  theirs = inbox(person, place)
+  rows = state.mentions.all_by(it => it.by_inbox).under(theirs)
+  rows.after((theirs, read_through(state, person, place)))
+}
+
+// The first keys of the range that's counted and listed. The store tells a proof which keys such a
+// range has, but not what its `count` or a `page` of it is.
+pub fn first_unread_mentions(
+  state: State,
+  person: Name,
+  place: Place,
+  limit: Size,
+) -> List<MentionKey> {
+  // The range has nothing but unread mentions, and misses none.
+  claim every key in result { is_unread_mention(state, person, place, key) }
+  claim every key: MentionKey {
+    if result.size < limit and is_unread_mention(state, person, place, key) { result.has(key) }
+  }
+
+  keys = unread_mentions(state, person, place).limit(limit).keys()
+  prove every key in keys {
+    state.mentions.row(key) is some(mention)
+      and inbox(key.1, mention.place) == inbox(person, place)
+      and mention.tick > mark(state, person, place)
+  }
+
+  prove every key in keys { is_unread_mention(state, person, place, key) } by {
+    if state.mentions.row(key) is some(mention) {
+      inboxes_differ(key.1, mention.place, person, place)
+    }
+  }
+
+  keys
 }
 
 pub fn is_mention_read(state: State, person: Name, mention: Mention) -> Bool {
-  mention.tick <= read_through(state, person, mention.place)
-}
+  claim result == (mention.tick <= mark(state, person, mention.place))
 
-// What's unread, by a look at every message: those by other people that are still there, and came
-// after the person both followed this place and last read it.
-spec fn unread_messages(state: State, person: Name, place: Place) -> SpecMap<MessageId, Message> {
-  state.messages.contents().filter((id, message) => {
-    state.follows.row((place, person)) is some(follow)
-      and message.place == place
-      and message.text is not none
-      and message.author != person
-      and id > follow.since
-      and id > (state.read_marks.row((person, place)) else 0)
-  })
+  mention.tick <= read_through(state, person, mention.place)
 }
 
 // If each key of `whole` is in just one of the two parts, their sizes add up to its own.

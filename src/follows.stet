@@ -1,6 +1,6 @@
 // Who follows which channels and threads. Only a follower has unread messages in a place.
 import ./name { Name }
-import ./state { Follow, Place, State, Tick }
+import ./state { Follow, inbox, Place, State, Tick }
 
 // Follows a place until they say otherwise. If they already do, what's unread stays unread.
 pub fn choose(edit state: State, person: Name, place: Place) {
@@ -29,9 +29,10 @@ pub fn release(edit state: State, person: Name, thread: Place) {
 fn is_involved(state: State, person: Name, thread: Place, since: Tick) -> Bool {
   root = state.messages.get(thread.root) else panic("a thread has a first message")
   replies = state.messages.all_with_key(it => it.live_by_author, (thread, person))
-  mentions = state.mentions.all_by(it => it.by_place).under((person, thread))
+  theirs = inbox(person, thread)
+  mentions = state.mentions.all_by(it => it.by_inbox).under(theirs)
   (root.author == person and root.text is not none and thread.root > since)
     or (state.mentions.get((thread.root, person)) is some(mention) and mention.tick > since)
     or replies.after(since).count() > 0
-    or mentions.after((person, thread, since)).count() > 0
+    or mentions.after((theirs, since)).count() > 0
 }

@@ -123,13 +123,25 @@ pub data Mention { place: Place, tick: Tick, via: List<Name> }
 
 pub data MentionIndexes {
   by_person: store.Index<(Name, Tick)>,
-  by_place: store.Index<(Name, Place, Tick)>,
+  by_inbox: store.Index<(Inbox, Tick)>,
 }
 
 pub MentionIndexes is store.Indexes<MentionKey, Mention> {
   fn add_keys(edit self, key: MentionKey, mention: Mention) {
     @by_person.add((key.1, mention.tick))
-    @by_place.add((key.1, mention.place, mention.tick))
+    @by_inbox.add((inbox(key.1, mention.place), mention.tick))
+  }
+}
+
+// A person and a place, as one part of an index key. A proof can follow a range of keys that have
+// two plain parts, but not of (Name, Place, Tick).
+pub type Inbox = Text
+
+pub fn inbox(person: Name, place: Place) -> Inbox { "{person} {place.channel} {place.root}" }
+
+pub proof fn inboxes_differ(person: Name, place: Place, other: Name, other_place: Place) {
+  claim if inbox(person, place) == inbox(other, other_place) {
+    person == other and place == other_place
   }
 }
 

@@ -1,0 +1,43 @@
+// What's unread, in the terms that the claims about badges use. None of this runs, and it reads the
+// rows themselves, with no index and no code from badges.stet.
+import ./name { Name }
+import ./state { Mention, MentionKey, Message, MessageId, Place, State, Tick }
+
+pub spec fn mark(state: State, person: Name, place: Place) -> Tick {
+  state.read_marks.row((person, place)) else 0
+}
+
+// Someone else's message that's still there, and came after the person both followed this place
+// and last read it.
+pub spec fn is_unread(state: State, person: Name, place: Place, id: MessageId) -> Bool {
+  state.messages.row(id) is some(message)
+    and state.follows.row((place, person)) is some(follow)
+    and message.place == place
+    and message.text is not none
+    and message.author != person
+    and id > follow.since
+    and id > mark(state, person, place)
+}
+
+// A mention of this person here, that began after they last read this place.
+pub spec fn is_unread_mention(state: State, person: Name, place: Place, key: MentionKey) -> Bool {
+  state.mentions.row(key) is some(mention)
+    and key.1 == person
+    and mention.place == place
+    and mention.tick > mark(state, person, place)
+}
+
+pub spec fn all_unread(state: State, person: Name, place: Place) -> SpecMap<MessageId, Message> {
+  state.messages.contents().filter((id, _) => is_unread(state, person, place, id))
+}
+
+pub spec fn all_unread_mentions(
+  state: State,
+  person: Name,
+  place: Place,
+) -> SpecMap<MentionKey, Mention> {
+  state.mentions.contents().filter((key, _) => is_unread_mention(state, person, place, key))
+}
+
+// The store counts no further than 2^50. That's far more messages than the team may post.
+pub spec fn is_countable(state: State) -> Bool { state.messages.contents().size() <= 1 << 50 }
