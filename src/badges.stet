@@ -3,7 +3,8 @@
 import error
 import server/store
 import ./badges_spec {
-  all_unread, all_unread_mentions, is_countable, is_unread, is_unread_mention, mark,
+  all_unread, all_unread_mentions, has_items, is_news_complete, unread_in, unread_anywhere,
+  is_countable, is_unread, is_unread_mention, mark,
 }
 import ./name { Name }
 import ./state {
@@ -25,11 +26,113 @@ pub fn badge(state: State, person: Name, place: Place) -> Badge {
   }
 }
 
+// Whether the place has anything for them to read, given its count of unread messages. This looks
+// for a mention instead of counting them, since a proof can follow that.
+fn has_news(state: State, person: Name, place: Place, unread: Int) -> Bool {
+  claim if unread == all_unread(state, person, place).size() {
+    result == has_items(state, person, place)
+  }
+
+  spec messages = all_unread(state, person, place)
+  prove if messages.keys().first() is some(id) { is_unread(state, person, place, id) }
+  prove every id: MessageId {
+    if is_unread(state, person, place, id) { messages.has(id) }
+  }
+
+  if unread > 0 { return true }
+  key = first_unread_mentions(state, person, place, 1).first() else return false
+  prove is_unread_mention(state, person, place, key)
+  true
+}
+
 // Returns each of this person's badges that isn't zero, with a channel before its threads.
 pub fn all_badges(state: State, person: Name) -> List<(Place, Badge)> {
-  state.news.keys_in(:under(person))
-    .map(((_, place)) => (place, badge(state, person, place)))
-    .filter(((_, found)) => not found.is_zero())
+  claim every (place, found) in result { found == badge(state, person, place) }
+
+  // It has each place where they have something to read, once, and no others.
+  spec listed = result.map(each_one => each_one.0)
+  claim listed.all_distinct(place => place)
+  claim if is_countable(state) and is_news_complete(state) {
+    every place: Place { listed.has(place) == has_items(state, person, place) }
+  }
+
+  claim if is_countable(state) and is_news_complete(state) {
+    result.sum(each_one => each_one.1.unread) == unread_anywhere(state, person).size()
+  }
+
+  badges = places_with_news(state, person)
+    .map(place => (place, badge(state, person, place)))
+    .filter(((place, found)) => has_news(state, person, place, found.unread))
+  spec places = badges.map(each_one => each_one.0)
+  prove places.all_distinct(place => place)
+  prove if is_countable(state) {
+    every (place, found) in badges {
+      found.unread == all_unread(state, person, place).size() and has_items(state, person, place)
+    }
+  }
+
+  prove if is_countable(state) and is_news_complete(state) {
+    every place: Place {
+      if has_items(state, person, place) { places.has(place) }
+    }
+  }
+
+  proof unread_adds_up(state, person, places)
+  prove if is_countable(state) {
+    badges.sum(each_one => each_one.1.unread)
+      == places.sum(place => all_unread(state, person, place).size())
+  }
+
+  prove if is_countable(state) and is_news_complete(state) {
+    unread_in(state, person, places).size() == unread_anywhere(state, person).size()
+  } by {
+    sizes_add(
+      unread_anywhere(state, person),
+      unread_in(state, person, places),
+      SpecMap<MessageId, Message>(),
+    )
+  }
+
+  badges
+}
+
+fn places_with_news(state: State, person: Name) -> List<Place> {
+  claim result.all_distinct(place => place)
+  claim every place: Place {
+    if state.news.row((person, place)) is not none { result.has(place) }
+  }
+
+  keys = state.news.keys_in(:under(person))
+  prove every key in keys { key.0 == person }
+  prove every place: Place {
+    if state.news.row((person, place)) is not none { keys.has((person, place)) }
+  }
+
+  keys.map(key => key.1)
+}
+
+proof fn unread_adds_up(state: State, person: Name, places: [Place]) {
+  require places.all_distinct(place => place)
+  claim places.sum(place => all_unread(state, person, place).size())
+    == unread_in(state, person, places).size()
+
+  if places.last() is some(last) {
+    spec rest = places[..places.size - 1]
+    unread_adds_up(state, person, rest)
+    prove not rest.has(last)
+    prove every place: Place { places.has(place) == (rest.has(place) or place == last) }
+    sizes_add(
+      unread_in(state, person, places),
+      unread_in(state, person, rest),
+      all_unread(state, person, last),
+    )
+  } else {
+    sizes_add(
+      SpecMap<MessageId, Message>(),
+      SpecMap<MessageId, Message>(),
+      unread_in(state, person, places),
+    )
+  }
 }
 
 // Call this whenever someone gets an item to read, or `all_badges` won't look in that place.
@@ -45,7 +148,8 @@ pub fn mark_read(edit state: State, person: Name, place: Place, through: Tick) {
   }
 
   if through > read_through(state, person, place) { state.read_marks.put((person, place), through) }
-  if badge(state, person, place).is_zero() { state.news.remove((person, place)) }
+  unread = count_unread(state, person, place)
+  if not has_news(state, person, place, unread) { state.news.remove((person, place)) }
 }
 
 fn read_through(state: State, person: Name, place: Place) -> Tick {

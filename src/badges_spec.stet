@@ -41,3 +41,32 @@ pub spec fn all_unread_mentions(
 
 // The store counts no further than 2^50. That's far more messages than the team may post.
 pub spec fn is_countable(state: State) -> Bool { state.messages.contents().size() <= 1 << 50 }
+
+// Whether this place has anything for the person to read.
+pub spec fn has_items(state: State, person: Name, place: Place) -> Bool {
+  (any id: MessageId { is_unread(state, person, place, id) })
+    or (any key: MentionKey { is_unread_mention(state, person, place, key) })
+}
+
+// Wherever someone has an item to read, `news` says so.
+pub spec fn is_news_complete(state: State) -> Bool {
+  (every person: Name, place: Place, id: MessageId {
+    if is_unread(state, person, place, id) { state.news.row((person, place)) is not none }
+  })
+    and (every person: Name, place: Place, key: MentionKey {
+      if is_unread_mention(state, person, place, key) {
+        state.news.row((person, place)) is not none
+      }
+    })
+}
+
+// The messages that are unread in some of the places.
+pub spec fn unread_in(state: State, person: Name, places: [Place]) -> SpecMap<MessageId, Message> {
+  state.messages.contents().filter((id, message) => {
+    places.has(message.place) and is_unread(state, person, message.place, id)
+  })
+}
+
+pub spec fn unread_anywhere(state: State, person: Name) -> SpecMap<MessageId, Message> {
+  state.messages.contents().filter((id, message) => is_unread(state, person, message.place, id))
+}

@@ -3,6 +3,8 @@ import json { Json }
 import server/http { Request, Response, SignedIn }
 import server/verbs { Verbs }
 import /src/badges
+import /src/badges_spec { is_countable, is_news_complete, unread_anywhere }
+import /src/name { Name }
 import /src/people
 import /src/state { database, Place, State, Tick }
 import ./address { Address }
@@ -25,17 +27,33 @@ fn BadgeView.of(place: Place, badge: badges.Badge) -> BadgeView {
 // Reading a place through `as_of` clears just what's counted here, whatever has come since.
 data BadgesView is Json { unread: Int, mentions: Int, as_of: Tick, places: List<BadgeView> }
 
+fn BadgesView.of(state: State, person: Name) -> BadgesView {
+  // Each badge is sent with its own place and counts.
+  spec all = badges.all_badges(state, person)
+  claim result.places.size == all.size and every i, (place, badge) in all {
+    result.places[i].place == Address.of(place)
+      and result.places[i].unread == badge.unread
+      and result.places[i].mentions == badge.mentions
+  }
+
+  claim if is_countable(state) and is_news_complete(state) {
+    result.unread == unread_anywhere(state, person).size()
+  }
+
+  claim result.mentions == all.sum(each_one => each_one.1.mentions)
+  claim result.as_of == state.last_tick
+
+  places = badges.all_badges(state, person).map(((place, badge)) => BadgeView.of(place, badge))
+  BadgesView {
+    unread: places.sum(badge => badge.unread),
+    mentions: places.sum(badge => badge.mentions),
+    as_of: state.last_tick,
+    places,
+  }
+}
+
 fn show_badges(caller: SignedIn<Text>, request: Request) -> BadgesView {
-  database.read(request, state => {
-    me = people.name_of(state, caller.id)
-    places = badges.all_badges(state, me).map(((place, badge)) => BadgeView.of(place, badge))
-    BadgesView {
-      unread: places.sum(badge => badge.unread),
-      mentions: places.sum(badge => badge.mentions),
-      as_of: state.last_tick,
-      places,
-    }
-  })
+  database.read(request, state => BadgesView.of(state, people.name_of(state, caller.id)))
 }
 
 fn list_unread(
