@@ -240,10 +240,40 @@ pub State is saved_state.Stored {
       and read_marks.all_new_values(before.read_marks, mark => mark, mark => mark <= last_tick)
     tx.guard_rule("nothing is read before it has happened", marks_in_the_past)
 
-    news_is_kept = news.all_changes(before.news, ((person, place), _, now) => {
-      now is not none or badges.badge(after, person, place).is_zero()
+    marks_advance =
+      read_marks.all_changes(before.read_marks, (_, was, now) => (now else 0) >= (was else 0))
+    tx.guard_rule("a read mark never moves back", marks_advance)
+
+    // With that, only a message, a mention or a follow can give someone an item to read.
+    messages_are_noted = messages.all_changes(before.messages, (_, was, now) => {
+      message = now else return true
+      was is not none or follows.keys_in(:under(message.place)).all(((place, person)) => {
+        person == message.author or after.is_listed_or_zero(person, place)
+      })
+    })
+
+    mentions_are_noted = mentions.all_changes(before.mentions, ((_, person), _, now) => {
+      mention = now else return true
+      after.is_listed_or_zero(person, mention.place)
+    })
+
+    follows_are_noted = follows.all_changes(before.follows, ((place, person), _, _) => {
+      after.is_listed_or_zero(person, place)
+    })
+
+    tx.guard_rule(
+      "a new item to read has its badge listed",
+      messages_are_noted and mentions_are_noted and follows_are_noted,
+    )
+
+    news_is_kept = news.all_changes(before.news, ((person, place), _, _) => {
+      after.is_listed_or_zero(person, place)
     })
 
     tx.guard_rule("a badge is listed until it's zero", news_is_kept)
   }
+}
+
+fn State.is_listed_or_zero(self, person: Name, place: Place) -> Bool {
+  @news.has((person, place)) or badges.badge(self, person, place).is_zero()
 }

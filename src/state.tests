@@ -21,6 +21,7 @@ fn sample() -> State {
   state.mentions.insert((1, "root"), Mention { place: general, tick: 1, via: [] })
   for name in ["bo", "root"] { state.news.insert((name, general), ()) }
   state.follows.insert((general, "ann"), Follow { since: 0, is_chosen: true })
+  state.read_marks.insert(("ann", general), 1)
   state
 }
 
@@ -57,7 +58,11 @@ test "only an administrator changes a group" {
 
 test "only its author writes a message" {
   rule = "only its author writes a message"
-  expect broken_rule("bo", state => state.messages.put(3, message_by("bo"))) == ""
+  expect broken_rule("bo", state => {
+    state.messages.put(3, message_by("bo"))
+    state.news.insert(("ann", general), ())
+  }) == ""
+
   expect broken_rule("bo", state => state.messages.put(3, message_by("ann"))) == rule
   expect broken_rule("bo", state => state.messages.put(1, message_by("bo"))) == rule
   expect broken_rule("root", state => state.messages.remove(1)) == rule
@@ -110,4 +115,36 @@ test "a badge is listed until it's zero" {
   rule = "a badge is listed until it's zero"
   expect broken_rule("bo", state => state.news.remove(("bo", general))) == ""
   expect broken_rule("root", state => state.news.remove(("root", general))) == rule
+}
+
+test "a read mark never moves back" {
+  rule = "a read mark never moves back"
+  expect broken_rule("ann", state => state.read_marks.put(("ann", general), 2)) == ""
+  expect broken_rule("ann", state => state.read_marks.put(("ann", general), 0)) == rule
+  expect broken_rule("ann", state => state.read_marks.remove(("ann", general))) == rule
+}
+
+test "a new item to read has its badge listed" {
+  is_noted = each(true, false)
+  rule = if is_noted { "" } else { "a new item to read has its badge listed" }
+  expect broken_rule("bo", state => {
+    state.messages.insert(state.tick(), message_by("bo"))
+    if is_noted { state.news.insert(("ann", general), ()) }
+  }) == rule
+
+  expect broken_rule("ann", state => {
+    state.mentions.insert((1, "cy"), Mention { place: general, tick: state.tick(), via: [] })
+    if is_noted { state.news.insert(("cy", general), ()) }
+  }) == rule
+
+  expect broken_rule("ann", state => {
+    state.follows.insert((general, "cy"), Follow { since: 0, is_chosen: false })
+    if is_noted { state.news.insert(("cy", general), ()) }
+  }) == rule
+}
+
+test "a badge that's zero needn't be listed" {
+  expect broken_rule("ann", state => state.messages.insert(state.tick(), message_by("ann"))) == ""
+  late = Follow { since: 2, is_chosen: false }
+  expect broken_rule("ann", state => state.follows.insert((general, "cy"), late)) == ""
 }
