@@ -2,6 +2,7 @@
 import ./badges
 import ./follows
 import ./markup
+import ./mentions_spec { keeps_other_mentions }
 import ./name { Name }
 import ./reach { Chain, reach }
 import ./state { Mention, Mentions, Message, MessageId, Place, State, Tick }
@@ -36,6 +37,15 @@ pub fn update(edit state: State, id: MessageId, message: Message, tick: Tick) {
     state.mentions.row((id, person))?.via == addressees(old state, message).get(person)
   }
 
+  claim every person: Name {
+    if state.mentions.row((id, person)) is some(mention) {
+      mention.place == message.place
+        and mention.tick == ((old state).mentions.row((id, person))?.tick else tick)
+    }
+  }
+
+  claim keeps_other_mentions(state.mentions, old state.mentions, id)
+
   addressed = addressees(state, message)
   thread = message.place.thread_of(id)
   dropped = remove_others(edit state.mentions, id, addressed)
@@ -58,6 +68,8 @@ fn remove_others(
       == if addressed.has(person) { (old mentions).row((id, person)) } else { none }
   }
 
+  claim keeps_other_mentions(mentions, old mentions, id)
+
   dropped =
     mentions.keys_in(:under(id)).map(key => key.1).filter(person => not addressed.has(person))
   for done, person in dropped {
@@ -65,6 +77,8 @@ fn remove_others(
       mentions.row((id, other))
         == if dropped[..done].has(other) { none } else { (old mentions).row((id, other)) }
     }
+
+    invariant keeps_other_mentions(mentions, old mentions, id)
 
     mentions.remove((id, person))
   }
@@ -84,11 +98,13 @@ fn save(
     was = (old mentions).row((id, person))
     now = mentions.row((id, person))
     if addressed.get(person) is some(via) {
-      now?.via == via and now?.tick == (was?.tick else tick)
+      now?.via == via and now?.place == place and now?.tick == (was?.tick else tick)
     } else {
       now == was
     }
   }
+
+  claim keeps_other_mentions(mentions, old mentions, id)
 
   var added = List<Name>()
   for person, via in addressed {

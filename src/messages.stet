@@ -2,8 +2,11 @@
 import error
 import ./badges
 import ./follows
+import ./markup { names_in }
 import ./mentions
+import ./mentions_spec { keeps_other_mentions, mentions_just }
 import ./name { Name }
+import ./reach { reach }
 import ./state { Message, MessageId, MessageText, Place, State }
 
 // A deleted message leaves a row behind, so those count too.
@@ -16,6 +19,28 @@ pub fn post(
   text: MessageText,
   now: Moment,
 ) -> MessageId {
+  // It's saved as it was written, under the next tick, and mentions whom its names reach.
+  claim if succeeds {
+    result == old state.last_tick + 1
+      and state.last_tick == result
+      and state.messages.row(result) == Message { place, author, text, posted_at: now }
+      and mentions_just(
+        state,
+        result,
+        reach(state.listings, names_in(text)),
+        old state.mentions,
+        result,
+      )
+  }
+
+  claim if succeeds {
+    state.messages.differs_only_at(old state.messages, result)
+      and keeps_other_mentions(state.mentions, old state.mentions, result)
+  }
+
+  // Only the author's quota can refuse it.
+  claim fails == (((old state).people.row(author)?.posts else 0) >= 1_000_000)
+
   count_post(edit state, author)
   id = state.tick()
   message = Message { place, author, text, posted_at: now }
@@ -42,6 +67,29 @@ fn count_post(edit state: State, author: Name) {
 
 // Replaces a message's text. Its names are looked up afresh, in the groups as they are now.
 pub fn rewrite(edit state: State, editor: Name, id: MessageId, text: MessageText, now: Moment) {
+  // Its author can edit it until it's deleted, and nobody else can.
+  claim succeeds
+    == ((old state).messages.row(id) is some(was) and was.author == editor and was.text is not none)
+  claim if fails { identical(state, old state) }
+
+  claim if succeeds {
+    state.last_tick == old state.last_tick + 1
+      and (old state).messages.row(id) is some(was)
+      and state.messages.row(id) == Message { ..was, text, edited_at: now }
+      and mentions_just(
+        state,
+        id,
+        reach(state.listings, names_in(text)),
+        old state.mentions,
+        state.last_tick,
+      )
+  }
+
+  claim if succeeds {
+    state.messages.differs_only_at(old state.messages, id)
+      and keeps_other_mentions(state.mentions, old state.mentions, id)
+  }
+
   original = find_own(state, editor, id)
   if original.text is none {
     fail error.conflict("That message was deleted.", code: "deleted")
@@ -51,6 +99,18 @@ pub fn rewrite(edit state: State, editor: Name, id: MessageId, text: MessageText
 }
 
 pub fn delete(edit state: State, editor: Name, id: MessageId) {
+  // Its author can delete it, and nobody else can. A second time changes nothing.
+  spec was = old state.messages.row(id)
+  claim succeeds == (was?.author == editor)
+  claim if fails or was?.text is none { identical(state, old state) }
+
+  claim if succeeds and was is some(message) and message.text is not none {
+    state.messages.row(id) == Message { ..message, text: none }
+      and state.messages.differs_only_at(old state.messages, id)
+      and keeps_other_mentions(state.mentions, old state.mentions, id)
+      and every person: Name { state.mentions.row((id, person)) is none }
+  }
+
   original = find_own(state, editor, id)
   if original.text is none { return }
   replace_message(edit state, id, Message { ..original, text: none })

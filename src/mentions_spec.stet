@@ -1,0 +1,34 @@
+// What a message's saved mentions have to be, in the terms that claims use. None of this runs.
+import ./name { Name }
+import ./reach { Chain }
+import ./state { MentionKey, Mentions, MessageId, State, Tick }
+
+// Whether a message mentions just the other people in `reached`, with those reasons, in its own
+// place. Anyone whom it mentioned `before` has kept their tick, and the rest have this one.
+pub spec fn mentions_just(
+  state: State,
+  id: MessageId,
+  reached: Map<Name, Chain>,
+  before: Mentions,
+  tick: Tick,
+) -> Bool {
+  message = state.messages.row(id) else return false
+  every person: Name {
+    if reached.get(person) is some(via)
+        and person != message.author
+        and state.people.row(person) is not none {
+      state.mentions.row((id, person)) is some(mention)
+        and mention.via == via
+        and mention.place == message.place
+        and mention.tick == (before.row((id, person))?.tick else tick)
+    } else {
+      state.mentions.row((id, person)) is none
+    }
+  }
+}
+
+// Whether every other message has the mentions that it had, with the same reasons, places and
+// ticks.
+pub spec fn keeps_other_mentions(now: Mentions, before: Mentions, id: MessageId) -> Bool {
+  every key: MentionKey { key.0 == id or identical(now.row(key), before.row(key)) }
+}
