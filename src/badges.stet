@@ -10,6 +10,7 @@ import ./name { Name }
 import ./state {
   Inbox, inbox, inboxes_differ, Mention, MentionKey, Message, MessageId, Place, State, Tick,
 }
+import ./state_spec { is_valid, keeps_news }
 
 pub data Badge { unread: Int, mentions: Int }
 
@@ -137,12 +138,16 @@ proof fn unread_adds_up(state: State, person: Name, places: [Place]) {
 
 // Call this whenever someone gets an item to read, or `all_badges` won't look in that place.
 pub fn note_news(edit state: State, person: Name, place: Place) {
+  claim state.news.row((person, place)) is not none and keeps_news(state.news, old state.news)
+
   if not state.news.has((person, place)) { state.news.insert((person, place), ()) }
 }
 
 // Marks what had happened in this place by `through` as read. A mark never moves back, so a slow
 // device can't undo what another has read.
 pub fn mark_read(edit state: State, person: Name, place: Place, through: Tick) {
+  claim if succeeds and is_countable(state) and is_valid(old state) { is_valid(state) }
+
   if not 0 <= through <= state.last_tick {
     fail error.bad_request("`through` hasn't happened yet, or is negative.")
   }

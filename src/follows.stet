@@ -1,24 +1,37 @@
 // Who follows which channels and threads. Only a follower has unread messages in a place.
 import ./name { Name }
 import ./state { Follow, inbox, Place, State, Tick }
+import ./state_spec { follows_only_from, is_valid }
 
 // Follows a place until they say otherwise. If they already do, what's unread stays unread.
 pub fn choose(edit state: State, person: Name, place: Place) {
+  claim if is_valid(old state) { is_valid(state) }
+
   since = state.follows.get((place, person))?.since else state.last_tick
   state.follows.put((place, person), Follow { since, is_chosen: true })
 }
 
-pub fn stop(edit state: State, person: Name, place: Place) { state.follows.remove((place, person)) }
+pub fn stop(edit state: State, person: Name, place: Place) {
+  claim if is_valid(old state) { is_valid(state) }
+
+  state.follows.remove((place, person))
+}
 
 // Has someone follow a thread because they wrote or were mentioned in it at `tick`. A reply that
 // draws them in is itself unread.
 pub fn draw_in(edit state: State, person: Name, thread: Place, tick: Tick) {
+  claim follows_only_from(state.follows, old state.follows, tick - 1)
+
   if state.follows.has((thread, person)) { return }
   state.follows.insert((thread, person), Follow { since: tick - 1, is_chosen: false })
 }
 
 // Takes someone out of a thread if all that drew them in has been edited away or deleted.
 pub fn release(edit state: State, person: Name, thread: Place) {
+  claim every key: (Place, Name) {
+    state.follows.row(key) is none or state.follows.row(key) == (old state).follows.row(key)
+  }
+
   follow = state.follows.get((thread, person)) else return
   if follow.is_chosen or is_involved(state, person, thread, follow.since) { return }
   stop(edit state, person, thread)

@@ -6,6 +6,7 @@ import ./mentions_spec { keeps_other_mentions }
 import ./name { Name }
 import ./reach { Chain, reach }
 import ./state { Mention, Mentions, Message, MessageId, Place, State, Tick }
+import ./state_spec { follows_only_from, keeps_news }
 
 // Returns the people whom this message addresses, each with the groups that lead to them. Nobody
 // addresses themselves.
@@ -46,12 +47,32 @@ pub fn update(edit state: State, id: MessageId, message: Message, tick: Tick) {
 
   claim keeps_other_mentions(state.mentions, old state.mentions, id)
 
+  // Whoever it newly mentions has news here, and nobody starts to follow from an earlier tick.
+  claim every person: Name {
+    if state.mentions.row((id, person)) is not none
+        and (old state).mentions.row((id, person)) is none {
+      state.news.row((person, message.place)) is not none
+    }
+  }
+
+  claim keeps_news(state.news, old state.news)
+  claim follows_only_from(state.follows, old state.follows, tick - 1)
+
   addressed = addressees(state, message)
   thread = message.place.thread_of(id)
   dropped = remove_others(edit state.mentions, id, addressed)
   added = save(edit state.mentions, id, addressed, message.place, tick)
-  for person in dropped { follows.release(edit state, person, thread) }
-  for person in added {
+  for person in dropped {
+    invariant follows_only_from(state.follows, old state.follows, tick - 1)
+
+    follows.release(edit state, person, thread)
+  }
+
+  for done, person in added {
+    invariant follows_only_from(state.follows, old state.follows, tick - 1)
+    invariant keeps_news(state.news, old state.news)
+    invariant every i in 0..done { state.news.row((added[i], message.place)) is not none }
+
     follows.draw_in(edit state, person, thread, tick)
     badges.note_news(edit state, person, message.place)
   }
@@ -105,6 +126,9 @@ fn save(
   }
 
   claim keeps_other_mentions(mentions, old mentions, id)
+  claim every person: Name {
+    if addressed.has(person) and (old mentions).row((id, person)) is none { result.has(person) }
+  }
 
   var added = List<Name>()
   for person, via in addressed {

@@ -8,6 +8,7 @@ import ./mentions_spec { keeps_other_mentions, mentions_just }
 import ./name { Name }
 import ./reach { reach }
 import ./state { Message, MessageId, MessageText, Place, State }
+import ./state_spec { is_valid, keeps_news }
 
 // A deleted message leaves a row behind, so those count too.
 const max_posts_per_person = 1_000_000
@@ -41,6 +42,8 @@ pub fn post(
   // Only the author's quota can refuse it.
   claim fails == (((old state).people.row(author)?.posts else 0) >= 1_000_000)
 
+  claim if succeeds and is_valid(old state) { is_valid(state) }
+
   count_post(edit state, author)
   id = state.tick()
   message = Message { place, author, text, posted_at: now }
@@ -48,11 +51,27 @@ pub fn post(
   if place.thread() is none { follows.choose(edit state, author, place) }
   follows.draw_in(edit state, author, place.thread_of(id), id)
   mentions.update(edit state, id, message, id)
-  for (_, follower) in state.follows.keys_in(:under(place)) {
-    if follower != author { badges.note_news(edit state, follower, place) }
+  tell_followers(edit state, place, author)
+  id
+}
+
+fn tell_followers(edit state: State, place: Place, author: Name) {
+  claim keeps_news(state.news, old state.news)
+  claim every person: Name {
+    if person != author and state.follows.row((place, person)) is not none {
+      state.news.row((person, place)) is not none
+    }
   }
 
-  id
+  keys = state.follows.keys_in(:under(place))
+  for done, (_, follower) in keys {
+    invariant keeps_news(state.news, old state.news)
+    invariant every i in 0..done {
+      keys[i].1 == author or state.news.row((keys[i].1, place)) is not none
+    }
+
+    if follower != author { badges.note_news(edit state, follower, place) }
+  }
 }
 
 fn count_post(edit state: State, author: Name) {
@@ -90,6 +109,8 @@ pub fn rewrite(edit state: State, editor: Name, id: MessageId, text: MessageText
       and keeps_other_mentions(state.mentions, old state.mentions, id)
   }
 
+  claim if succeeds and is_valid(old state) { is_valid(state) }
+
   original = find_own(state, editor, id)
   if original.text is none {
     fail error.conflict("That message was deleted.", code: "deleted")
@@ -110,6 +131,8 @@ pub fn delete(edit state: State, editor: Name, id: MessageId) {
       and keeps_other_mentions(state.mentions, old state.mentions, id)
       and every person: Name { state.mentions.row((id, person)) is none }
   }
+
+  claim if succeeds and is_valid(old state) { is_valid(state) }
 
   original = find_own(state, editor, id)
   if original.text is none { return }

@@ -3,7 +3,9 @@
 import server/saved_state { Tx }
 import server/store
 import ./badges
+import ./badges_spec { is_countable }
 import ./name { Name }
+import ./state_spec { is_valid }
 
 pub type State {
   pub people: store.Table<Name, Person, store.InMemory, PersonIndexes> = store.Table(),
@@ -12,12 +14,12 @@ pub type State {
   pub channels: store.Table<Name, Channel, store.InMemory, ChannelIndexes> = store.Table(),
   pub messages: store.Table<MessageId, Message, store.InMemory, MessageIndexes> = store.Table(),
   pub mentions: Mentions = store.Table(),
-  pub follows: store.Table<(Place, Name), Follow, store.InMemory, FollowIndexes> = store.Table(),
+  pub follows: Follows = store.Table(),
   // The tick through which a person has read a place.
   pub read_marks: store.Table<(Name, Place), Tick> = store.Table(),
   // The places where a person may have a badge, so that finding those doesn't take a look at every
   // thread that they ever followed. A row may outlast its badge, as when a message is deleted.
-  pub news: store.Table<(Name, Place), ()> = store.Table(),
+  pub news: News = store.Table(),
   pub last_tick: Tick = 0,
 }
 
@@ -145,6 +147,10 @@ pub proof fn inboxes_differ(person: Name, place: Place, other: Name, other_place
   }
 }
 
+pub type News = store.Table<(Name, Place), ()>
+
+pub type Follows = store.Table<(Place, Name), Follow, store.InMemory, FollowIndexes>
+
 // Messages up to the tick `since` came before they followed. `is_chosen` is false if they only
 // follow because they wrote or were mentioned in a thread.
 pub data Follow { since: Tick, is_chosen: Bool }
@@ -271,6 +277,11 @@ pub State is saved_state.Stored {
     })
 
     tx.guard_rule("a badge is listed until it's zero", news_is_kept)
+
+    // This never runs. It's proved of every route, including any that's added later.
+    if not tx.skips_proof {
+      proved require if is_valid(before) and is_countable(after) { is_valid(after) }
+    }
   }
 }
 

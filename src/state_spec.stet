@@ -1,0 +1,45 @@
+// What's true of the saved data between changes. `State.rules` has every route prove that it keeps
+// this true, so the claims about badges may start from it. None of this runs.
+import ./badges_spec { is_news_complete }
+import ./name { Name }
+import ./state { Follows, MentionKey, MessageId, News, Place, State, Tick }
+
+pub spec fn is_valid(state: State) -> Bool {
+  has_no_future_ticks(state) and has_no_stray_mentions(state) and is_news_complete(state)
+}
+
+pub proof fn new_state_is_valid() { claim is_valid(State {}) }
+
+// So whatever happens next comes after every read mark, and after every follow began.
+pub spec fn has_no_future_ticks(state: State) -> Bool {
+  state.last_tick >= 0
+    and (every id: MessageId { state.messages.row(id) is none or id <= state.last_tick })
+    and (every key: (Name, Place) { (state.read_marks.row(key) else 0) <= state.last_tick })
+    and (every key: (Place, Name) { (state.follows.row(key)?.since else 0) <= state.last_tick })
+}
+
+// Each mention is in the place of a message that's still there, and isn't of its author.
+pub spec fn has_no_stray_mentions(state: State) -> Bool {
+  every key: MentionKey {
+    if state.mentions.row(key) is some(mention) {
+      state.messages.row(key.0) is some(message)
+        and message.text is not none
+        and message.place == mention.place
+        and message.author != key.1
+    }
+  }
+}
+
+// Whether everyone who follows a place either did so `before`, from the same tick, or does so from
+// this one.
+pub spec fn follows_only_from(now: Follows, before: Follows, since: Tick) -> Bool {
+  every key: (Place, Name) {
+    if now.row(key) is some(follow) {
+      follow.since == since or follow.since == before.row(key)?.since
+    }
+  }
+}
+
+pub spec fn keeps_news(now: News, before: News) -> Bool {
+  every key: (Name, Place) { before.row(key) is none or now.row(key) is not none }
+}
