@@ -167,6 +167,7 @@ pub State is saved_state.Stored {
   keeps_members = true
 
   // A change that breaks a rule saves nothing. state.tests breaks each of them on purpose.
+  // One that uses `keeps_rule` is also proved of every route.
   fn rules(before: State, after: State, edit tx: Tx) {
     // A new table won't compile until it's listed here. Give it a rule, or write `name: _`.
     State {
@@ -189,7 +190,8 @@ pub State is saved_state.Stored {
       before.people,
       (_, was, now) => was is none or was?.account == now?.account,
     )
-    tx.guard_rule("a person keeps their name", names_stay)
+    kept_names_stay = tx.keeps_rule("a person keeps their name", names_stay)
+    proved require kept_names_stay
 
     names_differ = people.all_changes(before.people, (name, _, _) => not groups.has(name))
       and groups.all_changes(before.groups, (name, _, _) => not people.has(name))
@@ -198,19 +200,22 @@ pub State is saved_state.Stored {
     is_admin = tx.role >= admin_role
     by_admins = groups.all_changes(before.groups, (_, _, _) => is_admin)
       and listings.all_changes(before.listings, (_, _, _) => is_admin)
-    tx.guard_rule("only an administrator changes a group", by_admins)
+    kept_by_admins = tx.keeps_rule("only an administrator changes a group", by_admins)
+    proved require kept_by_admins
 
     by_authors = messages.all_changes(before.messages, (_, was, now) => {
       now?.author == me and (was is none or was?.author == me)
     })
 
-    tx.guard_rule("only its author writes a message", by_authors)
+    kept_by_authors = tx.keeps_rule("only its author writes a message", by_authors)
+    proved require kept_by_authors
 
     stays_put = messages.all_changes(before.messages, (_, was, now) => {
       was is none or (was?.text is not none and was?.place == now?.place)
     })
 
-    tx.guard_rule("a message stays in its place, and stays deleted", stays_put)
+    kept_stays_put = tx.keeps_rule("a message stays in its place, and stays deleted", stays_put)
+    proved require kept_stays_put
 
     mentions_fit = mentions.all_changes(before.mentions, ((id, person), _, now) => {
       message = messages.get(id) else return false
@@ -230,7 +235,8 @@ pub State is saved_state.Stored {
       now is none or messages.get(id)?.text is not none
     })
 
-    tx.guard_rule("a deleted message mentions nobody", none_left and none_added)
+    kept_none_left = tx.keeps_rule("a deleted message mentions nobody", none_left and none_added)
+    proved require kept_none_left
 
     // A mention may draw someone else into a thread, but can't touch what they chose.
     own_choices = follows.all_changes(before.follows, ((_, person), was, now) => {
@@ -240,15 +246,19 @@ pub State is saved_state.Stored {
     tx.guard_rule("people choose for themselves what to follow", own_choices)
 
     own_marks = read_marks.all_changes(before.read_marks, ((person, _), _, _) => person == me)
-    tx.guard_rule("people mark things read for themselves", own_marks)
+    kept_own_marks = tx.keeps_rule("people mark things read for themselves", own_marks)
+    proved require kept_own_marks
 
     marks_in_the_past = last_tick >= before.last_tick
       and read_marks.all_new_values(before.read_marks, mark => mark, mark => mark <= last_tick)
-    tx.guard_rule("nothing is read before it has happened", marks_in_the_past)
+    kept_marks_in_the_past =
+      tx.keeps_rule("nothing is read before it has happened", marks_in_the_past)
+    proved require kept_marks_in_the_past
 
     marks_advance =
       read_marks.all_changes(before.read_marks, (_, was, now) => (now else 0) >= (was else 0))
-    tx.guard_rule("a read mark never moves back", marks_advance)
+    kept_marks_advance = tx.keeps_rule("a read mark never moves back", marks_advance)
+    proved require kept_marks_advance
 
     // With that, only a message, a mention or a follow can give someone an item to read.
     messages_are_noted = messages.all_changes(before.messages, (_, was, now) => {
