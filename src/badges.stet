@@ -146,6 +146,24 @@ pub fn note_news(edit state: State, person: Name, place: Place) {
 // Marks what had happened in this place by `through` as read. A mark never moves back, so a slow
 // device can't undo what another has read.
 pub fn mark_read(edit state: State, person: Name, place: Place, through: Tick) {
+  claim succeeds == (0 <= through <= old state.last_tick)
+
+  // It clears just this person's items in this place, up to that tick.
+  claim every reader: Name, spot: Place, id: MessageId {
+    is_cleared = succeeds and reader == person and spot == place and id <= through
+    is_unread(state, reader, spot, id)
+      == (is_unread(old state, reader, spot, id) and not is_cleared)
+  }
+
+  claim every reader: Name, spot: Place, key: MentionKey {
+    is_cleared = succeeds
+      and reader == person
+      and spot == place
+      and (state.mentions.row(key)?.tick else 0) <= through
+    is_unread_mention(state, reader, spot, key)
+      == (is_unread_mention(old state, reader, spot, key) and not is_cleared)
+  }
+
   claim if succeeds and is_countable(state) and is_valid(old state) { is_valid(state) }
 
   if not 0 <= through <= state.last_tick {

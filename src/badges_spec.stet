@@ -70,3 +70,9 @@ pub spec fn unread_in(state: State, person: Name, places: [Place]) -> SpecMap<Me
 pub spec fn unread_anywhere(state: State, person: Name) -> SpecMap<MessageId, Message> {
   state.messages.contents().filter((id, message) => is_unread(state, person, message.place, id))
 }
+
+pub spec fn has_no_new_unread(state: State, before: State) -> Bool {
+  every person: Name, place: Place, id: MessageId {
+    if is_unread(state, person, place, id) { is_unread(before, person, place, id) }
+  }
+}

@@ -1,6 +1,7 @@
 // Messages, in channels and in the side threads that hang from them.
 import error
 import ./badges
+import ./badges_spec { has_no_new_unread, is_unread, is_unread_mention }
 import ./follows
 import ./markup { names_in }
 import ./mentions
@@ -37,6 +38,17 @@ pub fn post(
   claim if succeeds {
     state.messages.differs_only_at(old state.messages, result)
       and keeps_other_mentions(state.mentions, old state.mentions, result)
+  }
+
+  // Nobody misses it: it's unread for everyone else who now follows this place, and so is each
+  // mention.
+  claim if succeeds and is_valid(old state) {
+    every person: Name {
+      is_follower = state.follows.row((place, person)) is not none
+      is_unread(state, person, place, result) == (is_follower and person != author)
+        and is_unread_mention(state, person, place, (result, person))
+          == (state.mentions.row((result, person)) is not none)
+    }
   }
 
   // Only the author's quota can refuse it.
@@ -109,6 +121,18 @@ pub fn rewrite(edit state: State, editor: Name, id: MessageId, text: MessageText
       and keeps_other_mentions(state.mentions, old state.mentions, id)
   }
 
+  // It alerts those whom it adds and nobody else, and makes no message unread.
+  claim if succeeds and is_valid(old state) and state.messages.row(id) is some(message) {
+    every person: Name {
+      key = (id, person)
+      is_unread_mention(state, person, message.place, key)
+        == (state.mentions.row(key) is not none
+          and ((old state).mentions.row(key) is none
+            or is_unread_mention(old state, person, message.place, key)))
+    }
+  }
+
+  claim if succeeds and is_valid(old state) { has_no_new_unread(state, old state) }
   claim if succeeds and is_valid(old state) { is_valid(state) }
 
   original = find_own(state, editor, id)
@@ -132,6 +156,7 @@ pub fn delete(edit state: State, editor: Name, id: MessageId) {
       and every person: Name { state.mentions.row((id, person)) is none }
   }
 
+  claim if succeeds and is_valid(old state) { has_no_new_unread(state, old state) }
   claim if succeeds and is_valid(old state) { is_valid(state) }
 
   original = find_own(state, editor, id)
