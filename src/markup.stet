@@ -6,7 +6,9 @@
 // - A mention is `@name` anywhere else, unless it's escaped or part of a longer word or a link.
 import unicode
 import ./markup_spec {
-  begins_line, closing, code_end, is_code, is_quoted, is_sign_in_prose, run_end,
+  begins_line, closing, code_end, is_code, is_quoted, is_sign_in_prose, run_end, may_mention,
+  must_mention, may_spell, must_spell, may_begin_word, must_begin_word, is_alphanumeric,
+  joiners_end, is_blank, is_link_sign, underscores_start, last_but_underscores, is_attaching,
 }
 import ./name { Name }
 
@@ -25,6 +27,19 @@ pub fn names_in(text: Str) -> List<Name> {
   // No such name is missed.
   claim every at in 0..text.size {
     if is_sign_in_prose(text.bytes, at) and name_at(text, at) is some(name) { result.has(name) }
+  }
+
+  // Those two take `name_at`'s word for what an `@` stands for, and these two don't.
+  claim every name in result {
+    any at in 0..text.size {
+      is_sign_in_prose(text.bytes, at) and may_mention(text.bytes, at, name.bytes)
+    }
+  }
+
+  claim every at: Int, name: Name {
+    if is_sign_in_prose(text.bytes, at) and must_mention(text.bytes, at, name.bytes) {
+      result.has(name)
+    }
   }
 
   signs = signs_in_prose(text.bytes)
@@ -119,28 +134,136 @@ fn skip_backticks(text: [u8], start: Int) -> Int {
   at
 }
 
-// Returns the name that the `@` at this position mentions, if any. The whole word has to be a name,
-// so that `@josé` doesn't reach "jos".
+// Returns the name that the `@` at this position mentions, if any.
 fn name_at(text: Str, sign: Int) -> Name? {
-  (word, _) = unicode.split_prefix_where(text[sign + 1..], c => is_in_word(c) or c is '-' | '_')
-  (trimmed, _) = unicode.split_suffix_where(word, c => c is '-' | '_')
-  name = try Name.of(trimmed.lower_ascii())
+  claim if result is some(name) { may_mention(text.bytes, sign, name.bytes) }
+  claim every name: Name {
+    if must_mention(text.bytes, sign, name.bytes) { result == name }
+  }
+
+  name = try name_from(text, sign + 1)
 
   // This comes last because it may look a long way back, and a text can be nothing but `@`.
   if may_precede_mention(text[..sign]) { name } else { none }
 }
 
+// The whole word has to be a name, so that `@josé` doesn't reach "jos".
+fn name_from(text: Str, start: Int) -> Name? {
+  claim if result is some(name) { may_spell(text.bytes, start, name.bytes) }
+  claim every name: Name {
+    if must_spell(text.bytes, start, name.bytes) { result == name }
+  }
+
+  word = first_word(text[start..])
+  spec end = start + word.size
+  prove 0 <= start and end <= text.size and word.bytes == text.bytes[start..end]
+  prove every byte in word.bytes { byte >= 128 or is_alphanumeric(byte) or byte is '-' | '_' }
+  prove end == text.size or not (is_alphanumeric(text[end]) or text[end] is '-' | '_')
+  (trimmed, _) = unicode.split_suffix_where(word, c => c is '-' | '_')
+  spec stop = start + trimmed.size
+  prove trimmed.size <= word.size and trimmed.bytes == text.bytes[start..stop]
+  prove every i in stop..end { text[i] is '-' | '_' }
+  prove trimmed.size == 0 or text[stop - 1] is not '-' | '_'
+  prove joiners_end(text.bytes, stop) == end
+  lower = trimmed.lower_ascii()
+  prove lower.size == trimmed.size
+    and every i in 0..lower.size { lower[i] == text[start + i].lower_ascii() }
+  prove every name: Name {
+    if must_spell(text.bytes, start, name.bytes) { lower == name }
+  } by {
+    spec after = joiners_end(text.bytes, start + name.size)
+    prove every i in start..start + name.size {
+      is_alphanumeric(text[i]) or text[i] is '-' | '_'
+    } by {
+      prove text[start + (i - start)].lower_ascii() == name[i - start]
+    }
+
+    prove is_alphanumeric(text[start + name.size - 1])
+    prove end == after
+    prove stop == start + name.size
+  }
+
+  Name.of(lower)
+}
+
+fn first_word(text: Str) -> Str {
+  claim result.size <= text.size and result.bytes == text.bytes[..result.size]
+  claim every byte in result.bytes {
+    byte >= 128 or byte is 'a'..='z' | 'A'..='Z' | '0'..='9' | '-' | '_'
+  }
+
+  claim result.size == text.size
+    or text[result.size] is not 'a'..='z' | 'A'..='Z' | '0'..='9' | '-' | '_'
+
+  unicode.split_prefix_where(text, c => is_in_word(c) or c is '-' | '_').0
+}
+
 fn may_precede_mention(before: Str) -> Bool {
-  (_, token) = unicode.split_suffix_where(before, c => not c.is_space())
-  if token.contains("://") { return false }
+  claim if result { may_begin_word(before.bytes) }
+  claim if must_begin_word(before.bytes) { result }
+
+  token = last_token(before)
+  spec start = before.size - token.size
+  prove start >= 0 and token.bytes == before.bytes[start..]
+  prove every i in start..before.size { not is_blank(before[i]) }
+  prove start == 0 or is_blank(before[start - 1]) or before[start - 1] >= 128
+  if token.contains("://") {
+    prove any at in start..before.size { is_link_sign(before.bytes, at) }
+    return false
+  }
+
+  prove every at in start..before.size { not is_link_sign(before.bytes, at) } by {
+    prove not appears_at(token.bytes, "://".bytes, at - start)
+  }
 
   // An underscore may be emphasis, as in `_@ann_`, or part of an address, as in `jo_@example.com`,
   // and a mark may be on a letter or an emoji. So it's what comes before those that counts.
   (rest, _) = unicode.split_suffix_where(token, c => c == '_' or is_mark(c))
-  (_, attached) = unicode.split_suffix_where(rest, c => is_in_word(c) or c is '\\' | '@')
-  attached.is_empty()
+  spec end = start + rest.size
+  spec underscores = underscores_start(before.bytes, before.size)
+  prove end <= before.size and rest.bytes == before.bytes[start..end]
+  prove every i in end..before.size { before[i] == '_' or before[i] >= 128 }
+  prove end == 0 or before[end - 1] != '_'
+  prove if last_but_underscores(before.bytes) < 128 { end == underscores }
+  not ends_attached(rest)
 }
 
-fn is_in_word(c: Char) -> Bool { unicode.is_letter(c) or unicode.is_digit(c) or is_mark(c) }
+// Returns what follows the last space of any kind.
+fn last_token(text: Str) -> Str {
+  claim result.size <= text.size and result.bytes == text.bytes[text.size - result.size..]
+  claim every byte in result.bytes { byte is not ' ' | '\t'..='\r' }
+  claim result.size == text.size
+    or text[text.size - result.size - 1] is ' ' | '\t'..='\r' | 128..=255
 
-fn is_mark(c: Char) -> Bool { unicode.category(c) is :nonspacing_mark | :spacing_mark }
+  var rest = text
+  loop {
+    invariant rest.size <= text.size and rest.bytes == text.bytes[..rest.size]
+    invariant every i in rest.size..text.size { text[i] is not ' ' | '\t'..='\r' }
+
+    start = rest.size
+    last = rest.next_back() else return text
+    if last.is_space() { return text[start..] }
+  }
+}
+
+// Whether an `@` after this text would be escaped, or part of a word.
+fn ends_attached(text: Str) -> Bool {
+  claim if text.size == 0 { not result }
+  claim if text.size > 0 and text[text.size - 1] < 128 {
+    result == is_attaching(text[text.size - 1])
+  }
+
+  text.chars.next_back() is some(last) and (is_in_word(last) or last is '\\' | '@')
+}
+
+fn is_in_word(c: Char) -> Bool {
+  claim if Int(c) < 128 { result == (c is 'a'..='z' | 'A'..='Z' | '0'..='9') }
+
+  unicode.is_letter(c) or unicode.is_digit(c) or is_mark(c)
+}
+
+fn is_mark(c: Char) -> Bool {
+  claim if Int(c) < 128 { not result }
+
+  unicode.category(c) is :nonspacing_mark | :spacing_mark
+}

@@ -48,3 +48,24 @@ test "no text panics, and quoting or fencing it silences it" (text: Text) {
   fence = "`".repeat(text.size + 1)
   expect found("{fence} {text}\n@ann {fence} @bo") == "bo"
 }
+
+// The claims leave open which characters beyond ASCII belong to a word.
+test "a letter, a digit or a mark in any script joins a name, and nothing else does" (c: Char) {
+  if Int(c) < 128 { return }
+  category = unicode.category(c).name
+  is_a_mark = category is "nonspacing_mark" | "spacing_mark"
+  is_letter_or_digit = category.ends_with("_letter") or category == "decimal_number"
+  expect found("@ann{c} @bo") == if is_letter_or_digit or is_a_mark { "bo" } else { "ann bo" }
+  expect found("{c}@ann @bo") == if is_letter_or_digit { "bo" } else { "ann bo" }
+  expect found("a{c}@ann @bo") == if is_letter_or_digit or is_a_mark { "bo" } else { "ann bo" }
+  expect found("https://a/{c}/@ann") == if c.is_space() { "ann" } else { "" }
+}
+
+// Other scripts.
+test found {
+  "日本@ann ٣@bo"                 => ""
+  "@ann日本 @bo٣ @cy-é"           => ""
+  "「@ann」、@bo。"               => "ann bo"
+  "https://a.example\u{3000}@ann" => "ann"
+  "@\u{212a}im"                   => ""
+}

@@ -1,5 +1,87 @@
-// What a quotation and a code span are, in the terms that markup.stet's claims use. None of this
-// runs, and it shares no code with the parser.
+// What a mention, a quotation and a code span are, in the terms that markup.stet's claims use. None
+// of this runs, and it shares no code with the parser.
+//
+// It doesn't know which characters beyond ASCII are letters. So it gives a mention two bounds,
+// which only differ if such a character touches the mention, or is in a link just before it.
+
+// What has to be true for the `@` at this position to mention `name`.
+pub spec fn may_mention(text: [u8], at: Int, name: [u8]) -> Bool {
+  may_spell(text, at + 1, name) and may_begin_word(text[..clamp_to(text, at)])
+}
+
+// What's enough for it to.
+pub spec fn must_mention(text: [u8], at: Int, name: [u8]) -> Bool {
+  must_spell(text, at + 1, name) and must_begin_word(text[..clamp_to(text, at)])
+}
+
+pub proof fn bounds_agree_on_ascii(text: [u8], at: Int, name: [u8]) {
+  require every byte in text { byte < 128 }
+  claim may_mention(text, at, name) == must_mention(text, at, name)
+}
+
+spec fn clamp_to(text: [u8], at: Int) -> Int { min(max(at, 0), text.size) }
+
+// The name is written here, in either case, and no letter or digit follows it, even after some `-`
+// or `_`.
+pub spec fn may_spell(text: [u8], start: Int, name: [u8]) -> Bool {
+  0 <= start <= text.size - name.size
+    and (every i in 0..name.size { text[start + i].lower_ascii() == name[i] })
+    and not is_alphanumeric(text.get(joiners_end(text, start + name.size)) else ' ')
+}
+
+pub spec fn must_spell(text: [u8], start: Int, name: [u8]) -> Bool {
+  may_spell(text, start, name) and (text.get(joiners_end(text, start + name.size)) else ' ') < 128
+}
+
+// An `@` that comes after this text isn't escaped, or part of an address or a link.
+pub spec fn may_begin_word(before: [u8]) -> Bool {
+  not is_attaching(last_but_underscores(before)) and every at in 0..before.size {
+    if is_link_sign(before, at) {
+      any i in at..before.size { is_blank(before[i]) or before[i] >= 128 }
+    }
+  }
+}
+
+pub spec fn must_begin_word(before: [u8]) -> Bool {
+  not is_attaching(last_but_underscores(before))
+    and last_but_underscores(before) < 128
+    and every at in 0..before.size {
+      if is_link_sign(before, at) {
+        any i in at..before.size { is_blank(before[i]) }
+      }
+    }
+}
+
+pub spec fn is_link_sign(text: [u8], at: Int) -> Bool {
+  text.get(at) == ':' and text.get(at + 1) == '/' and text.get(at + 2) == '/'
+}
+
+pub spec fn is_alphanumeric(byte: u8) -> Bool { byte is 'a'..='z' | 'A'..='Z' | '0'..='9' }
+pub spec fn is_attaching(byte: u8) -> Bool { is_alphanumeric(byte) or byte is '\\' | '@' }
+pub spec fn is_blank(byte: u8) -> Bool { byte is ' ' | '\t'..='\r' }
+
+// The start of the text counts as a space.
+pub spec fn last_but_underscores(text: [u8]) -> u8 {
+  text.get(underscores_start(text, text.size) - 1) else ' '
+}
+
+// Where the underscores that end at `end` start.
+pub spec fn underscores_start(text: [u8], end: Int) -> Int {
+  claim result <= end and text.get(result - 1) != '_'
+  claim every i in result..end { text.get(i) == '_' }
+  decreases max(end, 0)
+
+  if text.get(end - 1) == '_' { underscores_start(text, end - 1) } else { end }
+}
+
+// Where the `-` and `_` at `start` end.
+pub spec fn joiners_end(text: [u8], start: Int) -> Int {
+  claim result >= start and text.get(result) is not some('-' | '_')
+  claim every i in start..result { text.get(i) is some('-' | '_') }
+  decreases max(text.size - start, 0)
+
+  if text.get(start) is some('-' | '_') { joiners_end(text, start + 1) } else { start }
+}
 
 pub spec fn is_sign_in_prose(text: [u8], at: Int) -> Bool {
   text.get(at) == '@' and not is_quoted(text, at) and not is_code(text, 0, at)
