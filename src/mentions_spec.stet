@@ -32,3 +32,9 @@ pub spec fn mentions_just(
 pub spec fn keeps_other_mentions(now: Mentions, before: Mentions, id: MessageId) -> Bool {
   every key: MentionKey { key.0 == id or identical(now.row(key), before.row(key)) }
 }
+
+pub spec fn is_untouched(state: State, before: State, id: MessageId) -> Bool {
+  identical(state.messages.row(id), before.messages.row(id)) and every person: Name {
+    identical(state.mentions.row((id, person)), before.mentions.row((id, person)))
+  }
+}

@@ -4,7 +4,10 @@ import server/saved_state { Tx }
 import server/store
 import ./badges
 import ./badges_spec { is_countable }
+import ./markup { names_in }
+import ./mentions_spec { is_untouched, mentions_just }
 import ./name { Name }
+import ./reach { reach }
 import ./state_spec { is_valid }
 
 pub type State {
@@ -288,9 +291,25 @@ pub State is saved_state.Stored {
 
     tx.guard_rule("a badge is listed until it's zero", news_is_kept)
 
-    // This never runs. It's proved of every route, including any that's added later.
+    // These never run. They're proved of every route, including any that's added later.
     if not tx.skips_proof {
       proved require if is_valid(before) and is_countable(after) { is_valid(after) }
+
+      // A change leaves each message and its mentions alone, or else makes them match.
+      proved require every id: MessageId {
+        is_untouched(after, before, id)
+          or if after.messages.row(id)?.text is some(text) {
+            mentions_just(
+              after,
+              id,
+              reach(after.listings, names_in(text)),
+              before.mentions,
+              last_tick,
+            )
+          } else {
+            every person: Name { mentions.row((id, person)) is none }
+          }
+      }
     }
   }
 }
