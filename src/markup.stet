@@ -49,6 +49,12 @@ pub fn names_in(text: Str) -> List<Name> {
       if name_at(text, sign) is some(name) { names.has(name) }
     }
 
+    invariant every sign in signs[..done] {
+      every name: Name {
+        if must_mention(text.bytes, sign, name.bytes) { names.has(name) }
+      }
+    }
+
     if name_at(text, at) is some(name) { names.add(name) }
   }
 

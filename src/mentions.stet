@@ -91,8 +91,17 @@ fn remove_others(
 
   claim keeps_other_mentions(mentions, old mentions, id)
 
-  dropped =
-    mentions.keys_in(:under(id)).map(key => key.1).filter(person => not addressed.has(person))
+  keys = mentions.keys_in(:under(id))
+  prove every person: Name {
+    if mentions.row((id, person)) is not none { keys.has((id, person)) }
+  }
+
+  dropped = keys.map(key => key.1).filter(person => not addressed.has(person))
+  prove every person in dropped { not addressed.has(person) }
+  prove every person: Name {
+    if mentions.row((id, person)) is not none and not addressed.has(person) { dropped.has(person) }
+  }
+
   for done, person in dropped {
     invariant every other: Name {
       mentions.row((id, other))
