@@ -3,8 +3,8 @@
 import error
 import server/store
 import ./badges_spec {
-  all_unread, all_unread_mentions, has_items, is_news_complete, unread_in, unread_anywhere,
-  is_countable, is_unread, is_unread_mention, mark,
+  all_unread, all_unread_mentions, has_items, is_countable, is_news_complete, is_unread,
+  is_unread_mention, mark, unread_anywhere, unread_in,
 }
 import ./name { Name }
 import ./state {
@@ -32,12 +32,6 @@ pub fn badge(state: State, person: Name, place: Place) -> Badge {
 fn has_news(state: State, person: Name, place: Place, unread: Int) -> Bool {
   claim if unread == all_unread(state, person, place).size() {
     result == has_items(state, person, place)
-  }
-
-  spec messages = all_unread(state, person, place)
-  prove if messages.keys().first() is some(id) { is_unread(state, person, place, id) }
-  prove every id: MessageId {
-    if is_unread(state, person, place, id) { messages.has(id) }
   }
 
   if unread > 0 { return true }
@@ -105,9 +99,6 @@ fn places_with_news(state: State, person: Name) -> List<Place> {
 
   keys = state.news.keys_in(:under(person))
   prove every key in keys { key.0 == person }
-  prove every place: Place {
-    if state.news.row((person, place)) is not none { keys.has((person, place)) }
-  }
 
   keys.map(key => key.1)
 }
@@ -120,18 +111,10 @@ proof fn unread_adds_up(state: State, person: Name, places: [Place]) {
   if places.last() is some(last) {
     spec rest = places[..places.size - 1]
     unread_adds_up(state, person, rest)
-    prove not rest.has(last)
-    prove every place: Place { places.has(place) == (rest.has(place) or place == last) }
     sizes_add(
       unread_in(state, person, places),
       unread_in(state, person, rest),
       all_unread(state, person, last),
-    )
-  } else {
-    sizes_add(
-      SpecMap<MessageId, Message>(),
-      SpecMap<MessageId, Message>(),
-      unread_in(state, person, places),
     )
   }
 }

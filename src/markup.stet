@@ -6,9 +6,9 @@
 // - A mention is `@name` anywhere else, unless it's escaped or part of a longer word or a link.
 import unicode
 import ./markup_spec {
-  begins_line, closing, code_end, is_code, is_quoted, is_sign_in_prose, run_end, may_mention,
-  must_mention, may_spell, must_spell, may_begin_word, must_begin_word, is_alphanumeric,
-  joiners_end, is_blank, is_link_sign, underscores_start, last_but_underscores, is_attaching,
+  begins_line, closing, code_end, is_alphanumeric, is_attaching, is_code, is_link_sign, is_quoted,
+  is_sign_in_prose, may_begin_word, may_mention, may_spell, must_begin_word, must_mention,
+  must_spell, run_end,
 }
 import ./name { Name }
 
@@ -162,32 +162,14 @@ fn name_from(text: Str, start: Int) -> Name? {
 
   word = first_word(text[start..])
   spec end = start + word.size
-  prove 0 <= start and end <= text.size and word.bytes == text.bytes[start..end]
-  prove every byte in word.bytes { byte >= 128 or is_alphanumeric(byte) or byte is '-' | '_' }
   prove end == text.size or not (is_alphanumeric(text[end]) or text[end] is '-' | '_')
   (trimmed, _) = unicode.split_suffix_where(word, c => c is '-' | '_')
   spec stop = start + trimmed.size
   prove trimmed.size <= word.size and trimmed.bytes == text.bytes[start..stop]
   prove every i in stop..end { text[i] is '-' | '_' }
-  prove trimmed.size == 0 or text[stop - 1] is not '-' | '_'
-  prove joiners_end(text.bytes, stop) == end
   lower = trimmed.lower_ascii()
   prove lower.size == trimmed.size
     and every i in 0..lower.size { lower[i] == text[start + i].lower_ascii() }
-  prove every name: Name {
-    if must_spell(text.bytes, start, name.bytes) { lower == name }
-  } by {
-    spec after = joiners_end(text.bytes, start + name.size)
-    prove every i in start..start + name.size {
-      is_alphanumeric(text[i]) or text[i] is '-' | '_'
-    } by {
-      prove text[start + (i - start)].lower_ascii() == name[i - start]
-    }
-
-    prove is_alphanumeric(text[start + name.size - 1])
-    prove end == after
-    prove stop == start + name.size
-  }
 
   Name.of(lower)
 }
@@ -210,13 +192,7 @@ fn may_precede_mention(before: Str) -> Bool {
 
   token = last_token(before)
   spec start = before.size - token.size
-  prove start >= 0 and token.bytes == before.bytes[start..]
-  prove every i in start..before.size { not is_blank(before[i]) }
-  prove start == 0 or is_blank(before[start - 1]) or before[start - 1] >= 128
-  if token.contains("://") {
-    prove any at in start..before.size { is_link_sign(before.bytes, at) }
-    return false
-  }
+  if token.contains("://") { return false }
 
   prove every at in start..before.size { not is_link_sign(before.bytes, at) } by {
     prove not appears_at(token.bytes, "://".bytes, at - start)
@@ -226,11 +202,8 @@ fn may_precede_mention(before: Str) -> Bool {
   // and a mark may be on a letter or an emoji. So it's what comes before those that counts.
   (rest, _) = unicode.split_suffix_where(token, c => c == '_' or is_mark(c))
   spec end = start + rest.size
-  spec underscores = underscores_start(before.bytes, before.size)
   prove end <= before.size and rest.bytes == before.bytes[start..end]
   prove every i in end..before.size { before[i] == '_' or before[i] >= 128 }
-  prove end == 0 or before[end - 1] != '_'
-  prove if last_but_underscores(before.bytes) < 128 { end == underscores }
   not ends_attached(rest)
 }
 

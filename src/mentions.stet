@@ -97,7 +97,6 @@ fn remove_others(
   }
 
   dropped = keys.map(key => key.1).filter(person => not addressed.has(person))
-  prove every person in dropped { not addressed.has(person) }
   prove every person: Name {
     if mentions.row((id, person)) is not none and not addressed.has(person) { dropped.has(person) }
   }
@@ -107,8 +106,6 @@ fn remove_others(
       mentions.row((id, other))
         == if dropped[..done].has(other) { none } else { (old mentions).row((id, other)) }
     }
-
-    invariant keeps_other_mentions(mentions, old mentions, id)
 
     mentions.remove((id, person))
   }
