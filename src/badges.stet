@@ -1,5 +1,7 @@
 // What each person hasn't read. No count is stored, so none can drift: a badge counts a range of
 // an index, and the list behind it walks that range.
+part proofs/badges
+
 import error
 import server/store
 import ./badges_spec {
@@ -18,6 +20,8 @@ pub fn Badge.is_zero(self) -> Bool { @unread == 0 and @mentions == 0 }
 
 pub fn badge(state: State, person: Name, place: Place) -> Badge {
   claim if is_countable(state) { result.unread == all_unread(state, person, place).size() }
+
+  // `first_unread_mentions` proves that this is the right range. Counting it is left to the store.
   claim result.mentions == unread_mentions(state, person, place).count()
   tested claim result.mentions == all_unread_mentions(state, person, place).size()
 
@@ -99,24 +103,7 @@ fn places_with_news(state: State, person: Name) -> List<Place> {
 
   keys = state.news.keys_in(:under(person))
   prove every key in keys { key.0 == person }
-
   keys.map(key => key.1)
-}
-
-proof fn unread_adds_up(state: State, person: Name, places: [Place]) {
-  require places.all_distinct(place => place)
-  claim places.sum(place => all_unread(state, person, place).size())
-    == unread_in(state, person, places).size()
-
-  if places.last() is some(last) {
-    spec rest = places[..places.size - 1]
-    unread_adds_up(state, person, rest)
-    sizes_add(
-      unread_in(state, person, places),
-      unread_in(state, person, rest),
-      all_unread(state, person, last),
-    )
-  }
 }
 
 // Call this whenever someone gets an item to read, or `all_badges` won't look in that place.
@@ -241,7 +228,7 @@ pub fn unread_mentions(state: State, person: Name, place: Place) -> MentionRows 
 
 // The first keys of the range that's counted and listed. The store tells a proof which keys such a
 // range has, but not what its `count` or a `page` of it is.
-pub fn first_unread_mentions(
+fn first_unread_mentions(
   state: State,
   person: Name,
   place: Place,
@@ -273,18 +260,4 @@ pub fn is_mention_read(state: State, person: Name, mention: Mention) -> Bool {
   claim result == (mention.tick <= mark(state, person, mention.place))
 
   mention.tick <= read_through(state, person, mention.place)
-}
-
-// If each key of `whole` is in just one of the two parts, their sizes add up to its own.
-proof fn sizes_add<K: Key, V>(whole: SpecMap<K, V>, left: SpecMap<K, V>, right: SpecMap<K, V>) {
-  require every key: K {
-    Int(whole.has(key)) == Int(left.has(key)) + Int(right.has(key))
-  }
-
-  claim whole.size() == left.size() + right.size()
-  decreases whole.size()
-
-  if whole.keys().first() is some(key) {
-    sizes_add(whole.without(key), left.without(key), right.without(key))
-  }
 }
