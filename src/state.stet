@@ -276,8 +276,8 @@ pub State is saved_state.Stored {
       after.is_listed_or_zero(person, mention.place)
     })
 
-    follows_are_noted = follows.all_changes(before.follows, ((place, person), _, _) => {
-      after.is_listed_or_zero(person, place)
+    follows_are_noted = follows.all_changes(before.follows, ((place, person), _, now) => {
+      now is none or after.is_listed_or_zero(person, place)
     })
 
     tx.guard_rule(
