@@ -89,27 +89,68 @@ a write to make it safe to retry.
 
 ## What's proved, and what's tested
 
-Proved, taking the store's tables and indexes to work as documented:
+The proofs take the store's tables and indexes to work as documented, and are about calls that
+don't panic. They stop short of HTTP: that a route passes on the right person, place and text, and
+sends the answer as the right JSON, is only tested.
 
-- Every name that's found in a text comes from an `@` outside its quotations and code spans, and no
-  such `@` is passed over. Which name an `@` stands for, if any, is only tested.
+### Names in a text
+Proved: each name that's found is spelled out after an `@` that's outside quotations and code spans,
+isn't escaped and isn't part of an address or a link, and no such name is missed. That settles every
+ASCII text. Where another character touches a mention, or is in a link before it, whether it counts
+as a letter or a space is only tested.
+
+### Mentions
+Proved:
+
 - Those names reach everyone in their groups, at any depth, and nobody else. Each reason is a real
-  chain of groups from a name in the text to the person. That it's the shortest is only tested.
-- Working out a message's mentions saves exactly the people it reaches, apart from its author, with
-  those reasons. That each post, edit and deletion does this is only tested.
-- A place's `unread` is the number of other people's undeleted messages that came after you followed
-  it and after your read mark, and its list has nothing else. That the list misses none is only
-  tested.
+  chain of groups from a name in the text to the person. That it's the shortest, and how a tie is
+  settled, are only tested.
+- After a post or an edit, the message mentions exactly the people whom its text reaches, apart from
+  its author, with those reasons and in its own place. After a deletion it mentions nobody. No other
+  message or mention changes. No route can change a message or its mentions and leave them at odds.
+- A new message is unread for everyone else who follows its place, and so is each of its mentions.
+  An edit alerts just those whom it adds, and neither it nor a deletion makes a message unread.
+- Only the quota can refuse a valid post. An author can always delete their message, and edit it
+  until then.
 
 A mention is stored under its message and its person, so there can't be two.
 
-Checked on every change, which is refused otherwise: only its author changes a message, only an
-administrator changes a group, a deleted message mentions nobody, and nothing is marked read by
-someone else or ahead of time.
+### Badges
+Proved:
 
-Only tested: the `mentions` count, which places `/badges` lists, and who follows what. Random
-histories of posts, edits, deletions, group changes and reading are compared with a plain model
-after every step. Simulations cover overlapping requests, crashes, disk faults and retries.
+- A place's `unread` is the number of other people's undeleted messages that came after you followed
+  it and after your read mark. Its list has nothing else, and is paged from rows that miss none.
+- Its `mentions` counts a range of an index that has all of your unread mentions there, and nothing
+  else.
+- `/badges` has each place where you have something to read, once, and no others. Its `unread` is
+  the number of your unread messages anywhere, and its `mentions` is the sum of its places'.
+- Reading clears just your own items in that place, up to the tick that you gave.
+
+The store doesn't tell a proof how it counts that range, or which rows go on which page. So it's
+only tested that `mentions` is the size of its range, that the list of them has just that range, and
+that a list's pages have every item once and in order.
+
+What's proved of `/badges`, and of what a post, an edit or a deletion makes unread, relies on the
+saved data being in order (`is_valid` in src/state_spec.stet). That's proved of a new server, and
+after every change. Data that's already saved isn't checked as the server starts. The claims about
+badges also suppose fewer than 2^50 messages, which the quotas ensure.
+
+### Rules on every change
+A change that breaks one of these is refused.
+
+- Proved of every route as well: only its author changes a message, only an administrator changes a
+  group, a person keeps their name, a message stays in its place and stays deleted, a deleted
+  message mentions nobody, and a read mark isn't set by someone else, ahead of time or backwards.
+- Checked at run time: no name is both a person's and a group's, a mention comes from its message's
+  author and is for someone else, nobody changes what another chose to follow, and a badge that a
+  change leaves above zero is listed.
+
+### Only tested
+Who follows what, that groups have no cycles, the other limits, signing in, and that nobody else can
+tell what you've read. Random histories of posts, edits, deletions, group changes, reading and
+refused requests are compared with a plain model, reasons included. That's done on the data after
+every step, and through the routes, with one to three items to a page. Simulations cover overlapping
+requests, crashes, disk faults and retries.
 
 `slow/largest.py tmp/main` tries the largest team. On four cores, a message that mentions 5,000
-people through 32 groups takes about 0.1 s, and a badge of 200,000 unread mentions about 1 ms.
+people through 32 groups takes about 0.15 s, and a badge of 200,000 unread mentions about 1 ms.
