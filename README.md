@@ -110,8 +110,8 @@ Proved:
   message or mention changes. No route can change a message or its mentions and leave them at odds.
 - A new message is unread for everyone else who follows its place, and so is each of its mentions.
   An edit alerts just those whom it adds, and neither it nor a deletion makes a message unread.
-- Only the quota can refuse a valid post. An author can always delete their message, and edit it
-  until then.
+- The code that posts refuses only someone over their quota, and lets an author delete their message,
+  and edit it until then. That the store then accepts the change is only tested.
 
 A mention is stored under its message and its person, so there can't be two.
 
