@@ -42,6 +42,10 @@ test found {
   "```\n> a``` @ann\n@bo"    => "bo"
 }
 
+test "a stray backtick doesn't open up the block of code below it" {
+  expect found("it`s broken:\n```\necho `date` @ann\n```\n@bo look") == "bo"
+}
+
 test "no text panics, and quoting or fencing it silences it" (text: Text) {
   _ = names_in(text)
   expect found(">" + text.replace("\n", "\n>").replace("\r", "\r>")) == ""
