@@ -46,6 +46,29 @@ test "a stray backtick doesn't open up the block of code below it" {
   expect found("it`s broken:\n```\necho `date` @ann\n```\n@bo look") == "bo"
 }
 
+// No run of these makes a fence.
+table Scrap | written: Str {
+  backtick  | "` "
+  backticks | "`` "
+  word      | "a "
+  mention   | "@ann "
+  quote     | "> "
+  line_end  | "\n"
+}
+
+fn text_of(scraps: [Scrap]) -> Text { scraps.map(scrap => scrap.written).join("") }
+
+test "a fenced block adds no names, and changes none around it" (
+  above: [Scrap],
+  code: [Scrap],
+  below: [Scrap],
+) {
+  fence = each("```", " \t````")
+  (top, bottom) = (text_of(above).replace("ann", "bo"), text_of(below).replace("ann", "cy"))
+  expect names_in("{top}\n{fence}\n{text_of(code)}\n{fence}\n{bottom}")
+    == names_in(top) + names_in(bottom)
+}
+
 test "no text panics, and quoting or fencing it silences it" (text: Text) {
   _ = names_in(text)
   expect found(">" + text.replace("\n", "\n>").replace("\r", "\r>")) == ""
