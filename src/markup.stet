@@ -3,6 +3,7 @@
 // - A quotation is a line that begins with `>`, after any spaces or tabs.
 // - A code span runs from some backticks to the next run of just as many, even on a later line.
 //   If nothing closes them, one or two backticks are plain text, and more run to the end.
+//   One or two don't reach past a fence that begins a line.
 // - A mention is `@name` anywhere else, unless it's escaped or part of a longer word or a link.
 import unicode
 import ./markup_spec {
@@ -118,12 +119,15 @@ fn skip_code(text: [u8], start: Int) -> Int {
 
   opened = skip_backticks(text, start)
   size = opened - start
-  var at = opened
+  var at = opened, is_line_blank = false
   while at < text.size {
     invariant opened <= at <= text.size and closing(text, opened, size) == closing(text, at, size)
+    invariant is_line_blank == begins_line(text, at)
 
     end = skip_backticks(text, at)
     if end - at == size { return end }
+    if is_line_blank and size < fence_size <= end - at { return opened }
+    is_line_blank = text[at] is '\n' | '\r' or (is_line_blank and text[at] is ' ' | '\t')
     at = max(end, at + 1)
   }
 

@@ -34,6 +34,8 @@ test found {
   "`a`@ann`b`"               => "ann"
   "``a ` @ann`` @bo"         => "bo"
   "`a `` @ann` @bo"          => "bo"
+  "`a ``` @ann` @bo"         => "bo"
+  "````\n```\n@ann\n````@bo" => "bo"
   "`a\n@ann` @bo"            => "bo"
   "it`s @ann"                => "ann"
   "``@ann `@bo`"             => "ann"

@@ -116,7 +116,8 @@ pub spec fn code_end(text: [u8], start: Int) -> Int {
   closing(text, opened, size) else if size >= 3 { text.size } else { opened }
 }
 
-// Where the next run of exactly `size` backticks ends.
+// Where the next run of exactly `size` backticks ends. One or two aren't closed in or beyond a
+// fenced block.
 pub spec fn closing(text: [u8], from: Int, size: Int) -> Int? {
   claim if result is some(end) { from <= end <= text.size }
   decreases max(text.size - from, 0)
@@ -124,12 +125,14 @@ pub spec fn closing(text: [u8], from: Int, size: Int) -> Int? {
   if not 0 <= from < text.size { return none }
   if text[from] != '`' { return closing(text, from + 1, size) }
   end = run_end(text, from)
+  if size < 3 and end - from >= 3 and begins_line(text, from) { return none }
   if end - from == size { end } else { closing(text, end, size) }
 }
 
 // Where the backticks at `start` end.
 pub spec fn run_end(text: [u8], start: Int) -> Int {
   claim if text.get(start) == '`' { start < result <= text.size } else { result == start }
+  claim result == start or text.get(result - 1) == '`'
   decreases max(text.size - start, 0)
 
   if text.get(start) == '`' { run_end(text, start + 1) } else { start }
