@@ -17,6 +17,10 @@ test found {
   "@abcdefghijklmnopqrstuvwxyz0123456" => ""
 }
 
+test "an email address with a sign before its @ mentions nobody" {
+  expect found("write to c++@eng.example.com") == ""
+}
+
 // Quotations.
 test found {
   "> @ann"             => ""
