@@ -21,6 +21,12 @@ test "an email address with a sign before its @ mentions nobody" {
   expect found("write to c++@eng.example.com") == ""
 }
 
+test "an email address mentions nobody, whatever its first part ends with" {
+  sign = Char(u8(each(33..127)))
+  if sign is '(' | ')' | '<' | '>' | '[' | ']' | ':' | ';' | ',' { return }  // RFC 5322 bars these.
+  expect found("@bo, <jo{sign}@{each("ann.org", "Ann.2.org", "ann-x.co.uk")}>, @cy.") == "bo cy"
+}
+
 // Quotations.
 test found {
   "> @ann"             => ""
