@@ -31,6 +31,8 @@ Markup
 - One or two backticks that nothing closes are plain text. Three or more hide the rest of the text.
 - The whole word after `@` has to be the name, less any `-` or `_` at its end, so `@josé` doesn't
   mention `jos`. An `@` straight after a letter or a digit, in any script, mentions nobody.
+- An `@` straight after ASCII punctuation is in an email address if its name is followed by a dot
+  and an ASCII letter or digit. So `c++@eng.org` mentions nobody, and `+@eng` mentions `eng`.
 - A name that belongs to nobody is plain text.
 
 Mentions

@@ -4,7 +4,8 @@
 // - A code span runs from some backticks to the next run of just as many, even on a later line.
 //   If nothing closes them, one or two backticks are plain text, and more run to the end.
 //   One or two don't reach past a fence that begins a line.
-// - A mention is `@name` anywhere else, unless it's escaped or part of a longer word or a link.
+// - A mention is `@name` anywhere else, unless it's escaped or part of a longer word, an email
+//   address or a link.
 import unicode
 import ./markup_spec {
   begins_line, closing, code_end, is_alphanumeric, is_attaching, is_code, is_link_sign, is_quoted,
@@ -152,9 +153,17 @@ fn name_at(text: Str, sign: Int) -> Name? {
   }
 
   name = try name_from(text, sign + 1)
+  if looks_like_email(text.bytes, sign, sign + 1 + name.size) { return none }
 
   // This comes last because it may look a long way back, and a text can be nothing but `@`.
   if may_precede_mention(text[..sign]) { name } else { none }
+}
+
+// An address may have punctuation before its `@`, as `c++@eng.org` does, and so may a mention, as
+// in `+@eng`. It's the domain that tells them apart.
+fn looks_like_email(text: [u8], sign: Int, name_end: Int) -> Bool {
+  text[..sign].last() is some('!'..='~')
+    and text[name_end..] is ['.', 'a'..='z' | 'A'..='Z' | '0'..='9', ..]
 }
 
 // The whole word has to be a name, so that `@josé` doesn't reach "jos".

@@ -6,6 +6,7 @@ test found {
   "hi @Bo, @ann and @bo."              => "bo ann"
   "(@ann) *@bo* _@cy_ \"@di\" @ed's"   => "ann bo cy di ed"
   "@ann/@bo,@cy"                       => "ann bo cy"
+  "+@ann hi...@bo. (@cy.) @di.See"     => "ann bo cy di"
   "@on-call-- now"                     => "on-call"
   "👋@ann👋"                           => "ann"
   "❤\u{fe0f}@ann e\u{301}@bo"          => "ann"

@@ -6,17 +6,24 @@
 
 // What has to be true for the `@` at this position to mention `name`.
 pub spec fn may_mention(text: [u8], at: Int, name: [u8]) -> Bool {
-  may_spell(text, at + 1, name) and may_begin_word(text[..clamp_to(text, at)])
+  may_spell(text, at + 1, name) and may_begin_word(text[..clamp_to(text, at)]) and not is_email(text, at, name)
 }
 
 // What's enough for it to.
 pub spec fn must_mention(text: [u8], at: Int, name: [u8]) -> Bool {
-  must_spell(text, at + 1, name) and must_begin_word(text[..clamp_to(text, at)])
+  must_spell(text, at + 1, name) and must_begin_word(text[..clamp_to(text, at)]) and not is_email(text, at, name)
 }
 
 pub proof fn bounds_agree_on_ascii(text: [u8], at: Int, name: [u8]) {
   require every byte in text { byte < 128 }
   claim may_mention(text, at, name) == must_mention(text, at, name)
+}
+
+// Something is written straight before the `@`, and the name goes on as a domain does.
+pub spec fn is_email(text: [u8], at: Int, name: [u8]) -> Bool {
+  ' ' < (text.get(at - 1) else ' ') < 127
+    and text.get(at + name.size + 1) == '.'
+    and is_alphanumeric(text.get(at + name.size + 2) else ' ')
 }
 
 spec fn clamp_to(text: [u8], at: Int) -> Int { min(max(at, 0), text.size) }
