@@ -87,3 +87,15 @@ test "the service agrees with a plain model, and breaks no rule" (seed: u64) {
     compare(state, model)
   }
 }
+
+test "a deleted thread leaves nothing for /badges to look through" {
+  var state = State {}
+  for person in team { people.add(edit state, person, "id-{person}") }
+  channel = Place.of_channel("a")
+  root = messages.post(edit state, "bo", channel, "@ann", now)
+  reply = messages.post(edit state, "bo", channel.thread_of(root), "hi", now)
+  expect state.news.size() == 2
+
+  for id in [root, reply] { messages.delete(edit state, "bo", id) }
+  expect state.news.size() == 0
+}
