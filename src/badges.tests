@@ -49,6 +49,7 @@ fn compare_badges(state: State, model: Model, person: Text) {
   }
 
   expect all_badges(state, person) == expected
+  expect places_with_news(state, person) == expected.map(((place, _)) => place)
 }
 
 fn compare(state: State, model: Model) {
