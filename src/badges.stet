@@ -113,6 +113,15 @@ pub fn note_news(edit state: State, person: Name, place: Place) {
   if not state.news.has((person, place)) { state.news.insert((person, place), ()) }
 }
 
+// Call this whenever someone loses an item to read, or `all_badges` will go on looking there.
+pub fn tidy_news(edit state: State, person: Name, place: Place) {
+  claim if is_countable(state) and is_news_complete(old state) { is_news_complete(state) }
+
+  if not state.news.has((person, place)) { return }
+  unread = count_unread(state, person, place)
+  if not has_news(state, person, place, unread) { state.news.remove((person, place)) }
+}
+
 // Marks what had happened in this place by `through` as read. A mark never moves back, so a slow
 // device can't undo what another has read.
 pub fn mark_read(edit state: State, person: Name, place: Place, through: Tick) {
@@ -141,8 +150,7 @@ pub fn mark_read(edit state: State, person: Name, place: Place, through: Tick) {
   }
 
   if through > read_through(state, person, place) { state.read_marks.put((person, place), through) }
-  unread = count_unread(state, person, place)
-  if not has_news(state, person, place, unread) { state.news.remove((person, place)) }
+  tidy_news(edit state, person, place)
 }
 
 fn read_through(state: State, person: Name, place: Place) -> Tick {

@@ -1,4 +1,6 @@
 // Who follows which channels and threads. Only a follower has unread messages in a place.
+import ./badges
+import ./badges_spec { is_countable }
 import ./name { Name }
 import ./state { Follow, inbox, Place, State, Tick }
 import ./state_spec { follows_only_from, is_valid }
@@ -12,9 +14,10 @@ pub fn choose(edit state: State, person: Name, place: Place) {
 }
 
 pub fn stop(edit state: State, person: Name, place: Place) {
-  claim if is_valid(old state) { is_valid(state) }
+  claim if is_countable(state) and is_valid(old state) { is_valid(state) }
 
   state.follows.remove((place, person))
+  badges.tidy_news(edit state, person, place)
 }
 
 // Has someone follow a thread because they wrote or were mentioned in it at `tick`. A reply that
@@ -34,7 +37,7 @@ pub fn release(edit state: State, person: Name, thread: Place) {
 
   follow = state.follows.get((thread, person)) else return
   if follow.is_chosen or is_involved(state, person, thread, follow.since) { return }
-  stop(edit state, person, thread)
+  state.follows.remove((thread, person))
 }
 
 // Whether they have a message or a mention in this thread, from after the tick `since`. Anything

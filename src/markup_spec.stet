@@ -6,12 +6,16 @@
 
 // What has to be true for the `@` at this position to mention `name`.
 pub spec fn may_mention(text: [u8], at: Int, name: [u8]) -> Bool {
-  may_spell(text, at + 1, name) and may_begin_word(text[..clamp_to(text, at)]) and not is_email(text, at, name)
+  may_spell(text, at + 1, name)
+    and may_begin_word(text[..clamp_to(text, at)])
+    and not is_email(text, at, name)
 }
 
 // What's enough for it to.
 pub spec fn must_mention(text: [u8], at: Int, name: [u8]) -> Bool {
-  must_spell(text, at + 1, name) and must_begin_word(text[..clamp_to(text, at)]) and not is_email(text, at, name)
+  must_spell(text, at + 1, name)
+    and must_begin_word(text[..clamp_to(text, at)])
+    and not is_email(text, at, name)
 }
 
 pub proof fn bounds_agree_on_ascii(text: [u8], at: Int, name: [u8]) {

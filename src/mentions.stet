@@ -32,7 +32,8 @@ fn addressees(state: State, message: Message) -> Map<Name, Chain> {
 }
 
 // Makes a message's mentions match its text, after it was posted, edited or deleted at `tick`.
-pub fn update(edit state: State, id: MessageId, message: Message, tick: Tick) {
+// Returns those whom it no longer mentions.
+pub fn update(edit state: State, id: MessageId, message: Message, tick: Tick) -> List<Name> {
   // What's saved is exactly whom the message addresses now, with those reasons.
   claim every person: Name {
     state.mentions.row((id, person))?.via == addressees(old state, message).get(person)
@@ -76,6 +77,8 @@ pub fn update(edit state: State, id: MessageId, message: Message, tick: Tick) {
     follows.draw_in(edit state, person, thread, tick)
     badges.note_news(edit state, person, message.place)
   }
+
+  dropped
 }
 
 // Removes this message's mentions of those who aren't addressed, and returns their names.

@@ -1,7 +1,9 @@
 // Messages, in channels and in the side threads that hang from them.
 import error
 import ./badges
-import ./badges_spec { has_no_new_unread, is_unread, is_unread_mention }
+import ./badges_spec {
+  has_no_new_unread, is_countable, is_news_complete, is_unread, is_unread_mention,
+}
 import ./follows
 import ./markup { names_in }
 import ./mentions
@@ -62,7 +64,7 @@ pub fn post(
   state.messages.insert(id, message)
   if place.thread() is none { follows.choose(edit state, author, place) }
   follows.draw_in(edit state, author, place.thread_of(id), id)
-  mentions.update(edit state, id, message, id)
+  _ = mentions.update(edit state, id, message, id)
   tell_followers(edit state, place, author)
   id
 }
@@ -133,7 +135,7 @@ pub fn rewrite(edit state: State, editor: Name, id: MessageId, text: MessageText
   }
 
   claim if succeeds and is_valid(old state) { has_no_new_unread(state, old state) }
-  claim if succeeds and is_valid(old state) { is_valid(state) }
+  claim if succeeds and is_countable(state) and is_valid(old state) { is_valid(state) }
 
   original = find_own(state, editor, id)
   if original.text is none {
@@ -150,25 +152,54 @@ pub fn delete(edit state: State, editor: Name, id: MessageId) {
   claim if fails or was?.text is none { identical(state, old state) }
 
   claim if succeeds and was is some(message) and message.text is not none {
-    state.messages.row(id) == Message { ..message, text: none }
+    state.last_tick == old state.last_tick + 1
+      and state.messages.row(id) == Message { ..message, text: none }
       and state.messages.differs_only_at(old state.messages, id)
       and keeps_other_mentions(state.mentions, old state.mentions, id)
       and every person: Name { state.mentions.row((id, person)) is none }
   }
 
   claim if succeeds and is_valid(old state) { has_no_new_unread(state, old state) }
-  claim if succeeds and is_valid(old state) { is_valid(state) }
+  claim if succeeds and is_countable(state) and is_valid(old state) { is_valid(state) }
 
   original = find_own(state, editor, id)
   if original.text is none { return }
   replace_message(edit state, id, Message { ..original, text: none })
-  follows.release(edit state, editor, original.place.thread_of(id))
+  followers = state.follows.keys_in(:under(original.place)).map(key => key.1)
+  tidy_news_of(edit state, followers, original.place)
+
+  thread = original.place.thread_of(id)
+  follows.release(edit state, editor, thread)
+  badges.tidy_news(edit state, editor, thread)
 }
 
 fn replace_message(edit state: State, id: MessageId, message: Message) {
+  proved require state.messages.row(id) is some(original)
+    and original.text is not none
+    and original.place == message.place
+    and original.author == message.author
+  claim if is_countable(state) and is_valid(old state) { is_valid(state) }
+
   tick = state.tick()
   state.messages.put(id, message)
-  mentions.update(edit state, id, message, tick)
+  dropped = mentions.update(edit state, id, message, tick)
+  prove if is_valid(old state) { is_news_complete(state) }
+  tidy_news_of(edit state, dropped, message.place)
+
+  // Losing a mention in a thread's first message may take them out of the thread too.
+  if message.place.thread() is none {
+    tidy_news_of(edit state, dropped, message.place.thread_of(id))
+  }
+}
+
+fn tidy_news_of(edit state: State, people: [Name], place: Place) {
+  claim if is_countable(state) and is_news_complete(old state) { is_news_complete(state) }
+
+  for person in people {
+    invariant if is_countable(state) and is_news_complete(old state) { is_news_complete(state) }
+
+    badges.tidy_news(edit state, person, place)
+  }
 }
 
 fn find_own(state: State, editor: Name, id: MessageId) -> Message {

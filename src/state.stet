@@ -20,8 +20,8 @@ pub type State {
   pub follows: Follows = store.Table(),
   // The tick through which a person has read a place.
   pub read_marks: store.Table<(Name, Place), Tick> = store.Table(),
-  // The places where a person may have a badge, so that finding those doesn't take a look at every
-  // thread that they ever followed. A row may outlast its badge, as when a message is deleted.
+  // The places where a person has a badge, so that finding those doesn't take a look at every
+  // thread that they ever followed. A row that an older build saved may have outlasted its badge.
   pub news: News = store.Table(),
   pub last_tick: Tick = 0,
 }
