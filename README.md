@@ -116,6 +116,20 @@ Proved:
 
 A mention is stored under its message and its person, so there can't be two.
 
+### Following
+Proved:
+
+- Asking to follow a place, or to stop, does that, and changes no other following.
+- After a post, its author follows its place and its thread, and those whom it mentions follow its
+  thread. Nobody else starts to follow anything, nobody stops, and no other message becomes read or
+  unread.
+- After an edit, those whom it adds follow its thread.
+- An edit or a deletion takes no other message out of anyone's `unread`, except in its own thread,
+  for its author or someone whom it has stopped mentioning.
+
+Whether those people then stay in the thread is only tested, and so is following a channel by
+creating it.
+
 ### Badges
 Proved:
 
@@ -147,8 +161,10 @@ A change that breaks one of these is refused.
   change leaves above zero is listed.
 
 ### Only tested
-Who follows what, that groups have no cycles, the other limits, signing in, and that nobody else can
-tell what you've read. Random histories of posts, edits, deletions, group changes, reading and
+That groups have no cycles, the other limits, signing in, and that nobody else can tell what you've
+read.
+
+Random histories of posts, edits, deletions, group changes, reading and
 refused requests are compared with a plain model, reasons included. That's done on the data after
 every step, and through the routes, with one to three items to a page. Simulations cover overlapping
 requests, crashes, disk faults and retries.

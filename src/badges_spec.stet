@@ -76,3 +76,17 @@ pub spec fn has_no_new_unread(state: State, before: State) -> Bool {
     if is_unread(state, person, place, id) { is_unread(before, person, place, id) }
   }
 }
+
+// Whether a change to one message has left the others unread that were. It may only take its
+// author, or someone whom it has stopped mentioning, out of its own thread.
+pub spec fn spares_bystanders(state: State, before: State, id: MessageId) -> Bool {
+  message = before.messages.row(id) else return false
+  every person: Name, place: Place, other: MessageId {
+    is_dropped =
+      before.mentions.row((id, person)) is not none and state.mentions.row((id, person)) is none
+    may_leave = place == message.place.thread_of(id) and (person == message.author or is_dropped)
+    if other != id and not may_leave and is_unread(before, person, place, other) {
+      is_unread(state, person, place, other)
+    }
+  }
+}

@@ -3,10 +3,14 @@ import ./badges
 import ./badges_spec { is_countable }
 import ./name { Name }
 import ./state { Follow, inbox, Place, State, Tick }
-import ./state_spec { follows_only_from, is_valid }
+import ./state_spec { follows_only_from, is_drawn_in, is_valid }
 
 // Follows a place until they say otherwise. If they already do, what's unread stays unread.
 pub fn choose(edit state: State, person: Name, place: Place) {
+  claim state.follows.row((place, person)) is some(follow)
+    and follow.is_chosen
+    and follow.since == ((old state).follows.row((place, person))?.since else state.last_tick)
+  claim state.follows.differs_only_at(old state.follows, (place, person))
   claim if is_valid(old state) { is_valid(state) }
 
   since = state.follows.get((place, person))?.since else state.last_tick
@@ -14,6 +18,8 @@ pub fn choose(edit state: State, person: Name, place: Place) {
 }
 
 pub fn stop(edit state: State, person: Name, place: Place) {
+  claim state.follows.row((place, person)) is none
+  claim state.follows.differs_only_at(old state.follows, (place, person))
   claim if is_countable(state) and is_valid(old state) { is_valid(state) }
 
   state.follows.remove((place, person))
@@ -23,6 +29,8 @@ pub fn stop(edit state: State, person: Name, place: Place) {
 // Has someone follow a thread because they wrote or were mentioned in it at `tick`. A reply that
 // draws them in is itself unread.
 pub fn draw_in(edit state: State, person: Name, thread: Place, tick: Tick) {
+  claim is_drawn_in(state.follows, old state.follows, (thread, person))
+  claim state.follows.differs_only_at(old state.follows, (thread, person))
   claim follows_only_from(state.follows, old state.follows, tick - 1)
 
   if state.follows.has((thread, person)) { return }

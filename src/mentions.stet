@@ -2,11 +2,11 @@
 import ./badges
 import ./follows
 import ./markup
-import ./mentions_spec { keeps_other_mentions }
+import ./mentions_spec { follows_match_mentions, keeps_other_mentions }
 import ./name { Name }
 import ./reach { Chain, reach }
 import ./state { Mention, Mentions, Message, MessageId, Place, State, Tick }
-import ./state_spec { follows_only_from, keeps_news }
+import ./state_spec { follows_only_from, is_drawn_in, keeps_news }
 
 // Returns the people whom this message addresses, each with the groups that lead to them. Nobody
 // addresses themselves.
@@ -58,6 +58,7 @@ pub fn update(edit state: State, id: MessageId, message: Message, tick: Tick) ->
 
   claim keeps_news(state.news, old state.news)
   claim follows_only_from(state.follows, old state.follows, tick - 1)
+  claim follows_match_mentions(state, old state, id, message.place.thread_of(id))
 
   addressed = addressees(state, message)
   thread = message.place.thread_of(id)
@@ -65,6 +66,10 @@ pub fn update(edit state: State, id: MessageId, message: Message, tick: Tick) ->
   added = save(edit state.mentions, id, addressed, message.place, tick)
   for person in dropped {
     invariant follows_only_from(state.follows, old state.follows, tick - 1)
+    invariant every key: (Place, Name) {
+      (key.0 == thread and dropped.has(key.1))
+        or state.follows.row(key) == (old state).follows.row(key)
+    }
 
     follows.release(edit state, person, thread)
   }
@@ -73,6 +78,14 @@ pub fn update(edit state: State, id: MessageId, message: Message, tick: Tick) ->
     invariant follows_only_from(state.follows, old state.follows, tick - 1)
     invariant keeps_news(state.news, old state.news)
     invariant every i in 0..done { state.news.row((added[i], message.place)) is not none }
+    invariant every key: (Place, Name) {
+      if key.0 == thread and added[..done].has(key.1) {
+        is_drawn_in(state.follows, old state.follows, key)
+      } else {
+        (key.0 == thread and dropped.has(key.1))
+          or state.follows.row(key) == (old state).follows.row(key)
+      }
+    }
 
     follows.draw_in(edit state, person, thread, tick)
     badges.note_news(edit state, person, message.place)
@@ -93,6 +106,9 @@ fn remove_others(
   }
 
   claim keeps_other_mentions(mentions, old mentions, id)
+  claim every person in result {
+    (old mentions).row((id, person)) is not none and not addressed.has(person)
+  }
 
   keys = mentions.keys_in(:under(id))
   prove every person: Name {
@@ -136,7 +152,7 @@ fn save(
 
   claim keeps_other_mentions(mentions, old mentions, id)
   claim every person: Name {
-    if addressed.has(person) and (old mentions).row((id, person)) is none { result.has(person) }
+    result.has(person) == (addressed.has(person) and (old mentions).row((id, person)) is none)
   }
 
   var added = List<Name>()

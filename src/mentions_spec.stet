@@ -1,7 +1,8 @@
 // What a message's saved mentions have to be, in the terms that claims use. None of this runs.
 import ./name { Name }
 import ./reach { Chain }
-import ./state { MentionKey, Mentions, MessageId, State, Tick }
+import ./state { MentionKey, Mentions, MessageId, Place, State, Tick }
+import ./state_spec { is_drawn_in }
 
 // Whether a message mentions just the other people in `reached`, with those reasons, in its own
 // place. Anyone whom it mentioned `before` has kept their tick, and the rest have this one.
@@ -31,6 +32,25 @@ pub spec fn mentions_just(
 // ticks.
 pub spec fn keeps_other_mentions(now: Mentions, before: Mentions, id: MessageId) -> Bool {
   every key: MentionKey { key.0 == id or identical(now.row(key), before.row(key)) }
+}
+
+// Whether those whom a message has begun to mention follow its thread, and nobody else's following
+// has changed, except in that thread for those whom it has stopped mentioning.
+pub spec fn follows_match_mentions(
+  state: State,
+  before: State,
+  id: MessageId,
+  thread: Place,
+) -> Bool {
+  every key: (Place, Name) {
+    was_mentioned = before.mentions.row((id, key.1)) is not none
+    is_mentioned = state.mentions.row((id, key.1)) is not none
+    if key.0 != thread or was_mentioned == is_mentioned {
+      state.follows.row(key) == before.follows.row(key)
+    } else {
+      was_mentioned or is_drawn_in(state.follows, before.follows, key)
+    }
+  }
 }
 
 pub spec fn is_untouched(state: State, before: State, id: MessageId) -> Bool {

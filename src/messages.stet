@@ -3,11 +3,12 @@ import error
 import ./badges
 import ./badges_spec {
   has_no_new_unread, is_countable, is_news_complete, is_unread, is_unread_mention,
+  spares_bystanders,
 }
 import ./follows
 import ./markup { names_in }
 import ./mentions
-import ./mentions_spec { keeps_other_mentions, mentions_just }
+import ./mentions_spec { follows_match_mentions, keeps_other_mentions, mentions_just }
 import ./name { Name }
 import ./reach { reach }
 import ./state { Message, MessageId, MessageText, Place, State }
@@ -50,6 +51,26 @@ pub fn post(
       is_unread(state, person, place, result) == (is_follower and person != author)
         and is_unread_mention(state, person, place, (result, person))
           == (state.mentions.row((result, person)) is not none)
+    }
+  }
+
+  // Its author follows its place and its thread, and those whom it mentions follow its thread.
+  // Nobody else starts to follow anything, and nobody stops.
+  claim if succeeds and is_valid(old state) {
+    every key: (Place, Name) {
+      is_involved = key.1 == author or state.mentions.row((result, key.1)) is not none
+      (state.follows.row(key) is not none)
+        == ((old state).follows.row(key) is not none
+          or key == (place, author)
+          or (key.0 == place.thread_of(result) and is_involved))
+    }
+  }
+
+  // No other message becomes read or unread, even for its author.
+  claim if succeeds and is_valid(old state) {
+    every person: Name, spot: Place, other: MessageId {
+      other == result
+        or is_unread(state, person, spot, other) == is_unread(old state, person, spot, other)
     }
   }
 
@@ -134,7 +155,12 @@ pub fn rewrite(edit state: State, editor: Name, id: MessageId, text: MessageText
     }
   }
 
+  claim if succeeds and state.messages.row(id) is some(message) {
+    follows_match_mentions(state, old state, id, message.place.thread_of(id))
+  }
+
   claim if succeeds and is_valid(old state) { has_no_new_unread(state, old state) }
+  claim if succeeds { spares_bystanders(state, old state, id) }
   claim if succeeds and is_countable(state) and is_valid(old state) { is_valid(state) }
 
   original = find_own(state, editor, id)
@@ -160,6 +186,7 @@ pub fn delete(edit state: State, editor: Name, id: MessageId) {
   }
 
   claim if succeeds and is_valid(old state) { has_no_new_unread(state, old state) }
+  claim if succeeds { spares_bystanders(state, old state, id) }
   claim if succeeds and is_countable(state) and is_valid(old state) { is_valid(state) }
 
   original = find_own(state, editor, id)

@@ -87,6 +87,8 @@ pub fn Place.thread(self) -> MessageId? {
 
 // The thread that a message in this place either is in or starts.
 pub fn Place.thread_of(self, id: MessageId) -> Place {
+  claim result.channel == @channel and result.root == if @root == 0 { id } else { @root }
+
   Place { channel: @channel, root: @thread() else id }
 }
 

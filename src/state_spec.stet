@@ -40,6 +40,11 @@ pub spec fn follows_only_from(now: Follows, before: Follows, since: Tick) -> Boo
   }
 }
 
+// Whether this person follows this place, and does so just as `before` if they did then.
+pub spec fn is_drawn_in(now: Follows, before: Follows, key: (Place, Name)) -> Bool {
+  now.row(key) is not none and (before.row(key) is none or now.row(key) == before.row(key))
+}
+
 pub spec fn keeps_news(now: News, before: News) -> Bool {
   every key: (Name, Place) { before.row(key) is none or now.row(key) is not none }
 }

@@ -23,6 +23,10 @@ pub Address is FromText {
 }
 
 pub fn Address.of(place: Place) -> Address {
+  claim result.channel == place.channel
+    and (result.thread else 0) == place.root
+    and result.thread != 0
+
   Address { channel: place.channel, thread: place.thread() }
 }
 
