@@ -97,8 +97,9 @@ sends the answer as the right JSON, is only tested.
 ### Names in a text
 Proved: each name that's found is spelled out after an `@` that's outside quotations and code spans,
 isn't escaped and isn't part of an address or a link, and no such name is missed. That settles every
-ASCII text. Where another character touches a mention, or is in a link before it, whether it counts
-as a letter or a space is only tested.
+ASCII text, with those terms as Markup and NOTES.md define them, which isn't always as Markdown does.
+Where another character touches a mention, or is in a link before it, whether it counts as a letter
+or a space is only tested.
 
 ### Mentions
 Proved:
@@ -134,7 +135,7 @@ creating it.
 Proved:
 
 - A place's `unread` is the number of other people's undeleted messages that came after you followed
-  it and after your read mark. Its list has nothing else, and is paged from rows that miss none.
+  it and after your read mark. Its list has nothing else.
 - Its `mentions` counts a range of an index that has all of your unread mentions there, and nothing
   else.
 - `/badges` has each place where you have something to read, once, and no others. Its `unread` is
@@ -161,13 +162,14 @@ A change that breaks one of these is refused.
   change leaves above zero is listed.
 
 ### Only tested
-That groups have no cycles, the other limits, signing in, and that nobody else can tell what you've
-read.
+That groups have no cycles, the other limits, signing in, that nobody else can tell what you've
+read, and that an emptied badge leaves nothing behind to slow `/badges`.
 
-Random histories of posts, edits, deletions, group changes, reading and
-refused requests are compared with a plain model, reasons included. That's done on the data after
-every step, and through the routes, with one to three items to a page. Simulations cover overlapping
-requests, crashes, disk faults and retries.
+Random histories of posts, edits, deletions, group changes, reading and refused requests are
+compared with a plain model, reasons included. That's done on the data after every step, and through
+the routes, with one to three items to a page. Simulations cover overlapping requests, crashes, disk
+faults and retries.
 
 `slow/largest.py tmp/main` tries the largest team. On four cores, a message that mentions 5,000
-people through 32 groups takes about 0.15 s, and a badge of 200,000 unread mentions about 1 ms.
+people through 32 groups takes about 0.2 s to post and 0.3 s to delete, and a badge of 200,000
+unread mentions takes about 2 ms.
