@@ -215,7 +215,6 @@ fn may_precede_mention(before: Str) -> Bool {
   // and a mark may be on a letter or an emoji. So it's what comes before those that counts.
   (rest, _) = unicode.split_suffix_where(token, c => c == '_' or is_mark(c))
   spec end = start + rest.size
-  prove end <= before.size and rest.bytes == before.bytes[start..end]
   prove every i in end..before.size { before[i] == '_' or before[i] >= 128 }
   not ends_attached(rest)
 }

@@ -222,11 +222,7 @@ fn replace_message(edit state: State, id: MessageId, message: Message) {
 fn tidy_news_of(edit state: State, people: [Name], place: Place) {
   claim if is_countable(state) and is_news_complete(old state) { is_news_complete(state) }
 
-  for person in people {
-    invariant if is_countable(state) and is_news_complete(old state) { is_news_complete(state) }
-
-    badges.tidy_news(edit state, person, place)
-  }
+  for person in people { badges.tidy_news(edit state, person, place) }
 }
 
 fn find_own(state: State, editor: Name, id: MessageId) -> Message {
