@@ -1,26 +1,7 @@
 # Notes
 
 ## Open questions
-- **How much may one member store?** Members are taken to be trusted. A message to 5,000 people
-  takes about 0.5 MB of memory, so one member can use a gigabyte in a few minutes, far inside their
-  quota, and only they can delete it. A quota on mentions would also refuse busy members, and would
-  only help if joining were restricted too.
-- **Is text between quotation marks a quotation?** Taken as no. A quotation is markup, a line that
-  begins with `>`, so `ask "@ann"` mentions Ann.
-- **Who may join, and who sees what?** One server is one team. Anyone who can reach it may sign up,
-  and every member may read every channel. Nobody can be removed from the team.
-- **Does a change to a group reach old messages?** Taken as no. A message's names are looked up
-  when it's posted, and again when it's edited. So mending a typo alerts a group's newcomers,
-  and takes the mention from those who have left.
-- **Should code follow Markdown exactly?** Taken as no. A lone backtick pairs with one in a later
-  paragraph, a fence can close in the middle of a line, and a backslash doesn't escape a backtick.
-  Each can expose a name that was meant as code. Indented lines and `~~~` aren't code.
-- **Is `example.com/@ann` a link?** Taken as no, so it mentions Ann, as `@bo/@ann` does. A link runs
-  from `://` to the next space.
-- **Should `@annさん` mention Ann?** Taken as no, since `@josé` mustn't mention `jos`. That's awkward
-  in scripts that have no spaces.
-- **Should `/badges` come in pages?** Taken as no. With 100,000 unread threads it takes 0.6 s and
-  sends 4 MB.
+None.
 
 ## Rules that must always hold
 1. A name inside a quotation or a code span never mentions anyone.
@@ -31,8 +12,14 @@
 5. Nothing is marked read for me by anyone else, or before it has happened.
 6. Only its author can change a message, and only an administrator can change a group.
 7. What the service has acknowledged survives a crash, and a retry doesn't post twice.
+8. While a join code is set, nobody joins without it. The code is in no answer and no log.
 
 ## Other rules
+Joining
+- While `JOIN_CODE` is set, a well-formed request to join with a missing or wrong `code` gets 403
+  `bad_code`, even if its name is taken. It counts toward the limit on the rate of sign-ups.
+- When it isn't set, any `code` is ignored. When it's set but empty, the server refuses to start.
+
 Names and groups
 - A name is 1 to 32 of `a-z`, `0-9`, `-` and `_`, and begins and ends with a letter or a digit.
   People and groups share one set of names, and channels have their own.

@@ -88,6 +88,16 @@ A list is `{"items": […], "next": …}`. Pass `next` as `?from=` for the next 
 up to 200 items. An error is `{"error": CODE, "message": …}`. Send an `Idempotency-Key` header with
 a write to make it safe to retry.
 
+## Limits
+
+- Members are trusted, so there's no quota on mentions. A message to 5,000 people takes about 0.5 MB
+  of memory. For now every member reads every channel, and nobody can be removed.
+- Quotation marks don't make a quotation, so `ask "@ann"` mentions Ann.
+- A fence may close in the middle of a line, so code that contains a fence needs a longer one around
+  it. A backslash doesn't escape a backtick. Indented lines and `~~~` aren't code.
+- A link needs its `://`, so `example.com/@ann` mentions Ann. `@annさん` needs a space to mention her.
+- `/badges` has no pages. With 100,000 unread threads it takes 0.6 s and sends 4 MB.
+
 ## What's proved, and what's tested
 
 The proofs take the store's tables and indexes to work as documented, and are about calls that
