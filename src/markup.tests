@@ -59,6 +59,15 @@ test "a stray backtick doesn't open up the block of code below it" {
   expect found("it`s broken:\n```\necho `date` @ann\n```\n@bo look") == "bo"
 }
 
+// Blank lines.
+test found {
+  "it`s done\n\n@bo see `@ann`"        => "bo"
+  "it`s done\r\n \t\r\n@bo see `@ann`" => "bo"
+  "`a\r\n@ann` @bo"                    => "bo"
+  "```\na\n\n@ann\n```\n@bo"           => "bo"
+  "``a\n\n@ann``"                      => "ann"
+}
+
 // No run of these makes a fence.
 table Scrap | written: Str {
   backtick  | "` "
