@@ -91,6 +91,23 @@ test "a fenced block adds no names, and changes none around it" (
     == names_in(top) + names_in(bottom)
 }
 
+test "a paragraph changes no name in another, whatever blank line parts them" (
+  above: [Scrap],
+  below: [Scrap],
+) {
+  gap = "{each("\n", "\r", "\r\n")}{each("", " ", "\t ")}{each("\n", "\r", "\r\n")}"
+  if gap == "\r\n" { return }  // That's one ending, so there's no line inside it.
+  (top, bottom) = (text_of(above).replace("ann", "bo"), text_of(below))
+  expect names_in("{top}{gap}{bottom}") == names_in(top) + names_in(bottom)
+}
+
+test "code goes on over lines that aren't blank, and a fence over those that are" {
+  (ticks, end) = ("`".repeat(each(1..=4)), each("\n", "\r", "\r\n"))
+  line = each("", " \t", " a ", ">", "\u{c}", "\u{a0}")
+  is_cut = ticks.size < 3 and line is "" | " \t"
+  expect found("{ticks}{end}{line}{end}@ann{ticks} @bo") == if is_cut { "ann bo" } else { "bo" }
+}
+
 test "no text panics, and quoting or fencing it silences it" (text: Text) {
   _ = names_in(text)
   expect found(">" + text.replace("\n", "\n>").replace("\r", "\r>")) == ""

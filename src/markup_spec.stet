@@ -111,6 +111,12 @@ pub spec fn begins_line(text: [u8], at: Int) -> Bool {
   byte is '\n' | '\r' or (byte is ' ' | '\t' and begins_line(text, at - 1))
 }
 
+// Whether a line's ending starts here, and the line has nothing but spaces and tabs.
+pub spec fn ends_blank_line(text: [u8], at: Int) -> Bool {
+  (text.get(at) == '\r' or (text.get(at) == '\n' and text.get(at - 1) != '\r'))
+    and begins_line(text, at)
+}
+
 // Whether `at` is in a code span, for a reader who starts at `from`. A quoted backtick opens none.
 pub spec fn is_code(text: [u8], from: Int, at: Int) -> Bool {
   decreases max(text.size - from, 0)
@@ -127,13 +133,14 @@ pub spec fn code_end(text: [u8], start: Int) -> Int {
   closing(text, opened, size) else if size >= 3 { text.size } else { opened }
 }
 
-// Where the next run of exactly `size` backticks ends. One or two aren't closed in or beyond a
-// fenced block.
+// Where the next run of exactly `size` backticks ends. One or two aren't closed beyond a blank
+// line, or in or beyond a fenced block.
 pub spec fn closing(text: [u8], from: Int, size: Int) -> Int? {
   claim if result is some(end) { from <= end <= text.size }
   decreases max(text.size - from, 0)
 
   if not 0 <= from < text.size { return none }
+  if size < 3 and ends_blank_line(text, from) { return none }
   if text[from] != '`' { return closing(text, from + 1, size) }
   end = run_end(text, from)
   if size < 3 and end - from >= 3 and begins_line(text, from) { return none }
