@@ -30,6 +30,7 @@ Names and groups
 Markup
 - A `>` may have spaces or tabs before it, and quotes just its own line. A backtick on that line
   can close a code span, but can't open one.
+- A line ends at `\n`, `\r` or `\r\n`, and is blank if it has nothing but spaces or tabs.
 - One or two backticks that nothing closes are plain text. Three or more hide the rest of the text.
 - The whole word after `@` has to be the name, less any `-` or `_` at its end, so `@josé` doesn't
   mention `jos`. An `@` straight after a letter or a digit, in any script, mentions nobody.

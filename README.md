@@ -38,7 +38,7 @@ curl and Python:
 - `@name` mentions a person, or everyone in a group and the groups inside it. Case doesn't matter.
 - A line that begins with `>` is a quotation.
 - A code span runs from some backticks to the next run of just as many, on any line. Three or more
-  are a fence, and one or two don't reach past a fence that begins a line.
+  are a fence, and one or two don't reach past a blank line, or a fence that begins a line.
 - `\@name`, an email address and a link such as `https://example.com/@name` mention nobody.
 
 ## Badges

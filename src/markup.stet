@@ -3,7 +3,7 @@
 // - A quotation is a line that begins with `>`, after any spaces or tabs.
 // - A code span runs from some backticks to the next run of just as many, even on a later line.
 //   If nothing closes them, one or two backticks are plain text, and more run to the end.
-//   One or two don't reach past a fence that begins a line.
+//   One or two don't reach past a blank line, or a fence that begins a line.
 // - A mention is `@name` anywhere else, unless it's escaped or part of a longer word, an email
 //   address or a link.
 import unicode
@@ -127,12 +127,18 @@ fn skip_code(text: [u8], start: Int) -> Int {
 
     end = skip_backticks(text, at)
     if end - at == size { return end }
-    if is_line_blank and size < fence_size <= end - at { return opened }
+    ends_paragraph = is_line_blank and (starts_line_ending(text, at) or end - at >= fence_size)
+    if ends_paragraph and size < fence_size { return opened }
     is_line_blank = text[at] is '\n' | '\r' or (is_line_blank and text[at] is ' ' | '\t')
     at = max(end, at + 1)
   }
 
   if size >= fence_size { text.size } else { opened }
+}
+
+// `\r\n` is one ending, so its `\n` doesn't start another.
+fn starts_line_ending(text: [u8], at: Int) -> Bool {
+  text[at] == '\r' or (text[at] == '\n' and text[..at].last() != '\r')
 }
 
 fn skip_backticks(text: [u8], start: Int) -> Int {

@@ -111,7 +111,7 @@ test "code goes on over lines that aren't blank, and a fence over those that are
 test "no text panics, and quoting or fencing it silences it" (text: Text) {
   _ = names_in(text)
   expect found(">" + text.replace("\n", "\n>").replace("\r", "\r>")) == ""
-  fence = "`".repeat(text.size + 1)
+  fence = "`".repeat(max(text.size + 1, 3))
   expect found("{fence} {text}\n@ann {fence} @bo") == "bo"
 }
 
