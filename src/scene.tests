@@ -47,6 +47,11 @@ pub fn say(author: TestClient, place: Str, text: Str) -> Int {
   author.post("/channels/{place}/messages", written(text)).int_at("id")
 }
 
+// Replaces a message's text, and returns the reply's status.
+pub fn edit_to(author: TestClient, id: Int, text: Str) -> Int {
+  author.patch("/messages/{id}", written(text)).status()
+}
+
 pub fn add_group(team: Team, name: Str, members: [Str]) {
   expect team.root.post("/groups", named(name)).status() == 201
   for member in members {

@@ -1,5 +1,7 @@
-import server/scenarios
-import /src/scene { add_group, say, Team, with_team }
+import server/scenarios { TestClient }
+import /src/scene {
+  add_group, badges_of, edit_to, followers, read_through, say, signed_up, Team, with_team,
+}
 
 with scenarios
 
@@ -43,5 +45,81 @@ test "a change to a group leaves earlier mentions as they were" {
     expect team.root.put("/groups/eng/members/cy", "").status() == 204
     expect team.root.delete("/groups/eng").status() == 204
     expect addressees(team, id) == "bo<eng"
+  })
+}
+
+// The tick of the only mention of this person.
+fn mention_tick(client: TestClient) -> Int {
+  mine = client.get("/mentions")
+  expect mine.int_at("items.size") == 1
+  mine.int_at("items.0.tick")
+}
+
+fn replace_bo_with_cy(team: Team) {
+  expect team.root.delete("/groups/eng/members/bo").status() == 204
+  expect team.root.put("/groups/eng/members/cy", "").status() == 204
+}
+
+test "mending a typo moves no badge, though the group has changed or gone" {
+  with_team(team => {
+    add_group(team, "eng", ["bo"])
+    id = say(team.ann, "general", "@eng shp it")
+    _ = say(team.ann, "general:{id}", "soon")
+    replace_bo_with_cy(team)
+    for round, text in ["ship it, @ENG", "@eng ship it!"] {
+      if round == 1 { expect team.root.delete("/groups/eng").status() == 204 }
+      expect edit_to(team.ann, id, text) == 200
+      expect addressees(team, id) == "bo<eng" and mention_tick(team.bo) == 1
+      expect badges_of(team.bo) == "general 0/1, general:1 1/0"
+      expect badges_of(team.cy) == "" and team.cy.get("/following").json_at("items") == "[]"
+    }
+  })
+}
+
+test "only an added name alerts anyone, but any name may give the reason" {
+  with_team(team => {
+    di = signed_up("di")
+    add_group(team, "eng", ["bo"])
+    id = say(team.ann, "general", "@eng hi")
+    for name in ["cy", "di"] {
+      expect team.root.put("/groups/eng/members/{name}", "").status() == 204
+    }
+
+    add_group(team, "ops", ["di"])
+    expect edit_to(team.ann, id, "@eng @ops hi") == 200
+    expect addressees(team, id) == "bo<eng di<eng"
+    expect mention_tick(team.bo) == 1 and mention_tick(di) == 2
+  })
+}
+
+test "dropping a name takes the mention from those whom no other name reaches" {
+  with_team(team => {
+    add_group(team, "eng", ["bo", "cy"])
+    add_group(team, "ops", ["bo"])
+    id = say(team.ann, "general", "@eng @ops hi")
+    _ = read_through(team.bo, "general", id)
+    expect edit_to(team.ann, id, "@ops hi\n> @eng") == 200
+    expect addressees(team, id) == "bo<ops" and mention_tick(team.bo) == 1
+    expect team.bo.get("/mentions").json_at("items.0.is_read") == "true"
+    expect badges_of(team.cy) == "" and followers(team, "general:{id}") == "ann bo"
+  })
+}
+
+test "a name that's dropped and put back reaches the group as it is today" {
+  with_team(team => {
+    add_group(team, "eng", ["bo"])
+    id = say(team.ann, "general", "@eng hi")
+    replace_bo_with_cy(team)
+    expect edit_to(team.ann, id, "hi") == 200 and addressees(team, id) == ""
+    expect edit_to(team.ann, id, "@eng hi") == 200 and addressees(team, id) == "cy<eng"
+    expect mention_tick(team.cy) == 3 and badges_of(team.cy) == "general 0/1"
+  })
+}
+
+test "an edit doesn't alert someone who took a name after it was written" {
+  with_team(team => {
+    id = say(team.ann, "general", "@ed hi")
+    _ = signed_up("ed")
+    expect edit_to(team.ann, id, "@ed hello") == 200 and addressees(team, id) == ""
   })
 }

@@ -1,5 +1,5 @@
 import server/scenarios { TestClient }
-import /src/scene { badges_of, followers, named, read_through, say, with_team, written }
+import /src/scene { badges_of, edit_to, followers, named, read_through, say, with_team, written }
 
 with scenarios
 
@@ -48,10 +48,6 @@ test "channels have names of their own" {
     expect team.bo.post("/channels", named("ann")).status() == 201
     expect team.ann.get("/channels").json_at("items") == `["ann","general"]`
   })
-}
-
-fn edit_to(author: TestClient, id: Int, text: Str) -> Int {
-  author.patch("/messages/{id}", written(text)).status()
 }
 
 test "only its author can edit or delete a message" {
