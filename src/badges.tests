@@ -72,11 +72,16 @@ fn compare(state: State, model: Model) {
   expect state.listings.all().keys().map<(Text, Text)>(key => key) == model.listed.sorted()
 }
 
-test "the service agrees with a plain model, and breaks no rule" (seed: u64) {
-  set_time_limit(120s)
-  var rng = random.new(seed), state = State {}, model = Model { groups: group_names }
+fn new_team() -> State {
+  var state = State {}
   for person in team { people.add(edit state, person, "id-{person}") }
   for group in group_names { groups.create(edit state, group, now) }
+  state
+}
+
+test "the service agrees with a plain model, and breaks no rule" (seed: u64) {
+  set_time_limit(120s)
+  var rng = random.new(seed), state = new_team(), model = Model { groups: group_names }
   for _ in 0..130 {
     me = pick(edit rng, team)
     before = copy state
@@ -87,6 +92,27 @@ test "the service agrees with a plain model, and breaks no rule" (seed: u64) {
     expect tx.broken_rule is none
     compare(state, model)
   }
+}
+
+// The model only chooses the steps here, so this doesn't rely on its rules for an edit.
+test "after any history, an edit that keeps its names moves no badge and no follower" (seed: u64) {
+  var rng = random.new(seed), state = new_team(), model = Model { groups: group_names }
+  for _ in 0..80 {
+    me = pick(edit rng, team)
+    step = next_step(edit rng, model, me)
+    expect refusal_of(edit state, me, step) == model.take_step(me, step)
+  }
+
+  before = copy state
+  for post in model.posts.filter(post => not post.is_deleted) {
+    messages.rewrite(edit state, post.author, post.id, post.text.upper_ascii(), now)
+  }
+
+  for person in team {
+    expect all_badges(state, person) == all_badges(before, person)
+  }
+
+  expect state.follows.all().to_list() == before.follows.all().to_list()
 }
 
 test "a deleted thread leaves nothing for /badges to look through" {

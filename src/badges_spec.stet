@@ -77,6 +77,17 @@ pub spec fn has_no_new_unread(state: State, before: State) -> Bool {
   }
 }
 
+// Whether everyone follows what they did, and has the same items to read.
+pub spec fn moves_no_badge(state: State, before: State) -> Bool {
+  (every key: (Place, Name) { state.follows.row(key) == before.follows.row(key) })
+    and (every person: Name, place: Place, id: MessageId {
+      is_unread(state, person, place, id) == is_unread(before, person, place, id)
+    })
+    and (every person: Name, place: Place, key: MentionKey {
+      is_unread_mention(state, person, place, key) == is_unread_mention(before, person, place, key)
+    })
+}
+
 // Whether a change to one message has left the others unread that were. It may only take its
 // author, or someone whom it has stopped mentioning, out of its own thread.
 pub spec fn spares_bystanders(state: State, before: State, id: MessageId) -> Bool {

@@ -20,18 +20,28 @@ pub fn pick<T: Copy + Owned>(edit rng: random.Rng, choices: [T]) -> T {
 pub fn next_step(edit rng: random.Rng, model: Model, me: Text) -> Step {
   spot = pick(edit rng, spots(model))
   (group, member) = (pick(edit rng, group_names), pick(edit rng, team + group_names))
-  match rng.below(22) {
+  match rng.below(26) {
     0..=4 => :post(spot, compose(edit rng))
     5..=7 => :rewrite(pick_message(edit rng, model, me), compose(edit rng))
-    8 | 9 => :delete(pick_message(edit rng, model, me))
-    10 => :follow(spot)
-    11 => :unfollow(spot)
-    12 => :read(spot, rng.below(model.tick + 2))
+    8..=10 => retouch(edit rng, model, pick_message(edit rng, model, me))
+    11 | 12 => :delete(pick_message(edit rng, model, me))
+    13 => :follow(spot)
+    14 => :unfollow(spot)
+    15 => :read(spot, rng.below(model.tick + 2))
     _ if not model.groups.has(group) => :create_group(group)
-    13 => :delete_group(group)
-    14 => :remove_member(group, member)
+    16 => :delete_group(group)
+    17 => :remove_member(group, member)
+    18 if rng.choice(model.listed) is some((outer, inner)) => :remove_member(outer, inner)
     else => :add_member(group, member)
   }
+}
+
+// An edit that keeps a message's names, in another order and case, and sometimes adds one.
+fn retouch(edit rng: random.Rng, model: Model, id: Int) -> Step {
+  var names = model.posts.filter(post => post.id == id).flat_map(post => post.names)
+  if rng.below(3) == 0 { names.push(pick(edit rng, team + group_names)) }
+  rng.shuffle(edit names)
+  :rewrite(id, Written { text: "oh" + names.map(name => " @{name.upper_ascii()}").join(""), names })
 }
 
 // It's usually one that they may change. Otherwise it's any tick, which may be someone else's

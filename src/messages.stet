@@ -2,15 +2,15 @@
 import error
 import ./badges
 import ./badges_spec {
-  has_no_new_unread, is_countable, is_news_complete, is_unread, is_unread_mention,
+  has_no_new_unread, is_countable, is_news_complete, is_unread, is_unread_mention, moves_no_badge,
   spares_bystanders,
 }
 import ./follows
-import ./markup { names_in }
 import ./mentions
-import ./mentions_spec { follows_match_mentions, keeps_other_mentions, mentions_just }
+import ./mentions_spec {
+  follows_match_mentions, has_due_mentions, has_named_reasons, has_same_names, keeps_other_mentions,
+}
 import ./name { Name }
-import ./reach { reach }
 import ./state { Message, MessageId, MessageText, Place, State }
 import ./state_spec { is_valid, keeps_news }
 
@@ -29,13 +29,7 @@ pub fn post(
     result == old state.last_tick + 1
       and state.last_tick == result
       and state.messages.row(result) == Message { place, author, text, posted_at: now }
-      and mentions_just(
-        state,
-        result,
-        reach(state.listings, names_in(text)),
-        old state.mentions,
-        result,
-      )
+      and has_due_mentions(state, old state, result)
   }
 
   claim if succeeds {
@@ -130,18 +124,17 @@ pub fn rewrite(edit state: State, editor: Name, id: MessageId, text: MessageText
     state.last_tick == old state.last_tick + 1
       and (old state).messages.row(id) is some(was)
       and state.messages.row(id) == Message { ..was, text, edited_at: now }
-      and mentions_just(
-        state,
-        id,
-        reach(state.listings, names_in(text)),
-        old state.mentions,
-        state.last_tick,
-      )
+      and has_due_mentions(state, old state, id)
   }
 
   claim if succeeds {
     state.messages.differs_only_at(old state.messages, id)
       and keeps_other_mentions(state.mentions, old state.mentions, id)
+  }
+
+  // Nobody notices an edit that adds no name and drops none, whatever has become of the groups.
+  claim if succeeds and has_named_reasons(old state, id) and has_same_names(state, old state, id) {
+    moves_no_badge(state, old state)
   }
 
   // It alerts those whom it adds and nobody else, and makes no message unread.

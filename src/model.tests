@@ -28,6 +28,7 @@ pub data Post {
   thread: Spot,
   author: Text,
   text: Text = "",
+  names: List<Text> = [],
   is_deleted: Bool = false,
   mentioned: Map<Text, List<Text>> = Map(),  // each person, with the groups that lead to them
   mentioned_at: Map<Text, Int> = Map(),      // the tick at which each was last added
@@ -145,10 +146,16 @@ fn Model.post(edit self, author: Text, spot: Spot, written: Written) {
 fn Model.rewrite(edit self, index: Int, written: Written) {
   @tick += 1
   post = copy @posts[index]
+  added = written.names.filter(name => not post.names.has(name))
   var mentioned = Map<Text, List<Text>>()
-  for person in team {
-    if person != post.author and @reason(written.names, person) is some(via) {
-      mentioned[person] = via
+  for person in team.filter(person => person != post.author) {
+    match (post.mentioned.get(person), @reason(written.names, person)) {
+      (none, some(best)) => if @reason(added, person) is not none { mentioned[person] = best }
+      (some(_), some(best)) => mentioned[person] = best
+      (some(via), none) => if via is [group, ..] and written.names.has(group) {
+        mentioned[person] = via
+      }
+      (none, none) => {}
     }
   }
 
@@ -164,6 +171,7 @@ fn Model.rewrite(edit self, index: Int, written: Written) {
   }
 
   @posts[index].text = written.text
+  @posts[index].names = written.names
   @posts[index].mentioned = mentioned
 }
 

@@ -4,10 +4,8 @@ import server/saved_state { Tx }
 import server/store
 import ./badges
 import ./badges_spec { is_countable }
-import ./markup { names_in }
-import ./mentions_spec { is_untouched, mentions_just }
+import ./mentions_spec { has_due_mentions, is_untouched }
 import ./name { Name }
-import ./reach { reach }
 import ./state_spec { is_valid }
 
 pub type State {
@@ -300,14 +298,8 @@ pub State is saved_state.Stored {
       // A change leaves each message and its mentions alone, or else makes them match.
       proved require every id: MessageId {
         is_untouched(after, before, id)
-          or if after.messages.row(id)?.text is some(text) {
-            mentions_just(
-              after,
-              id,
-              reach(after.listings, names_in(text)),
-              before.mentions,
-              last_tick,
-            )
+          or if after.messages.row(id)?.text is not none {
+            has_due_mentions(after, before, id)
           } else {
             every person: Name { mentions.row((id, person)) is none }
           }
