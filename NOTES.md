@@ -1,18 +1,26 @@
 # Notes
 
 ## Open questions
-None.
+- **What should an edit do to a message whose markup an older build read differently?** Both of its
+  texts are read by today's rules. So someone whose name is now in code loses their mention, even if
+  the edit changes no name: rule 1 outranks rule 9. Someone whose name the older build missed isn't
+  alerted, since the edit doesn't add it.
 
 ## Rules that must always hold
 1. A name inside a quotation or a code span never mentions anyone.
-2. A message mentions everyone but its author whom its names reach, through any nesting of groups,
-   and mentions each of them once.
-3. Every mention comes with a reason, and the reason is true.
+2. A new message mentions everyone but its author whom its names reach, through any nesting of
+   groups. After an edit it mentions those, but its author, whom an added name reaches, and those
+   whom it did mention if a name reaches them or the group that begins their reason is still named.
+   It mentions nobody else, and each of them once.
+3. Every mention comes with a reason, which begins at a name in the text. It was true at the last
+   post or edit whose text reached that person.
 4. Every badge equals the number of unread items behind it, even after edits and deletions.
 5. Nothing is marked read for me by anyone else, or before it has happened.
 6. Only its author can change a message, and only an administrator can change a group.
 7. What the service has acknowledged survives a crash, and a retry doesn't post twice.
 8. While a join code is set, nobody joins without it. The code is in no answer and no log.
+9. An edit that adds no name and drops none changes nobody's badges or following, whatever has
+   happened to the groups.
 
 ## Other rules
 Joining
@@ -41,8 +49,12 @@ Markup
 Mentions
 - A mention has one reason. Being named beats any group, and a shorter chain beats a longer one. A
   tie goes to the group that was written first, and then by the alphabet.
-- An edit alerts only those whom it adds. Those who stay keep their mention, read or unread, with
-  its reason brought up to date, and the rest lose theirs. It never makes a message unread.
+- An edit adds a name if it counts as a mention in the new text and not in the text just before,
+  whatever its case or position, and whether or not it then belonged to anyone.
+- An edit alerts only those who had no mention. Those who stay keep their mention and its tick, read
+  or unread. It never makes a message unread.
+- After an edit, a reason is the best among all of the text's names, through today's groups. Someone
+  whom none of them reaches keeps the reason that they had, even if its group has been deleted.
 - A mention in a thread's first message counts in the channel's badge, and not the thread's.
 
 Threads and following

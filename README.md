@@ -57,6 +57,9 @@ To mark a place read, say through which tick. That can be a message's `id`, a me
 the `as_of` that came with your badges. Whatever happened later stays unread, including a mention
 that an edit has added to an old message.
 
+An edit alerts people only through the names that it adds. Someone who has left a group keeps their
+mention for as long as the message names that group. So mending a typo moves nobody's badges.
+
 ## Routes
 
 Bodies are JSON. All but the first and the last row need `Authorization: Bearer TOKEN`.
@@ -117,9 +120,15 @@ Proved:
 - Those names reach everyone in their groups, at any depth, and nobody else. Each reason is a real
   chain of groups from a name in the text to the person. That it's the shortest, and how a tie is
   settled, are only tested.
-- After a post or an edit, the message mentions exactly the people whom its text reaches, apart from
-  its author, with those reasons and in its own place. After a deletion it mentions nobody. No other
-  message or mention changes. No route can change a message or its mentions and leave them at odds.
+- After a post, the message mentions exactly the people whom its text reaches, apart from its
+  author, with those reasons and in its own place. After a deletion it mentions nobody.
+- After an edit, it mentions exactly the other people whom an added name reaches, and those who had
+  a mention and are still reached, or whose reason begins with a group that's still named. Those
+  whom the text reaches get today's reason, and the rest keep theirs.
+- No other message or mention changes, and no route can change a message's mentions in another way.
+- An edit that adds no name and drops none changes nobody's unread items or following. That supposes
+  that each of the message's mentions goes back to a name in its text, which a post makes true and
+  an edit keeps true. It may be false of a message that an older build read differently (NOTES.md).
 - A new message is unread for everyone else who follows its place, and so is each of its mentions.
   An edit alerts just those whom it adds, and neither it nor a deletion makes a message unread.
 - The code that posts refuses only someone over their quota, and lets an author delete their message,

@@ -1,47 +1,129 @@
 // Whom each message addresses, and why.
 import ./badges
 import ./follows
-import ./markup
-import ./mentions_spec { follows_match_mentions, keeps_other_mentions }
+import ./mentions_spec {
+  are_same_names, follows_match_mentions, is_other_person, keeps_other_mentions, lasting_reason,
+  mentions_stem_from, reason_after_edit,
+}
 import ./name { Name }
 import ./reach { Chain, reach }
-import ./state { Mention, Mentions, Message, MessageId, Place, State, Tick }
+import ./state { Mention, Mentions, MessageId, Place, State, Tick }
 import ./state_spec { follows_only_from, is_drawn_in, keeps_news }
 
-// Returns the people whom this message addresses, each with the groups that lead to them. Nobody
+// Returns the people whom these names reach today, each with the groups that lead to them. Nobody
 // addresses themselves.
-fn addressees(state: State, message: Message) -> Map<Name, Chain> {
-  claim if message.text is some(text) {
-    every person: Name {
-      is_other_person = person != message.author and state.people.row(person) is not none
-      result.get(person)
-        == if is_other_person {
-          reach(state.listings, markup.names_in(text)).get(person)
-        } else {
-          none
-        }
-    }
-  } else {
-    result.is_empty()
+pub fn addressees(state: State, author: Name, names: [Name]) -> Map<Name, Chain> {
+  claim every person: Name {
+    result.get(person)
+      == if is_other_person(state, author, person) {
+        reach(state.listings, names).get(person)
+      } else {
+        none
+      }
   }
 
-  text = message.text else return Map()
-  var reached = reach(state.listings, markup.names_in(text))
-  reached.retain((name, _) => name != message.author and state.people.has(name))
+  claim every person, via in result { names.has(via.first() else person) }
+
+  var reached = reach(state.listings, names)
+  reached.retain((name, _) => name != author and state.people.has(name))
   reached
 }
 
-// Makes a message's mentions match its text, after it was posted, edited or deleted at `tick`.
-// Returns those whom it no longer mentions.
-pub fn update(edit state: State, id: MessageId, message: Message, tick: Tick) -> List<Name> {
-  // What's saved is exactly whom the message addresses now, with those reasons.
+// Returns whom a message addresses, once an edit has put `names` in place of its `earlier` ones.
+// The groups may have changed since those were looked up, and that alone mustn't add or drop
+// anyone.
+pub fn addressees_after_edit(
+  state: State,
+  id: MessageId,
+  author: Name,
+  earlier: [Name],
+  names: [Name],
+) -> Map<Name, Chain> {
   claim every person: Name {
-    state.mentions.row((id, person))?.via == addressees(old state, message).get(person)
+    result.get(person) == reason_after_edit(
+      state.mentions.row((id, person)),
+      names,
+      addressees(state, author, names).get(person),
+      reach(state.listings, added_names(earlier, names)).has(person),
+    )
+  }
+
+  claim every person, via in result {
+    names.has(via.first() else person)
+      and (is_other_person(state, author, person) or state.mentions.row((id, person)) is not none)
+  }
+
+  claim if are_same_names(earlier, names)
+      and mentions_stem_from(state, id, earlier)
+      and state.mentions.row((id, author)) is none {
+    every person: Name {
+      result.has(person) == (state.mentions.row((id, person)) is not none)
+    }
+  }
+
+  by_added = reach(state.listings, added_names(earlier, names))
+  prove if are_same_names(earlier, names) {
+    every person: Name { not by_added.has(person) }
+  }
+
+  var addressed = addressees(state, author, names)
+  spec today = addressed
+  addressed.retain((person, _) => by_added.has(person) or state.mentions.has((id, person)))
+
+  // Those whom no name reaches today stay for as long as the group that did is named.
+  spec reached = addressed
+  named = Set.of(names)
+  keys = state.mentions.keys_in(:under(id))
+  for done, (_, person) in keys {
+    invariant every other: Name {
+      addressed.get(other)
+        == if keys[..done].has((id, other)) and state.mentions.row((id, other)) is some(had) {
+          reached.get(other) else lasting_reason(had, names)
+        } else {
+          reached.get(other)
+        }
+    }
+
+    if addressed.has(person) { continue }
+    mention = state.mentions.get((id, person)) else panic("a key has a row")
+    if mention.via.first() is some(group) and named.has(group) { addressed[person] = mention.via }
+  }
+
+  prove every person: Name {
+    addressed.get(person) == match state.mentions.row((id, person)) {
+      none => reached.get(person)
+      some(had) => today.get(person) else lasting_reason(had, names)
+    }
+  }
+
+  addressed
+}
+
+pub fn added_names(earlier: [Name], names: [Name]) -> List<Name> {
+  claim every name: Name {
+    result.has(name) == (names.has(name) and not earlier.has(name))
+  }
+
+  named_before = Set.of(earlier)
+  names.filter(name => not named_before.has(name))
+}
+
+// Has a message mention just those who are addressed, after it was posted, edited or deleted at
+// `tick`. Returns those whom it no longer mentions.
+pub fn update(
+  edit state: State,
+  id: MessageId,
+  place: Place,
+  addressed: Map<Name, Chain>,
+  tick: Tick,
+) -> List<Name> {
+  claim every person: Name {
+    state.mentions.row((id, person))?.via == addressed.get(person)
   }
 
   claim every person: Name {
     if state.mentions.row((id, person)) is some(mention) {
-      mention.place == message.place
+      mention.place == place
         and mention.tick == ((old state).mentions.row((id, person))?.tick else tick)
     }
   }
@@ -52,18 +134,17 @@ pub fn update(edit state: State, id: MessageId, message: Message, tick: Tick) ->
   claim every person: Name {
     if state.mentions.row((id, person)) is not none
         and (old state).mentions.row((id, person)) is none {
-      state.news.row((person, message.place)) is not none
+      state.news.row((person, place)) is not none
     }
   }
 
   claim keeps_news(state.news, old state.news)
   claim follows_only_from(state.follows, old state.follows, tick - 1)
-  claim follows_match_mentions(state, old state, id, message.place.thread_of(id))
+  claim follows_match_mentions(state, old state, id, place.thread_of(id))
 
-  addressed = addressees(state, message)
-  thread = message.place.thread_of(id)
+  thread = place.thread_of(id)
   dropped = remove_others(edit state.mentions, id, addressed)
-  added = save(edit state.mentions, id, addressed, message.place, tick)
+  added = save(edit state.mentions, id, addressed, place, tick)
   for person in dropped {
     invariant follows_only_from(state.follows, old state.follows, tick - 1)
     invariant every key: (Place, Name) {
@@ -77,7 +158,7 @@ pub fn update(edit state: State, id: MessageId, message: Message, tick: Tick) ->
   for done, person in added {
     invariant follows_only_from(state.follows, old state.follows, tick - 1)
     invariant keeps_news(state.news, old state.news)
-    invariant every i in 0..done { state.news.row((added[i], message.place)) is not none }
+    invariant every i in 0..done { state.news.row((added[i], place)) is not none }
     invariant every key: (Place, Name) {
       if key.0 == thread and added[..done].has(key.1) {
         is_drawn_in(state.follows, old state.follows, key)
@@ -88,7 +169,7 @@ pub fn update(edit state: State, id: MessageId, message: Message, tick: Tick) ->
     }
 
     follows.draw_in(edit state, person, thread, tick)
-    badges.note_news(edit state, person, message.place)
+    badges.note_news(edit state, person, place)
   }
 
   dropped

@@ -1,71 +1,93 @@
 // What a message's saved mentions have to be, in the terms that claims use. None of this runs.
-import ./markup { names_in }
 import ./name { Name }
-import ./reach { Chain, reach }
-import ./state { MentionKey, Mentions, MessageId, Place, State, Tick }
+import ./reach { Chain }
+import ./state { Mention, MentionKey, Mentions, MessageId, Place, State, Tick }
 import ./state_spec { is_drawn_in }
 
-// The names that count as mentions in a message. A deleted one has none.
-pub spec fn names_of(state: State, id: MessageId) -> [Name] {
-  if state.messages.row(id)?.text is some(text) { names_in(text) } else { [] }
+pub spec fn is_other_person(state: State, author: Name, name: Name) -> Bool {
+  name != author and state.people.row(name) is not none
 }
 
-// Whether this is the name of a person who didn't write the message.
-pub spec fn is_other_person(state: State, id: MessageId, name: Name) -> Bool {
-  state.people.row(name) is not none and state.messages.row(id)?.author != name
-}
-
-// The best chain by which some names in a message reach a person, through today's groups.
-pub spec fn reason_today(state: State, id: MessageId, names: [Name], person: Name) -> Chain? {
-  if is_other_person(state, id, person) { reach(state.listings, names).get(person) } else { none }
-}
-
-// Why a message that has just been written has to mention this person, or none if it mustn't.
-pub spec fn due_reason(state: State, before: State, id: MessageId, person: Name) -> Chain? {
-  names = names_of(state, id)
-  best = reason_today(state, id, names, person)
-  if before.messages.row(id) is none { return best }
-
-  // An edit gives someone a mention only through a name that it adds.
-  added = names.filter(name => not names_of(before, id).has(name))
-  had = before.mentions.row((id, person))
-    else return if reason_today(state, id, added, person) is none { none } else { best }
-
-  // It takes one away only if no name reaches them, and the group that did is no longer named.
-  if best is not none { return best }
-  if had.via.first() is some(group) and names.has(group) { had.via } else { none }
-}
-
-// Whether a message mentions just those whom it has to, with those reasons, in its own place.
-// Anyone whom it mentioned `before` has kept their tick, and the rest have the latest.
-pub spec fn has_due_mentions(state: State, before: State, id: MessageId) -> Bool {
+// Whether a new message mentions just the other people in `reached`, with those reasons.
+pub spec fn mentions_fit_post(
+  state: State,
+  before: State,
+  id: MessageId,
+  reached: Map<Name, Chain>,
+) -> Bool {
   message = state.messages.row(id) else return false
   every person: Name {
-    if due_reason(state, before, id, person) is some(via) {
-      state.mentions.row((id, person)) is some(mention)
-        and mention.via == via
-        and mention.place == message.place
-        and mention.tick == (before.mentions.row((id, person))?.tick else state.last_tick)
-    } else {
-      state.mentions.row((id, person)) is none
-    }
+    reason = if is_other_person(state, message.author, person) { reached.get(person) } else { none }
+    is_saved(state, before, (id, person), message.place, reason)
   }
 }
 
-// Whether each of a message's mentions is of another person, and goes back to a name in its text.
-// One that a build with other markup saved may not, so this isn't part of `is_valid`.
-pub spec fn has_named_reasons(state: State, id: MessageId) -> Bool {
-  names = names_of(state, id)
+// Whether an edited message mentions just those whom it has to, with the right reasons. `names` are
+// those in its new text. Today they reach `by_all`, and the ones that it adds reach `by_added`.
+pub spec fn mentions_fit_edit(
+  state: State,
+  before: State,
+  id: MessageId,
+  names: [Name],
+  by_all: Map<Name, Chain>,
+  by_added: Map<Name, Chain>,
+) -> Bool {
+  message = state.messages.row(id) else return false
+  every person: Name {
+    best = if is_other_person(state, message.author, person) { by_all.get(person) } else { none }
+    reason = reason_after_edit(before.mentions.row((id, person)), names, best, by_added.has(person))
+    is_saved(state, before, (id, person), message.place, reason)
+  }
+}
+
+// Why someone is mentioned after an edit, or none if they aren't. `best` is how its names reach
+// them today.
+pub spec fn reason_after_edit(
+  had: Mention?,
+  names: [Name],
+  best: Chain?,
+  is_reached_by_added: Bool,
+) -> Chain? {
+  opaque
+  match had {
+    none => if is_reached_by_added { best } else { none }
+    some(mention) => best else lasting_reason(mention, names)
+  }
+}
+
+// A mention's own reason, if the group that begins it is among these names.
+pub spec fn lasting_reason(mention: Mention, names: [Name]) -> Chain? {
+  if mention.via.first() is some(group) and names.has(group) { mention.via } else { none }
+}
+
+// Whether a mention is saved in this place with this reason, or is absent if there's no reason. One
+// that was there `before` has kept its tick, and a new one has the latest.
+pub spec fn is_saved(
+  state: State,
+  before: State,
+  key: MentionKey,
+  place: Place,
+  reason: Chain?,
+) -> Bool {
+  via = reason else return state.mentions.row(key) is none
+  state.mentions.row(key) is some(mention)
+    and mention.via == via
+    and mention.place == place
+    and mention.tick == (before.mentions.row(key)?.tick else state.last_tick)
+}
+
+// Whether each of a message's mentions is of a person, and goes back to one of these names. That's
+// so of the names in its text, unless it was saved by a build whose markup differed.
+pub spec fn mentions_stem_from(state: State, id: MessageId, names: [Name]) -> Bool {
   every person: Name {
     if state.mentions.row((id, person)) is some(mention) {
-      is_other_person(state, id, person) and names.has(mention.via.first() else person)
+      state.people.row(person) is not none and names.has(mention.via.first() else person)
     }
   }
 }
 
-pub spec fn has_same_names(state: State, before: State, id: MessageId) -> Bool {
-  (names, earlier) = (names_of(state, id), names_of(before, id))
-  every name: Name { names.has(name) == earlier.has(name) }
+pub spec fn are_same_names(earlier: [Name], names: [Name]) -> Bool {
+  every name: Name { earlier.has(name) == names.has(name) }
 }
 
 // Whether every other message has the mentions that it had, with the same reasons, places and

@@ -6,11 +6,14 @@ import ./badges_spec {
   spares_bystanders,
 }
 import ./follows
-import ./mentions
+import ./markup { names_in }
+import ./mentions { added_names }
 import ./mentions_spec {
-  follows_match_mentions, has_due_mentions, has_named_reasons, has_same_names, keeps_other_mentions,
+  are_same_names, follows_match_mentions, is_saved, keeps_other_mentions, mentions_fit_edit,
+  mentions_fit_post, mentions_stem_from,
 }
 import ./name { Name }
+import ./reach { Chain, reach }
 import ./state { Message, MessageId, MessageText, Place, State }
 import ./state_spec { is_valid, keeps_news }
 
@@ -29,7 +32,8 @@ pub fn post(
     result == old state.last_tick + 1
       and state.last_tick == result
       and state.messages.row(result) == Message { place, author, text, posted_at: now }
-      and has_due_mentions(state, old state, result)
+      and mentions_fit_post(state, old state, result, reach(state.listings, names_in(text)))
+      and mentions_stem_from(state, result, names_in(text))
   }
 
   claim if succeeds {
@@ -79,7 +83,8 @@ pub fn post(
   state.messages.insert(id, message)
   if place.thread() is none { follows.choose(edit state, author, place) }
   follows.draw_in(edit state, author, place.thread_of(id), id)
-  _ = mentions.update(edit state, id, message, id)
+  addressed = mentions.addressees(state, author, names_in(text))
+  _ = mentions.update(edit state, id, place, addressed, id)
   tell_followers(edit state, place, author)
   id
 }
@@ -113,7 +118,7 @@ fn count_post(edit state: State, author: Name) {
   state.people.put(author, person)
 }
 
-// Replaces a message's text. Its names are looked up afresh, in the groups as they are now.
+// Replaces a message's text. Only a name that this adds can alert anyone.
 pub fn rewrite(edit state: State, editor: Name, id: MessageId, text: MessageText, now: Moment) {
   // Its author can edit it until it's deleted, and nobody else can.
   claim succeeds
@@ -124,7 +129,17 @@ pub fn rewrite(edit state: State, editor: Name, id: MessageId, text: MessageText
     state.last_tick == old state.last_tick + 1
       and (old state).messages.row(id) is some(was)
       and state.messages.row(id) == Message { ..was, text, edited_at: now }
-      and has_due_mentions(state, old state, id)
+  }
+
+  claim if succeeds and (old state).messages.row(id)?.text is some(earlier) {
+    mentions_fit_edit(
+      state,
+      old state,
+      id,
+      names_in(text),
+      reach(state.listings, names_in(text)),
+      reach(state.listings, added_names(names_in(earlier), names_in(text))),
+    )
   }
 
   claim if succeeds {
@@ -132,8 +147,19 @@ pub fn rewrite(edit state: State, editor: Name, id: MessageId, text: MessageText
       and keeps_other_mentions(state.mentions, old state.mentions, id)
   }
 
-  // Nobody notices an edit that adds no name and drops none, whatever has become of the groups.
-  claim if succeeds and has_named_reasons(old state, id) and has_same_names(state, old state, id) {
+  // A post's mentions all go back to names in its text, and an edit keeps that so.
+  claim if succeeds
+      and (old state).messages.row(id)?.text is some(earlier)
+      and mentions_stem_from(old state, id, names_in(earlier)) {
+    mentions_stem_from(state, id, names_in(text))
+  }
+
+  // So nobody notices an edit that adds no name and drops none, whatever has become of the groups.
+  claim if succeeds
+      and is_valid(old state)
+      and (old state).messages.row(id)?.text is some(earlier)
+      and mentions_stem_from(old state, id, names_in(earlier))
+      and are_same_names(names_in(earlier), names_in(text)) {
     moves_no_badge(state, old state)
   }
 
@@ -157,11 +183,14 @@ pub fn rewrite(edit state: State, editor: Name, id: MessageId, text: MessageText
   claim if succeeds and is_countable(state) and is_valid(old state) { is_valid(state) }
 
   original = find_own(state, editor, id)
-  if original.text is none {
-    fail error.conflict("That message was deleted.", code: "deleted")
-  }
+  earlier = original.text else fail error.conflict("That message was deleted.", code: "deleted")
+  addressed = mentions.addressees_after_edit(state, id, editor, names_in(earlier), names_in(text))
+  replace_message(edit state, id, Message { ..original, text, edited_at: now }, addressed)
 
-  replace_message(edit state, id, Message { ..original, text, edited_at: now })
+  // This names the parts of the claim on mentions, which makes its proof much quicker.
+  spec names = names_in(text)
+  spec by_added = reach(old state.listings, added_names(names_in(earlier), names))
+  prove mentions_fit_edit(state, old state, id, names, reach(old state.listings, names), by_added)
 }
 
 pub fn delete(edit state: State, editor: Name, id: MessageId) {
@@ -184,7 +213,7 @@ pub fn delete(edit state: State, editor: Name, id: MessageId) {
 
   original = find_own(state, editor, id)
   if original.text is none { return }
-  replace_message(edit state, id, Message { ..original, text: none })
+  replace_message(edit state, id, Message { ..original, text: none }, Map())
   followers = state.follows.keys_in(:under(original.place)).map(key => key.1)
   tidy_news_of(edit state, followers, original.place)
 
@@ -193,16 +222,32 @@ pub fn delete(edit state: State, editor: Name, id: MessageId) {
   badges.tidy_news(edit state, editor, thread)
 }
 
-fn replace_message(edit state: State, id: MessageId, message: Message) {
+fn replace_message(
+  edit state: State,
+  id: MessageId,
+  message: Message,
+  addressed: Map<Name, Chain>,
+) {
   proved require state.messages.row(id) is some(original)
     and original.text is not none
     and original.place == message.place
     and original.author == message.author
+  proved require if is_valid(state) { not addressed.has(message.author) }
+  proved require message.text is not none or addressed.is_empty()
+  claim every person: Name {
+    is_saved(state, old state, (id, person), message.place, addressed.get(person))
+  }
+
+  claim state.last_tick == old state.last_tick + 1 and state.messages.row(id) == message
+  claim state.messages.differs_only_at(old state.messages, id)
+  claim keeps_other_mentions(state.mentions, old state.mentions, id)
+  claim follows_match_mentions(state, old state, id, message.place.thread_of(id))
+  claim if is_valid(old state) { has_no_new_unread(state, old state) }
   claim if is_countable(state) and is_valid(old state) { is_valid(state) }
 
   tick = state.tick()
   state.messages.put(id, message)
-  dropped = mentions.update(edit state, id, message, tick)
+  dropped = mentions.update(edit state, id, message.place, addressed, tick)
   prove if is_valid(old state) { is_news_complete(state) }
   tidy_news_of(edit state, dropped, message.place)
 

@@ -47,6 +47,34 @@ pub fn reach(listings: Listings, names: [Name]) -> Map<Name, Chain> {
   reached
 }
 
+// So whoever is reached by the names that an edit adds has a reason among all of its names.
+pub proof fn more_names_reach_as_far(listings: Listings, fewer: [Name], more: [Name], end: Name) {
+  require every name in fewer { more.has(name) }
+  claim if reach(listings, fewer) returns near and reach(listings, more) returns far {
+    if near.has(end) { far.has(end) }
+  }
+
+  if reach(listings, fewer) returns near and reach(listings, more) returns far {
+    if near.get(end) is some(chain) { chain_is_followed(listings, far, fewer, chain, end) }
+  }
+}
+
+proof fn chain_is_followed(
+  listings: Listings,
+  reached: Map<Name, Chain>,
+  names: [Name],
+  chain: [Name],
+  end: Name,
+) {
+  require leads_to(listings, names, chain, end), every name in names { reached.has(name) }
+  require every group, _ in reached { has_members(listings, reached, group) }
+  claim reached.has(end)
+
+  if chain.last() is some(last) {
+    chain_is_followed(listings, reached, names, chain[..chain.size - 1], last)
+  }
+}
+
 fn members_of(listings: Listings, group: Name) -> List<Name> {
   claim every member in result { lists(listings, group, member) }
   claim every member: Name {
@@ -69,6 +97,8 @@ spec fn lists(listings: Listings, group: Name, member: Name) -> Bool {
 // Whether the chain starts at one of `names`, each of its groups lists the next, and the last
 // lists `end`.
 spec fn leads_to(listings: Listings, names: [Name], chain: [Name], end: Name) -> Bool {
+  claim if result { names.has(chain.first() else end) }
+
   last = chain.last() else return names.has(end)
   lists(listings, last, end) and leads_to(listings, names, chain[..chain.size - 1], last)
 }

@@ -4,8 +4,11 @@ import server/saved_state { Tx }
 import server/store
 import ./badges
 import ./badges_spec { is_countable }
-import ./mentions_spec { has_due_mentions, is_untouched }
+import ./markup { names_in }
+import ./mentions { added_names }
+import ./mentions_spec { is_untouched, mentions_fit_edit, mentions_fit_post }
 import ./name { Name }
+import ./reach { reach }
 import ./state_spec { is_valid }
 
 pub type State {
@@ -298,8 +301,15 @@ pub State is saved_state.Stored {
       // A change leaves each message and its mentions alone, or else makes them match.
       proved require every id: MessageId {
         is_untouched(after, before, id)
-          or if after.messages.row(id)?.text is not none {
-            has_due_mentions(after, before, id)
+          or if after.messages.row(id)?.text is some(text) {
+            names = names_in(text)
+            by_all = reach(listings, names)
+            if before.messages.row(id)?.text is some(earlier) {
+              by_added = reach(listings, added_names(names_in(earlier), names))
+              mentions_fit_edit(after, before, id, names, by_all, by_added)
+            } else {
+              mentions_fit_post(after, before, id, by_all)
+            }
           } else {
             every person: Name { mentions.row((id, person)) is none }
           }
