@@ -25,8 +25,11 @@
 ## Other rules
 Joining
 - While `JOIN_CODE` is set, a well-formed request to join with a missing or wrong `code` gets 403
-  `bad_code`, even if its name is taken. It counts toward the limit on the rate of sign-ups.
-- When it isn't set, any `code` is ignored. When it's set but empty, the server refuses to start.
+  `bad_code`, even if its name is taken. A `code` that isn't a string is a wrong one.
+- Wrong codes and sign-ups share a limit for each address: 600 at once, and 600 more over each hour.
+  Past it even the right code gets 429. A restart resets the count.
+- The owner whom `ADMIN_NAME` names needs no code.
+- Without `JOIN_CODE`, any `code` is ignored. If it's set but empty, the server refuses to start.
 
 Names and groups
 - A name is 1 to 32 of `a-z`, `0-9`, `-` and `_`, and begins and ends with a letter or a digit.

@@ -10,8 +10,13 @@ and what each member hasn't read.
     ADMIN_NAME=root ADMIN_PASSWORD='a long secret phrase' tmp/main
 
 It listens on `HOST` and `PORT` (127.0.0.1:8080), and keeps its data in the folder `DATA` (data/).
-The two `ADMIN_` settings create the owner, who is the first administrator. In another shell, with
-curl and Python:
+The two `ADMIN_` settings create the owner, who is the first administrator.
+
+**Set `JOIN_CODE` before strangers can reach the server,** or anyone can join and read everything.
+`POST /join` then needs exactly that text as `code`. Make it hard to guess. To change it, restart the
+server, which leaves members and their sessions alone.
+
+To try it out, in another shell, with curl and Python:
 
     api() { curl -s "127.0.0.1:8080$2" -H "Authorization: Bearer $1" "${@:3}"; echo; }
     token() {
@@ -66,7 +71,7 @@ Bodies are JSON. All but the first and the last row need `Authorization: Bearer 
 
 | Route | What it does |
 |-|-|
-| `POST /join`, `POST /login` | Take `name` and `password`, and return a `token` |
+| `POST /join`, `POST /login` | Take `name` and `password`, and return a `token`. Joining also takes the `code` |
 | `POST /logout` | Ends the session |
 | `GET /people`, `GET /groups`, `GET /channels` | List names |
 | `PUT`, `DELETE /admins/NAME` | Appoint an administrator (administrators), or dismiss one (the owner) |
@@ -169,6 +174,12 @@ What's proved of `/badges`, and of what a post, an edit or a deletion makes unre
 saved data being in order (`is_valid` in src/state_spec.stet). That's proved of a new server, and
 after every change. Data that's already saved isn't checked as the server starts. The claims about
 badges also suppose fewer than 2^50 messages, which the quotas ensure.
+
+### Joining
+Proved: `POST /join` is the only route that adds a person, and it signs nobody up until the check of
+the join code has passed. That passes just when no code is set, or the one offered has the same bytes.
+Reading the code from `JOIN_CODE` and from the request is only tested. So are the limit on tries,
+and that the code is in no answer or log.
 
 ### Rules on every change
 A change that breaks one of these is refused.

@@ -16,7 +16,16 @@ import ./api/follow_routes
 import ./api/group_routes
 import ./api/mention_routes
 import ./api/message_routes
+import ./join_code { JoinCode }
+import ./people
 import ./state { admin_role, database }
+
+// No route signs anyone up but `join`, and it only does once the join code has admitted them.
+claim before members.sign_up_and_log_in(_, _, _, _) inside account_routes.join {
+  JoinCode.admits returned true
+}
+
+claim never uses people.add except [account_routes.join, account_routes.add_owner]
 
 // One message may mention the whole team, and that has to fit in one change to the store.
 const max_people = 5_000
@@ -45,8 +54,9 @@ fn main() {
 
   // Check the settings first, since opening the data may upgrade it, and that can't be undone.
   http_config.validate(host)
+  code = JoinCode.from_settings()
   options = saved_state.Options { members: members.Options { max_members: max_people } }
-  with saved_state.Store = database.open(options) {
+  with saved_state.Store = database.open(options), settings.Given = settings.give(code) {
     account_routes.add_owner()
     cores.each(config.core_count(port), _ => {
       http.serve(

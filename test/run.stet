@@ -1,5 +1,5 @@
-// A short check of the built server, on real sockets and files: the longest and most awkward
-// messages, and a kill. slow/largest.py tries the largest team.
+// A short check of the built server, on real sockets and files: an empty join code, the longest and
+// most awkward messages, and a kill. slow/largest.py tries the largest team.
 import exec
 import json { Json }
 import settings
@@ -22,6 +22,20 @@ fn start() -> exec.Child {
   server
 }
 
+// A scenario test can't do this, since an empty variable there is an unset one.
+fn try_empty_join_code() {
+  program = settings.program("PROGRAM") else panic("PROGRAM isn't set")
+  options = exec.Start {
+    settings: [exec.EnvVar { name: "JOIN_CODE", value: "" }],
+    overrides: exec.any_environment(),
+  }
+
+  ended = exec.run(program, options, 30s)
+  if ended.status is not :exited(2) or not ended.error.contains("JOIN_CODE: is empty") {
+    panic("an empty join code wasn't refused")
+  }
+}
+
 fn join(name: Str) -> web.Client {
   url = settings.url("URL") else panic("URL isn't set")
   var client = web.Client { site: web.site(url) }
@@ -31,6 +45,7 @@ fn join(name: Str) -> web.Client {
 }
 
 fn main() {
+  try_empty_join_code()
   var server = start()
   (ann, bo) = (join("ann"), join("bo"))
   _ = ann.post_json<Named>("/channels", `{"name":"general"}`)

@@ -1,11 +1,14 @@
 // Signing up, logging in, the list of people, and who is an administrator.
 import error
 import json { Json }
+import settings
 import server/account
 import server/http { Anyone, NoLimit, Request, Response, SignedIn, Staff }
 import server/members
+import server/rate
 import server/saved_state { Draft }
 import server/verbs { Verbs }
+import /src/join_code { JoinCode }
 import /src/name { Name }
 import /src/people
 import /src/state { admin_role, database }
@@ -39,15 +42,38 @@ pub fn add_owner() {
   )
 }
 
-data Joining is Json { name: Name, password: account.Password }
+// `code` may be any JSON, since it's ignored unless a join code is set.
+data Joining is Json { name: Name, password: account.Password, code: json.RawJson? }
 
 // server/members limits the rate of sign-ups and logins itself.
 fn join(_: Anyone<NoLimit>, request: Request, joining: Joining) -> Response {
+  // This comes first, so that a stranger can't learn which names are taken.
+  check_code(request, joining.code)
   login = members.Login(joining.name, joining.password)
   members.sign_up_and_log_in(request, login, database, (Draft { state, .. }, member) => {
     people.add(edit state, joining.name, member.id)
     member.to_member().to_response(201)
   })
+}
+
+// server/members never sees a wrong code, so this applies its limit to every try. A right code
+// counts too, or a guesser who was past the limit could still tell it from a wrong one.
+const hourly_sign_ups = members.Options {}.max_hourly_sign_ups_per_ip
+
+const tries_to_join = rate.Rate {
+  name: "tries_to_join",
+  n: hourly_sign_ups,
+  per: 1h,
+  burst: hourly_sign_ups,
+}
+
+fn check_code(request: Request, sent: json.RawJson?) {
+  code = settings.Given<JoinCode>.get()
+  if code.is_set() { rate.enforce(tries_to_join, "{request.source()}") }
+  offered = if sent is some(raw) { json.try_decode<Text>(raw.text()) } else { none }
+  if not code.admits(offered) {
+    fail error.forbidden("The join code is missing or wrong.", code: "bad_code")
+  }
 }
 
 fn log_in(_: Anyone<NoLimit>, request: Request) -> Response {

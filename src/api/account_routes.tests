@@ -1,4 +1,5 @@
-import server/scenarios { anonymous, kill, start }
+import tasks
+import server/scenarios { anonymous, checkpoint, count_writes_containing, kill, Reply, start }
 import /src/scene { credentials, signed_in, signed_up, with_server }
 
 with scenarios
@@ -25,5 +26,87 @@ test "a name has to be free, and one that can be mentioned" {
     expect join_status("ann") == 201
     expect join_status("ann") == 409
     for name in ["Bo", "bo-", "bo b", ""] { expect join_status(name) == 400 }
+  })
+}
+
+const door_code = "blue door 42"
+
+// `code` is JSON.
+fn join_with(name: Str, code: Str) -> Reply {
+  anonymous().post("/join", credentials(name).trim_suffix("}") + `,"code":` + code + "}")
+}
+
+fn is_bad_code(reply: Reply) -> Bool {
+  reply.status() == 403 and reply.text_at("error") == "bad_code"
+}
+
+test "a join code keeps out whoever lacks it, and leaves members alone" {
+  with_server(() => {
+    ann = signed_up("ann")
+    start(["JOIN_CODE={door_code}"])
+    near_misses = ["Blue door 42", "blue door 4", "blue door 42 ", "blue door 42\u{0}", ""]
+    for name in ["ed", "ann"] {
+      expect is_bad_code(anonymous().post("/join", credentials(name)))
+      for text in near_misses { expect is_bad_code(join_with(name, json.quote(text))) }
+      for code in ["null", "true", `["blue door 42"]`] { expect is_bad_code(join_with(name, code)) }
+    }
+
+    expect ann.get("/people").json_at("items") == `["ann","root"]`
+    expect anonymous().post("/login", credentials("ed")).status() == 401
+    expect join_with("ann", json.quote(door_code)).status() == 409
+    expect join_with("ed", json.quote(door_code)).status() == 201
+    expect signed_in("ann").get("/people").json_at("items") == `["ann","ed","root"]`
+
+    start(["JOIN_CODE= é "])
+    expect is_bad_code(join_with("flo", json.quote(door_code)))
+    expect is_bad_code(join_with("flo", `"é"`))
+    expect join_with("flo", `" \u00e9 "`).status() == 201
+    expect ann.get("/people").status() == 200 and signed_in("ed").get("/people").status() == 200
+  })
+}
+
+test "without a join code, any code is ignored" {
+  with_server(() => {
+    for i, code in [`"anything"`, `""`, "null", "42"] {
+      expect join_with("p{i}", code).status() == 201
+    }
+  })
+}
+
+test "the join code is in no answer, no log and no file" {
+  with_server(() => {
+    since = checkpoint()
+    start(["JOIN_CODE={door_code}"])
+    right = json.quote(door_code)
+    replies = [
+      join_with("ed", right),
+      join_with("ed", right),
+      join_with("Not a name", right),
+      join_with("flo", right + "oops"),
+      join_with("flo", json.quote("{door_code}!")),
+    ]
+
+    expect replies.map(reply => reply.status()) == [201, 409, 400, 400, 403]
+    expect not replies.any(reply => reply.contains(door_code))
+    scenarios.wait(10s)
+    expect since.was_logged("/join") and since.places_reached(door_code).is_empty()
+    expect not since.output().contains(door_code) and count_writes_containing(door_code) == 0
+  })
+}
+
+test "wrong codes and sign-ups share one limit, and past it a right code looks like a wrong one" {
+  set_time_limit(120s)
+  with_server(() => {
+    start(["JOIN_CODE={door_code}"])
+    expect join_with("ann", json.quote(door_code)).status() == 201
+    statuses =
+      tasks.map_index(10, _ => List.filled_by(61, _ => join_with("ed", `"a guess"`).status()))
+    expect statuses.sum(list => list.count(status => status == 403)) == 599
+    expect statuses.sum(list => list.count(status => status == 429)) == 11
+    expect join_with("ed", json.quote(door_code)).status() == 429
+    expect signed_in("ann").get("/people").json_at("items") == `["ann","root"]`
+
+    scenarios.wait(10s)
+    expect join_with("ed", json.quote(door_code)).status() == 201
   })
 }
