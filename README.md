@@ -201,5 +201,5 @@ the routes, with one to three items to a page. Simulations cover overlapping req
 faults and retries.
 
 `slow/largest.py tmp/main` tries the largest team. On four cores, a message that mentions 5,000
-people through 32 groups takes about 0.2 s to post and 0.3 s to delete, and a badge of 200,000
-unread mentions takes about 2 ms.
+people through 32 groups takes about 0.2 s to post or edit and 0.3 s to delete, and a badge of
+200,000 unread mentions takes about 2 ms.

@@ -81,7 +81,19 @@ def mention_everyone(root, reader, groups):
     assert call(reader, "GET", "/badges")["mentions"] == 1
     timed("delete the reply", lambda: call(root, "DELETE", f"/messages/{posted['id'] + 2}"))
     assert call(reader, "GET", "/badges")["places"] == []
+
+
+def edit_without_the_group(root, groups):
+    def text(letter):
+        return {"text": " @".join([f"@{groups[0]}"] + [f"{letter}{i}" for i in range(1_290)])}
+
+    path = f"/messages/{call(root, 'POST', '/channels/all/messages', text('a'))['id']}"
+    timed("replace all of its names but one", lambda: call(root, "PATCH", path, text("b")))
     timed("delete the largest group", lambda: call(root, "DELETE", f"/groups/{groups[DEPTH - 1]}"))
+    edited = timed("keep everyone's old reason", lambda: call(root, "PATCH", path, text("c")))
+    assert edited["mentioned"] == PEOPLE - 1
+    assert timed("drop everyone", lambda: call(root, "PATCH", path, {"text": "hi"}))["mentioned"] == 0
+    call(root, "DELETE", path)
 
 
 def fill_channel(root, tokens):
@@ -124,7 +136,9 @@ def main(folder):
         vars(connections).clear()
         call(root, "POST", "/channels", {"name": "all"})
         call(reader, "PUT", "/channels/all/follow")
-        mention_everyone(root, reader, fill_groups(root, people))
+        groups = fill_groups(root, people)
+        mention_everyone(root, reader, groups)
+        edit_without_the_group(root, groups)
         fill_channel(root, tokens)
         build_backlog(root, reader, people[0])
         with open(f"/proc/{server.pid}/status") as status:
