@@ -146,7 +146,6 @@ pub fn update(
   dropped = remove_others(edit state.mentions, id, addressed)
   added = save(edit state.mentions, id, addressed, place, tick)
   for person in dropped {
-    invariant follows_only_from(state.follows, old state.follows, tick - 1)
     invariant every key: (Place, Name) {
       (key.0 == thread and dropped.has(key.1))
         or state.follows.row(key) == (old state).follows.row(key)
@@ -156,9 +155,6 @@ pub fn update(
   }
 
   for done, person in added {
-    invariant follows_only_from(state.follows, old state.follows, tick - 1)
-    invariant keeps_news(state.news, old state.news)
-    invariant every i in 0..done { state.news.row((added[i], place)) is not none }
     invariant every key: (Place, Name) {
       if key.0 == thread and added[..done].has(key.1) {
         is_drawn_in(state.follows, old state.follows, key)
