@@ -13,8 +13,8 @@ It listens on `HOST` and `PORT` (127.0.0.1:8080), and keeps its data in the fold
 The two `ADMIN_` settings create the owner, who is the first administrator.
 
 **Set `JOIN_CODE` before strangers can reach the server,** or anyone can join and read everything.
-`POST /join` then needs exactly that text as `code`. Make it hard to guess. To change it, restart the
-server, which leaves members and their sessions alone.
+`POST /join` then needs exactly that text as `code`. Make it hard to guess. To change it, restart
+the server, which leaves members and their sessions alone.
 
 To try it out, in another shell, with curl and Python:
 
@@ -176,8 +176,10 @@ after every change. Data that's already saved isn't checked as the server starts
 badges also suppose fewer than 2^50 messages, which the quotas ensure.
 
 ### Joining
-Proved: `POST /join` is the only route that adds a person, and it signs nobody up until the check of
-the join code has passed. That passes just when no code is set, or the one offered has the same bytes.
+Proved: `POST /join` signs nobody up until the check of the join code has passed, which it does just
+when no code is set, or the one offered has the same bytes. No other route calls the functions that
+it uses to sign up and add a person.
+
 Reading the code from `JOIN_CODE` and from the request is only tested. So are the limit on tries,
 and that the code is in no answer or log.
 
