@@ -1,26 +1,29 @@
 # Notes
 
 ## Open questions
-- **What should an edit do to a message whose markup an older build read differently?** Both of its
-  texts are read by today's rules. So someone whose name is now in code loses their mention, even if
-  the edit changes no name: rule 1 outranks rule 9. Someone whose name the older build missed isn't
-  alerted, since the edit doesn't add it.
+None.
 
 ## Rules that must always hold
 1. A name inside a quotation or a code span never mentions anyone.
 2. A new message mentions everyone but its author whom its names reach, through any nesting of
    groups. After an edit it mentions those, but its author, whom an added name reaches, and those
    whom it did mention if a name reaches them or the group that begins their reason is still named.
-   It mentions nobody else, and each of them once.
+   It mentions nobody else, and each of them once. In a private channel, all of that is of members
+   only, and being removed is the one other way to lose a mention.
 3. Every mention comes with a reason, which begins at a name in the text. It was true at the last
    post or edit whose text reached that person.
-4. Every badge equals the number of unread items behind it, even after edits and deletions.
+4. Every badge equals the number of unread items behind it, even after edits and deletions, and
+   after people are added and removed.
 5. Nothing is marked read for me by anyone else, or before it has happened.
 6. Only its author can change a message, and only an administrator can change a group.
 7. What the service has acknowledged survives a crash, and a retry doesn't post twice.
 8. While a join code is set, nobody joins without it. The code is in no answer and no log.
 9. An edit that adds no name and drops none changes nobody's badges or following, whatever has
    happened to the groups.
+10. Nobody outside a private channel reads it, writes in it, changes its members, follows it, is
+    mentioned in it or has a badge for it.
+11. Adding or removing someone changes nobody else's badges or following, and nothing of theirs in
+    another channel.
 
 ## Other rules
 Joining
@@ -54,6 +57,9 @@ Mentions
   tie goes to the group that was written first, and then by the alphabet.
 - An edit adds a name if it counts as a mention in the new text and not in the text just before,
   whatever its case or position, and whether or not it then belonged to anyone.
+- An edit reads both texts by today's markup. So in a message that an older build read differently,
+  someone whose name is now in code loses their mention even if no name changes, since rule 1
+  outranks rule 9. Someone whose name that build missed isn't alerted.
 - An edit alerts only those who had no mention. Those who stay keep their mention and its tick, read
   or unread. It never makes a message unread.
 - After an edit, a reason is the best among all of the text's names, through today's groups. Someone
@@ -69,6 +75,16 @@ Threads and following
 - Someone who leaves a thread stays out until they ask, write in it or are newly mentioned in it.
 - Leaving a place clears its `unread` for good, and keeps its `mentions`.
 - Writing marks nothing as read, and a read mark never moves back.
+
+Private channels
+- `private` has to be true or false, so null gets 400. The answer to creating a channel has it only
+  if the request did.
+- The members' routes look at the channel first (404, or 409 `public`), and then at the name. They
+  don't take a thread (404).
+- Adding a group that reaches nobody new gets 204. The creator is a member like any other.
+- An outsider gets 404 even for a retry, under its `Idempotency-Key`, of a write that they made as a
+  member. That includes leaving. The write isn't done again, even once they're added back.
+- `left_out` counts people and not groups, and counts all of an edit's names, added or not.
 
 Limits
 - A message has up to 8,000 bytes, and can't be blank.
