@@ -5,10 +5,10 @@ import server/saved_state
 import ./follows
 import ./groups
 import ./messages
-import ./history { group_names, next_step, pick, spots }
+import ./history { channel_names, group_names, next_step, pick, spots }
 import ./model { ids_of, Model, Spot, Step, team }
 import ./people
-import ./state { admin_role }
+import ./state { admin_role, Channel }
 
 const now = Moment.epoch()
 
@@ -76,6 +76,7 @@ fn new_team() -> State {
   var state = State {}
   for person in team { people.add(edit state, person, "id-{person}") }
   for group in group_names { groups.create(edit state, group, now) }
+  for name in channel_names { state.channels.insert(name, Channel { creator: "ann" }) }
   state
 }
 
@@ -116,8 +117,7 @@ test "after any history, an edit that keeps its names moves no badge and no foll
 }
 
 test "a deleted thread leaves nothing for /badges to look through" {
-  var state = State {}
-  for person in team { people.add(edit state, person, "id-{person}") }
+  var state = new_team()
   channel = Place.of_channel("a")
   root = messages.post(edit state, "bo", channel, "@ann", now)
   reply = messages.post(edit state, "bo", channel.thread_of(root), "hi", now)

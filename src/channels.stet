@@ -1,19 +1,44 @@
-// Channels, which any member may create, read and write in.
+// Channels, which anyone on the team may create. A public one is open to them all, and a private
+// one exists only for its members.
 import error
 import ./follows
 import ./name { Name }
 import ./state { Channel, Place, State }
+import ./state_spec { is_inside, is_valid }
 
 const max_channels_per_person = 1_000
 
-pub fn create(edit state: State, creator: Name, name: Name) {
+pub fn create(edit state: State, creator: Name, name: Name, is_private: Bool = false) {
+  claim if succeeds {
+    state.channels.row(name) == Channel { creator, is_private } and is_inside(state, name, creator)
+  }
+
+  claim if succeeds and is_valid(old state) { is_valid(state) }
+
   if state.channels.has(name) { fail error.conflict("That name is taken.", code: "taken") }
   if state.channels.count_by(it => it.creator, creator) >= max_channels_per_person {
     fail error.conflict("You have created too many channels.", code: "too_many")
   }
 
-  state.channels.insert(name, Channel { creator })
+  state.channels.insert(name, Channel { creator, is_private })
+  if is_private { state.memberships.put((name, creator), ()) }
   follows.choose(edit state, creator, Place.of_channel(name))
+}
+
+pub fn is_open_to(state: State, name: Name, person: Name) -> Bool {
+  claim result == is_inside(state, name, person)
+
+  channel = state.channels.get(name) else return false
+  not channel.is_private or state.memberships.has((name, person))
+}
+
+// Fails for an outsider just as it does if there's no such channel.
+pub fn find(state: State, viewer: Name, name: Name) -> Channel {
+  claim succeeds == is_inside(state, name, viewer)
+  claim if succeeds { state.channels.row(name) == result }
+
+  if not is_open_to(state, name, viewer) { fail error.not_found() }
+  state.channels.get(name) else panic("an open channel exists")
 }
 
 test "a person may create 1,000 channels" {

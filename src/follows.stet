@@ -3,7 +3,7 @@ import ./badges
 import ./badges_spec { is_countable }
 import ./name { Name }
 import ./state { Follow, inbox, Place, State, Tick }
-import ./state_spec { follows_only_from, is_drawn_in, is_valid }
+import ./state_spec { follows_only_from, is_drawn_in, is_inside, is_valid }
 
 // Follows a place until they say otherwise. If they already do, what's unread stays unread.
 pub fn choose(edit state: State, person: Name, place: Place) {
@@ -11,7 +11,7 @@ pub fn choose(edit state: State, person: Name, place: Place) {
     and follow.is_chosen
     and follow.since == ((old state).follows.row((place, person))?.since else state.last_tick)
   claim state.follows.differs_only_at(old state.follows, (place, person))
-  claim if is_valid(old state) { is_valid(state) }
+  claim if is_valid(old state) and is_inside(state, place.channel, person) { is_valid(state) }
 
   since = state.follows.get((place, person))?.since else state.last_tick
   state.follows.put((place, person), Follow { since, is_chosen: true })

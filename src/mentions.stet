@@ -2,20 +2,20 @@
 import ./badges
 import ./follows
 import ./mentions_spec {
-  are_same_names, follows_match_mentions, is_other_person, keeps_other_mentions, lasting_reason,
+  are_same_names, can_mention, follows_match_mentions, keeps_other_mentions, lasting_reason,
   mentions_stem_from, reason_after_edit,
 }
 import ./name { Name }
 import ./reach { Chain, reach }
 import ./state { Mention, Mentions, MessageId, Place, State, Tick }
-import ./state_spec { follows_only_from, is_drawn_in, keeps_news }
+import ./state_spec { follows_only_from, is_drawn_in, is_inside, keeps_news }
 
 // Returns the people whom these names reach today, each with the groups that lead to them. Nobody
-// addresses themselves.
-pub fn addressees(state: State, author: Name, names: [Name]) -> Map<Name, Chain> {
+// addresses themselves, or anyone outside the channel.
+pub fn addressees(state: State, author: Name, channel: Name, names: [Name]) -> Map<Name, Chain> {
   claim every person: Name {
     result.get(person)
-      == if is_other_person(state, author, person) {
+      == if can_mention(state, author, channel, person) {
         reach(state.listings, names).get(person)
       } else {
         none
@@ -24,8 +24,14 @@ pub fn addressees(state: State, author: Name, names: [Name]) -> Map<Name, Chain>
 
   claim every person, via in result { names.has(via.first() else person) }
 
+  is_private = state.channels.get(channel)?.is_private else panic("a message has a channel")
   var reached = reach(state.listings, names)
-  reached.retain((name, _) => name != author and state.people.has(name))
+  reached.retain((name, _) => {
+    name != author
+      and state.people.has(name)
+      and (not is_private or state.memberships.has((channel, name)))
+  })
+
   reached
 }
 
@@ -36,6 +42,7 @@ pub fn addressees_after_edit(
   state: State,
   id: MessageId,
   author: Name,
+  channel: Name,
   earlier: [Name],
   names: [Name],
 ) -> Map<Name, Chain> {
@@ -43,19 +50,23 @@ pub fn addressees_after_edit(
     result.get(person) == reason_after_edit(
       state.mentions.row((id, person)),
       names,
-      addressees(state, author, names).get(person),
+      addressees(state, author, channel, names).get(person),
       reach(state.listings, added_names(earlier, names)).has(person),
     )
   }
 
   claim every person, via in result {
     names.has(via.first() else person)
-      and (is_other_person(state, author, person) or state.mentions.row((id, person)) is not none)
+      and (can_mention(state, author, channel, person)
+        or state.mentions.row((id, person)) is not none)
   }
 
   claim if are_same_names(earlier, names)
       and mentions_stem_from(state, id, earlier)
-      and state.mentions.row((id, author)) is none {
+      and state.mentions.row((id, author)) is none
+      and (every person: Name {
+        state.mentions.row((id, person)) is none or is_inside(state, channel, person)
+      }) {
     every person: Name {
       result.has(person) == (state.mentions.row((id, person)) is not none)
     }
@@ -66,7 +77,7 @@ pub fn addressees_after_edit(
     every person: Name { not by_added.has(person) }
   }
 
-  var addressed = addressees(state, author, names)
+  var addressed = addressees(state, author, channel, names)
   spec today = addressed
   addressed.retain((person, _) => by_added.has(person) or state.mentions.has((id, person)))
 

@@ -2,13 +2,14 @@
 import ./name { Name }
 import ./reach { Chain }
 import ./state { Mention, MentionKey, Mentions, MessageId, Place, State, Tick }
-import ./state_spec { is_drawn_in }
+import ./state_spec { is_drawn_in, is_inside }
 
-pub spec fn is_other_person(state: State, author: Name, name: Name) -> Bool {
-  name != author and state.people.row(name) is not none
+// Whether this is the name of another person, who is inside the channel.
+pub spec fn can_mention(state: State, author: Name, channel: Name, name: Name) -> Bool {
+  name != author and state.people.row(name) is not none and is_inside(state, channel, name)
 }
 
-// Whether a new message mentions just the other people in `reached`, with those reasons.
+// Whether a new message mentions just those in `reached` whom it can, with those reasons.
 pub spec fn mentions_fit_post(
   state: State,
   before: State,
@@ -17,7 +18,8 @@ pub spec fn mentions_fit_post(
 ) -> Bool {
   message = state.messages.row(id) else return false
   every person: Name {
-    reason = if is_other_person(state, message.author, person) { reached.get(person) } else { none }
+    is_eligible = can_mention(state, message.author, message.place.channel, person)
+    reason = if is_eligible { reached.get(person) } else { none }
     is_saved(state, before, (id, person), message.place, reason)
   }
 }
@@ -34,7 +36,8 @@ pub spec fn mentions_fit_edit(
 ) -> Bool {
   message = state.messages.row(id) else return false
   every person: Name {
-    best = if is_other_person(state, message.author, person) { by_all.get(person) } else { none }
+    is_eligible = can_mention(state, message.author, message.place.channel, person)
+    best = if is_eligible { by_all.get(person) } else { none }
     reason = reason_after_edit(before.mentions.row((id, person)), names, best, by_added.has(person))
     is_saved(state, before, (id, person), message.place, reason)
   }

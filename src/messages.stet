@@ -5,6 +5,7 @@ import ./badges_spec {
   has_no_new_unread, is_countable, is_news_complete, is_unread, is_unread_mention, moves_no_badge,
   spares_bystanders,
 }
+import ./channels
 import ./follows
 import ./markup { names_in }
 import ./mentions { added_names }
@@ -15,7 +16,7 @@ import ./mentions_spec {
 import ./name { Name }
 import ./reach { Chain, reach }
 import ./state { Message, MessageId, MessageText, Place, State }
-import ./state_spec { is_valid, keeps_news }
+import ./state_spec { is_inside, is_valid, keeps_news }
 
 // A deleted message leaves a row behind, so those count too.
 const max_posts_per_person = 1_000_000
@@ -27,6 +28,8 @@ pub fn post(
   text: MessageText,
   now: Moment,
 ) -> MessageId {
+  proved require is_inside(state, place.channel, author)
+
   // It's saved as it was written, under the next tick, and mentions whom its names reach.
   claim if succeeds {
     result == old state.last_tick + 1
@@ -83,7 +86,7 @@ pub fn post(
   state.messages.insert(id, message)
   if place.thread() is none { follows.choose(edit state, author, place) }
   follows.draw_in(edit state, author, place.thread_of(id), id)
-  addressed = mentions.addressees(state, author, names_in(text))
+  addressed = mentions.addressees(state, author, place.channel, names_in(text))
   _ = mentions.update(edit state, id, place, addressed, id)
   tell_followers(edit state, place, author)
   id
@@ -120,9 +123,12 @@ fn count_post(edit state: State, author: Name) {
 
 // Replaces a message's text. Only a name that this adds can alert anyone.
 pub fn rewrite(edit state: State, editor: Name, id: MessageId, text: MessageText, now: Moment) {
-  // Its author can edit it until it's deleted, and nobody else can.
+  // Its author can edit it until it's deleted, while they're inside its channel. Nobody else can.
   claim succeeds
-    == ((old state).messages.row(id) is some(was) and was.author == editor and was.text is not none)
+    == ((old state).messages.row(id) is some(was)
+      and was.author == editor
+      and was.text is not none
+      and is_inside(old state, was.place.channel, editor))
   claim if fails { identical(state, old state) }
 
   claim if succeeds {
@@ -184,7 +190,9 @@ pub fn rewrite(edit state: State, editor: Name, id: MessageId, text: MessageText
 
   original = find_own(state, editor, id)
   earlier = original.text else fail error.conflict("That message was deleted.", code: "deleted")
-  addressed = mentions.addressees_after_edit(state, id, editor, names_in(earlier), names_in(text))
+  channel = original.place.channel
+  addressed =
+    mentions.addressees_after_edit(state, id, editor, channel, names_in(earlier), names_in(text))
   replace_message(edit state, id, Message { ..original, text, edited_at: now }, addressed)
 
   // This names the parts of the claim on mentions, which makes its proof much quicker.
@@ -194,9 +202,13 @@ pub fn rewrite(edit state: State, editor: Name, id: MessageId, text: MessageText
 }
 
 pub fn delete(edit state: State, editor: Name, id: MessageId) {
-  // Its author can delete it, and nobody else can. A second time changes nothing.
+  // Its author can delete it while they're inside its channel, and nobody else can. A second time
+  // changes nothing.
   spec was = old state.messages.row(id)
-  claim succeeds == (was?.author == editor)
+  claim succeeds
+    == (was is some(own)
+      and own.author == editor
+      and is_inside(old state, own.place.channel, editor))
   claim if fails or was?.text is none { identical(state, old state) }
 
   claim if succeeds and was is some(message) and message.text is not none {
@@ -233,6 +245,10 @@ fn replace_message(
     and original.place == message.place
     and original.author == message.author
   proved require if is_valid(state) { not addressed.has(message.author) }
+  proved require if is_valid(state) {
+    every person, _ in addressed { is_inside(state, message.place.channel, person) }
+  }
+
   proved require message.text is not none or addressed.is_empty()
   claim every person: Name {
     is_saved(state, old state, (id, person), message.place, addressed.get(person))
@@ -264,7 +280,7 @@ fn tidy_news_of(edit state: State, people: [Name], place: Place) {
 }
 
 fn find_own(state: State, editor: Name, id: MessageId) -> Message {
-  message = find(state, id)
+  message = find(state, editor, id)
   if message.author != editor {
     fail error.forbidden("Only its author can change a message.", code: "not_author")
   }
@@ -272,4 +288,13 @@ fn find_own(state: State, editor: Name, id: MessageId) -> Message {
   message
 }
 
-pub fn find(state: State, id: MessageId) -> Message { error.found(state.messages.get(id)) }
+// Fails for someone outside its channel just as it does if there's no such message.
+pub fn find(state: State, viewer: Name, id: MessageId) -> Message {
+  claim succeeds
+    == (state.messages.row(id) is some(found) and is_inside(state, found.place.channel, viewer))
+  claim if succeeds { state.messages.row(id) == result }
+
+  message = error.found(state.messages.get(id))
+  _ = channels.find(state, viewer, message.place.channel)
+  message
+}

@@ -61,7 +61,7 @@ pub fn add_group(team: Team, name: Str, members: [Str]) {
 
 // The names of a place's followers, with spaces between them.
 pub fn followers(team: Team, place: Str) -> Text {
-  json.decode<List<Text>>(team.root.get("/channels/{place}/followers").json_at("items")).join(" ")
+  listed(team.root, "/channels/{place}/followers")
 }
 
 pub fn read_through(reader: TestClient, place: Str, through: Int) -> Reply {
@@ -84,4 +84,64 @@ pub fn badges_of(client: TestClient) -> Text {
   }
 
   badges.places.map(badge => "{badge.place} {badge.unread}/{badge.mentions}").join(", ")
+}
+
+pub fn create_private(creator: TestClient, name: Str) {
+  body = json.object().put("name", name).put("private", true).finish()
+  expect creator.post("/channels", body).status() == 201
+}
+
+// Runs a scene with Di as well, whom it's passed. The group eng lists Bo and the group web, which
+// lists Cy. Root has created the public channel "general", and Ann the private channel "plans".
+pub fn with_plans(scene: fn(Team, TestClient)) {
+  with_server(() => {
+    team = Team {
+      root: signed_in("root"),
+      ann: signed_up("ann"),
+      bo: signed_up("bo"),
+      cy: signed_up("cy"),
+    }
+
+    add_group(team, "web", ["cy"])
+    add_group(team, "eng", ["bo", "web"])
+    expect team.root.post("/channels", named("general")).status() == 201
+    create_private(team.ann, "plans")
+    scene(team, signed_up("di"))
+  })
+}
+
+// A list of names or places, with spaces between them.
+pub fn listed(client: TestClient, path: Str) -> Text {
+  json.decode<List<Text>>(client.get(path).json_at("items")).join(" ")
+}
+
+// Tries every route that takes a channel, a place or a message, on a channel and one of its
+// messages. Each has to answer just as it does for ones that never existed.
+pub fn expect_hidden(outsider: TestClient, channel: Str, id: Int) {
+  hidden = try_every_route(outsider, channel, id)
+  expect hidden == try_every_route(outsider, "nope", 99)
+  expect hidden.all(((status, _)) => status == 404)
+}
+
+fn try_every_route(client: TestClient, channel: Str, id: Int) -> List<(Int, Text)> {
+  var replies = [
+    client.get("/messages/{id}"),
+    client.get("/messages/{id}/mentions"),
+    client.patch("/messages/{id}", written("@ann")),
+    client.delete("/messages/{id}"),
+  ].map(reply => reply)
+
+  for place in ["{channel}", "{channel}:{id}", "general:{id}"] {
+    path = "/channels/{place}"
+    for list in ["", "/messages", "/followers", "/unread", "/unread-mentions"] {
+      replies.push(client.get("{path}{list}"))
+    }
+
+    replies.push(client.post("{path}/messages", written("@ann")))
+    replies.push(client.put("{path}/follow", ""))
+    replies.push(client.delete("{path}/follow"))
+    for through in [0, 1_000] { replies.push(read_through(client, place, through)) }
+  }
+
+  replies.map<(Int, Text)>(reply => (reply.status(), reply.body))
 }

@@ -4,6 +4,7 @@ import server/saved_state { Tx }
 import server/store
 import ./badges
 import ./badges_spec { is_countable }
+import ./channels { is_open_to }
 import ./markup { names_in }
 import ./mentions { added_names }
 import ./mentions_spec { is_untouched, mentions_fit_edit, mentions_fit_post }
@@ -16,6 +17,8 @@ pub type State {
   pub groups: store.Table<Name, Group> = store.Table(),
   pub listings: Listings = store.Table(),
   pub channels: store.Table<Name, Channel, store.InMemory, ChannelIndexes> = store.Table(),
+  // Who is in each private channel, by the channel's name and the person's.
+  pub memberships: store.Table<(Name, Name), ()> = store.Table(),
   pub messages: store.Table<MessageId, Message, store.InMemory, MessageIndexes> = store.Table(),
   pub mentions: Mentions = store.Table(),
   pub follows: Follows = store.Table(),
@@ -68,7 +71,7 @@ pub ListingIndexes is store.Indexes<(Name, Name), MemberKind> {
   }
 }
 
-pub data Channel { creator: Name }
+pub data Channel { creator: Name, is_private: Bool = false }
 pub data ChannelIndexes { creator: store.Index<Name> }
 
 pub ChannelIndexes is store.Indexes<Name, Channel> {
@@ -180,7 +183,8 @@ pub State is saved_state.Stored {
       people,
       groups,
       listings,
-      channels: _,
+      channels,
+      memberships,
       messages,
       mentions,
       follows,
@@ -208,6 +212,32 @@ pub State is saved_state.Stored {
       and listings.all_changes(before.listings, (_, _, _) => is_admin)
     kept_by_admins = tx.keeps_rule("only an administrator changes a group", by_admins)
     proved require kept_by_admins
+
+    channels_stay = channels.all_changes(before.channels, (_, was, _) => was is none)
+    kept_channels_stay = tx.keeps_rule("a channel stays as it was created", channels_stay)
+    proved require kept_channels_stay
+
+    by_members = memberships.all_changes(before.memberships, ((name, person), _, _) => {
+      actor = me else return false
+      channels.get(name)?.is_private == true
+        and (before.memberships.has((name, actor))
+          or (person == actor and not before.channels.has(name)))
+    })
+
+    kept_by_members = tx.keeps_rule("only a member changes a private channel's members", by_members)
+    proved require kept_by_members
+
+    // Mentions and follows are left to `is_valid`, below, since one post may make thousands.
+    from_inside = messages.all_changes(before.messages, (_, _, now) => {
+      message = now else return true
+      is_open_to(before, message.place.channel, message.author)
+    })
+      and read_marks.all_changes(before.read_marks, ((person, place), _, _) => {
+        is_open_to(before, place.channel, person)
+      })
+
+    kept_from_inside = tx.keeps_rule("an outsider writes nothing in a channel", from_inside)
+    proved require kept_from_inside
 
     by_authors = messages.all_changes(before.messages, (_, was, now) => {
       now?.author == me and (was is none or was?.author == me)

@@ -4,6 +4,7 @@
 const a_group = Group { created_at: Moment.epoch() }
 
 const general = Place.of_channel("general")
+const plans = Place.of_channel("plans")
 
 fn message_by(author: Name) -> Message {
   Message { place: general, author, text: "hello", posted_at: Moment.epoch() }
@@ -16,6 +17,9 @@ fn sample() -> State {
   for name in ["ann", "bo", "root"] { state.people.insert(name, Person { account: "id-{name}" }) }
   state.groups.insert("eng", a_group)
   state.listings.insert(("eng", "ann"), :person)
+  for name in ["general", "other"] { state.channels.insert(name, Channel { creator: "ann" }) }
+  state.channels.insert("plans", Channel { creator: "ann", is_private: true })
+  for name in ["ann", "bo"] { state.memberships.insert(("plans", name), ()) }
   state.messages.insert(state.tick(), message_by("ann"))
   state.messages.insert(state.tick(), deleted)
   state.mentions.insert((1, "root"), Mention { place: general, tick: 1, via: [] })
@@ -54,6 +58,36 @@ test "only an administrator changes a group" {
   expect broken_rule(by, state => state.groups.put("ops", a_group)) == rule
   expect broken_rule(by, state => state.listings.put(("eng", "bo"), :person)) == rule
   expect broken_rule(by, state => state.listings.remove(("eng", "ann"))) == rule
+}
+
+test "a channel stays as it was created" {
+  rule = "a channel stays as it was created"
+  expect broken_rule("ann", state => state.channels.put("new", Channel { creator: "ann" })) == ""
+  expect broken_rule("ann", state => state.channels.put("plans", Channel { creator: "ann" }))
+    == rule
+  expect broken_rule("ann", state => state.channels.remove("plans")) == rule
+}
+
+test "only a member changes a private channel's members" {
+  rule = "only a member changes a private channel's members"
+  expect broken_rule("bo", state => state.memberships.put(("plans", "root"), ())) == ""
+  expect broken_rule("root", state => state.memberships.put(("plans", "root"), ())) == rule
+  expect broken_rule("root", state => state.memberships.remove(("plans", "bo"))) == rule
+  expect broken_rule("ann", state => state.memberships.put(("general", "ann"), ())) == rule
+
+  first = each("root", "bo")
+  expect broken_rule("root", state => {
+    state.channels.put("new", Channel { creator: "root", is_private: true })
+    state.memberships.put(("new", first), ())
+  }) == if first == "root" { "" } else { rule }
+}
+
+test "an outsider writes nothing in a channel" {
+  by = each("bo", "root")
+  rule = if by == "bo" { "" } else { "an outsider writes nothing in a channel" }
+  message = Message { ..message_by(by), place: plans }
+  expect broken_rule(by, state => state.messages.insert(state.tick(), message)) == rule
+  expect broken_rule(by, state => state.read_marks.put((by, plans), 1)) == rule
 }
 
 test "only its author writes a message" {

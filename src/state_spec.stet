@@ -5,7 +5,10 @@ import ./name { Name }
 import ./state { Follows, MentionKey, MessageId, News, Place, State, Tick }
 
 pub spec fn is_valid(state: State) -> Bool {
-  has_no_future_ticks(state) and has_no_stray_mentions(state) and is_news_complete(state)
+  has_no_future_ticks(state)
+    and has_no_stray_mentions(state)
+    and has_no_outsiders(state)
+    and is_news_complete(state)
 }
 
 pub proof fn new_state_is_valid() { claim is_valid(State {}) }
@@ -28,6 +31,22 @@ pub spec fn has_no_stray_mentions(state: State) -> Bool {
         and message.author != key.1
     }
   }
+}
+
+// Whether this channel exists for this person: it's public, or they're one of its members.
+pub spec fn is_inside(state: State, channel: Name, person: Name) -> Bool {
+  state.channels.row(channel) is some(found)
+    and (not found.is_private or state.memberships.row((channel, person)) is not none)
+}
+
+// Nobody outside a channel follows it or its threads, or is mentioned there.
+pub spec fn has_no_outsiders(state: State) -> Bool {
+  (every key: (Place, Name) {
+    state.follows.row(key) is none or is_inside(state, key.0.channel, key.1)
+  })
+    and (every key: MentionKey {
+      if state.mentions.row(key) is some(mention) { is_inside(state, mention.place.channel, key.1) }
+    })
 }
 
 // Whether everyone who follows a place either did so `before`, from the same tick, or does so from

@@ -1,9 +1,11 @@
 // How a client names a place: `general` is a channel, and `general:42` is the thread of its message
 // 42. So the same routes serve both.
 import error
+import /src/channels
 import /src/messages
 import /src/name { Name }
 import /src/state { MessageId, Place, State }
+import /src/state_spec { is_inside }
 
 pub data Address { channel: Name, thread: MessageId? }
 
@@ -30,12 +32,16 @@ pub fn Address.of(place: Place) -> Address {
   Address { channel: place.channel, thread: place.thread() }
 }
 
-// Fails with 404 if there's no such place. Any message in a channel has a thread, which may be
-// empty, but a reply doesn't have one of its own.
-pub fn Address.find(self, state: State) -> Place {
-  if not state.channels.has(@channel) { fail error.not_found() }
+// Fails with 404 if there's no such place, or the viewer is outside its channel. Any message in a
+// channel has a thread, which may be empty, but a reply doesn't have one of its own.
+pub fn Address.find(self, state: State, viewer: Name) -> Place {
+  claim if succeeds {
+    result.channel == @channel and is_inside(state, @channel, viewer)
+  }
+
+  _ = channels.find(state, viewer, @channel)
   channel = Place.of_channel(@channel)
   root = @thread else return channel
-  if messages.find(state, root).place != channel { fail error.not_found() }
+  if messages.find(state, viewer, root).place != channel { fail error.not_found() }
   channel.thread_of(root)
 }

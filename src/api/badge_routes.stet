@@ -64,7 +64,7 @@ fn list_unread(
 ) -> Page<MessageView> {
   database.read(request, state => {
     me = people.name_of(state, caller.id)
-    page = badges.unread_page(state, me, place.find(state), wanted.from, wanted.limit)
+    page = badges.unread_page(state, me, place.find(state, me), wanted.from, wanted.limit)
     Page {
       items: page.items.map(((id, message)) => MessageView.of(state, id, message)),
       next: page.next,
@@ -79,7 +79,8 @@ fn list_unread_mentions(
   wanted: Wanted,
 ) -> Page<MentionView> {
   database.read(request, state => {
-    rows = badges.unread_mentions(state, people.name_of(state, caller.id), place.find(state))
+    me = people.name_of(state, caller.id)
+    rows = badges.unread_mentions(state, me, place.find(state, me))
     Page.of(
       rows.page(wanted.from, wanted.limit, (key, mention) => MentionView.of(state, key, mention))
     )
@@ -95,7 +96,8 @@ fn mark_read(
   reading: Reading,
 ) -> Response {
   database.write(request, caller, (state, tx) => {
-    (me, found) = (people.name_of(state, tx.user_id), place.find(state))
+    me = people.name_of(state, tx.user_id)
+    found = place.find(state, me)
     badges.mark_read(edit state, me, found, reading.through)
     http.json_of(200, BadgeView.of(found, badges.badge(state, me, found)))
   })

@@ -1,4 +1,4 @@
-// Creating and listing channels.
+// Creating, listing and showing channels.
 import json { Json }
 import server/http { Created, Reply, Request, Response, SignedIn }
 import server/verbs { Verbs }
@@ -11,20 +11,34 @@ import ./paging { Page, Wanted }
 pub fn add_routes(edit router: http.Router<Text>) {
   router.read("GET /channels", list)
   router.write("POST /channels", create)
+  router.read("GET /channels/:channel", show)
 }
 
-fn list(_: SignedIn<Text>, request: Request, wanted: Wanted) -> Page<Name> {
+fn list(caller: SignedIn<Text>, request: Request, wanted: Wanted) -> Page<Name> {
   database.read(request, state => {
-    Page.of(state.channels.all().page<Name>(wanted.from, wanted.limit, (name, _) => name))
+    me = people.name_of(state, caller.id)
+    Page.of(state.channels.all().page<Name>(wanted.from, wanted.limit, (name, channel) => {
+      if not channel.is_private or channels.is_open_to(state, name, me) { name } else { none }
+    }))
   })
 }
 
-data NewChannel is Json { name: Name }
+data NewChannel { name: Name, private: Bool? }
+NewChannel is Json { null_is_none = false }
 
 fn create(caller: SignedIn<Text>, request: Request, new: NewChannel) -> Response {
   database.write(request, caller, (state, tx) => {
     me = people.name_of(state, tx.user_id)
-    channels.create(edit state, me, new.name)
+    channels.create(edit state, me, new.name, new.private else false)
     Created(new).respond()
+  })
+}
+
+data ChannelView is Json { name: Name, private: Bool }
+
+fn show(caller: SignedIn<Text>, request: Request, channel: Name) -> ChannelView {
+  database.read(request, state => {
+    found = channels.find(state, people.name_of(state, caller.id), channel)
+    ChannelView { name: channel, private: found.is_private }
   })
 }

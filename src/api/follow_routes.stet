@@ -18,7 +18,7 @@ pub fn add_routes(edit router: http.Router<Text>) {
 fn follow(caller: SignedIn<Text>, request: Request, place: Address) -> Response {
   database.write(request, caller, (state, tx) => {
     me = people.name_of(state, tx.user_id)
-    follows.choose(edit state, me, place.find(state))
+    follows.choose(edit state, me, place.find(state, me))
     http.empty(204)
   })
 }
@@ -26,19 +26,20 @@ fn follow(caller: SignedIn<Text>, request: Request, place: Address) -> Response 
 fn unfollow(caller: SignedIn<Text>, request: Request, place: Address) -> Response {
   database.write(request, caller, (state, tx) => {
     me = people.name_of(state, tx.user_id)
-    follows.stop(edit state, me, place.find(state))
+    follows.stop(edit state, me, place.find(state, me))
     http.empty(204)
   })
 }
 
 fn list_followers(
-  _: SignedIn<Text>,
+  caller: SignedIn<Text>,
   request: Request,
   place: Address,
   wanted: Wanted,
 ) -> Page<Name> {
   database.read(request, state => {
-    rows = state.follows.all().under(place.find(state))
+    me = people.name_of(state, caller.id)
+    rows = state.follows.all().under(place.find(state, me))
     Page.of(rows.page<Name>(wanted.from, wanted.limit, ((_, name), _) => name))
   })
 }

@@ -17,13 +17,13 @@ pub fn add_routes(edit router: http.Router<Text>) {
 data Addressee is Json { name: Name, reason: Reason }
 
 fn list_addressees(
-  _: SignedIn<Text>,
+  caller: SignedIn<Text>,
   request: Request,
   id: MessageId,
   wanted: Wanted,
 ) -> Page<Addressee> {
   database.read(request, state => {
-    _ = messages.find(state, id)
+    _ = messages.find(state, people.name_of(state, caller.id), id)
     rows = state.mentions.all().under(id)
     Page.of(rows.page(wanted.from, wanted.limit, ((_, name), mention) => {
       Addressee { name, reason: Reason.of(mention) }

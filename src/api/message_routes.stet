@@ -17,9 +17,15 @@ pub fn add_routes(edit router: http.Router<Text>) {
   router.write("DELETE /messages/:id", delete)
 }
 
-fn list(_: SignedIn<Text>, request: Request, place: Address, wanted: Wanted) -> Page<MessageView> {
+fn list(
+  caller: SignedIn<Text>,
+  request: Request,
+  place: Address,
+  wanted: Wanted,
+) -> Page<MessageView> {
   database.read(request, state => {
-    rows = state.messages.all_with_key(it => it.history, place.find(state)).reversed()
+    me = people.name_of(state, caller.id)
+    rows = state.messages.all_with_key(it => it.history, place.find(state, me)).reversed()
     Page.of(
       rows.page(wanted.from, wanted.limit, (id, message) => MessageView.of(state, id, message))
     )
@@ -31,20 +37,23 @@ data Written is Json { text: MessageText }
 fn post(caller: SignedIn<Text>, request: Request, place: Address, written: Written) -> Response {
   database.write(request, caller, (state, tx) => {
     me = people.name_of(state, tx.user_id)
-    id = messages.post(edit state, me, place.find(state), written.text, tx.now)
-    Created(MessageView.of(state, id, messages.find(state, id))).respond()
+    id = messages.post(edit state, me, place.find(state, me), written.text, tx.now)
+    Created(MessageView.of(state, id, messages.find(state, me, id))).respond()
   })
 }
 
-fn show(_: SignedIn<Text>, request: Request, id: MessageId) -> MessageView {
-  database.read(request, state => MessageView.of(state, id, messages.find(state, id)))
+fn show(caller: SignedIn<Text>, request: Request, id: MessageId) -> MessageView {
+  database.read(request, state => {
+    me = people.name_of(state, caller.id)
+    MessageView.of(state, id, messages.find(state, me, id))
+  })
 }
 
 fn rewrite(caller: SignedIn<Text>, request: Request, id: MessageId, written: Written) -> Response {
   database.write(request, caller, (state, tx) => {
     me = people.name_of(state, tx.user_id)
     messages.rewrite(edit state, me, id, written.text, tx.now)
-    http.json_of(200, MessageView.of(state, id, messages.find(state, id)))
+    http.json_of(200, MessageView.of(state, id, messages.find(state, me, id)))
   })
 }
 
