@@ -80,9 +80,13 @@ pub spec fn has_no_new_unread(state: State, before: State) -> Bool {
 // Whether everyone follows what they did, and has the same items to read.
 pub spec fn moves_no_badge(state: State, before: State) -> Bool {
   (every key: (Place, Name) { state.follows.row(key) == before.follows.row(key) })
-    and (every person: Name, place: Place, id: MessageId {
-      is_unread(state, person, place, id) == is_unread(before, person, place, id)
-    })
+    and has_same_items(state, before)
+}
+
+pub spec fn has_same_items(state: State, before: State) -> Bool {
+  (every person: Name, place: Place, id: MessageId {
+    is_unread(state, person, place, id) == is_unread(before, person, place, id)
+  })
     and (every person: Name, place: Place, key: MentionKey {
       is_unread_mention(state, person, place, key) == is_unread_mention(before, person, place, key)
     })

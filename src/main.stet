@@ -14,6 +14,7 @@ import ./api/badge_routes
 import ./api/channel_routes
 import ./api/follow_routes
 import ./api/group_routes
+import ./api/membership_routes
 import ./api/mention_routes
 import ./api/message_routes
 import ./join_code { JoinCode }
@@ -34,6 +35,7 @@ fn add_routes(edit router: http.Router<Text>) {
   account_routes.add_routes(edit router)
   group_routes.add_routes(edit router)
   channel_routes.add_routes(edit router)
+  membership_routes.add_routes(edit router)
   message_routes.add_routes(edit router)
   mention_routes.add_routes(edit router)
   follow_routes.add_routes(edit router)

@@ -5,7 +5,8 @@ import server/request_search
 import server/scenarios { anonymous, Reply, TestClient }
 import server/two_worlds
 import ./scene {
-  badges_of, named, read_through, say, signed_in, signed_up, with_server, with_team, written,
+  badges_of, create_private, named, read_through, say, signed_in, signed_up, with_server, with_team,
+  written,
 }
 
 // If one of these tests can't make a route's request work, send that route one here.
@@ -21,13 +22,17 @@ fn set_up_member(name: Str) -> Customer {
   _ = read_through(member, name, first)
   _ = member.patch("/messages/{first}", written("hello @root, from {name}"))
   _ = member.delete("/messages/{say(member, name, "a slip")}")
+  create_private(member, "{name}-plans")
+  _ = member.put("/channels/{name}-plans/members/root", "")
+  _ = member.get("/channels/{name}-plans/members")
+  _ = say(root, "{name}-plans", "just for @{name}")
   Customer {
     people: [root, member],
     refused: [(member, "POST PUT DELETE /groups/*"), (member, "/admins/*")],
   }
 }
 
-// The whole team shares its channels, so there are no customers to keep apart.
+// The whole team shares its public channels, so there are no customers to keep apart.
 test "strangers are kept out, and members are kept from the administrators' routes" with scenarios {
   set_time_limit(5m)
   access_test.run(with_server, set_up_member, [:shared("/*")])

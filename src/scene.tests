@@ -110,6 +110,10 @@ pub fn with_plans(scene: fn(Team, TestClient)) {
   })
 }
 
+pub fn add_to_plans(member: TestClient, who: Str) -> Int {
+  member.put("/channels/plans/members/{who}", "").status()
+}
+
 // A list of names or places, with spaces between them.
 pub fn listed(client: TestClient, path: Str) -> Text {
   json.decode<List<Text>>(client.get(path).json_at("items")).join(" ")
@@ -133,13 +137,17 @@ fn try_every_route(client: TestClient, channel: Str, id: Int) -> List<(Int, Text
 
   for place in ["{channel}", "{channel}:{id}", "general:{id}"] {
     path = "/channels/{place}"
-    for list in ["", "/messages", "/followers", "/unread", "/unread-mentions"] {
+    for list in ["", "/members", "/messages", "/followers", "/unread", "/unread-mentions"] {
       replies.push(client.get("{path}{list}"))
     }
 
     replies.push(client.post("{path}/messages", written("@ann")))
     replies.push(client.put("{path}/follow", ""))
     replies.push(client.delete("{path}/follow"))
+    for who in [client.name, "ann", "eng", "zed"] {
+      replies.push(client.put("{path}/members/{who}", ""))
+    }
+
     for through in [0, 1_000] { replies.push(read_through(client, place, through)) }
   }
 

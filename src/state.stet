@@ -274,9 +274,14 @@ pub State is saved_state.Stored {
     kept_none_left = tx.keeps_rule("a deleted message mentions nobody", none_left and none_added)
     proved require kept_none_left
 
-    // A mention may draw someone else into a thread, but can't touch what they chose.
-    own_choices = follows.all_changes(before.follows, ((_, person), was, now) => {
-      person == me or (was?.is_chosen != true and now?.is_chosen != true)
+    // A mention may draw someone else into a thread, but can't touch what they chose. Someone
+    // who is added to a channel follows it as if they had asked to.
+    own_choices = follows.all_changes(before.follows, ((place, person), was, now) => {
+      person == me
+        or (was?.is_chosen != true and now?.is_chosen != true)
+        or (place.thread() is none
+          and now == Follow { since: last_tick, is_chosen: true }
+          and after.has_added(before, place.channel, person))
     })
 
     tx.guard_rule("people choose for themselves what to follow", own_choices)
@@ -346,6 +351,10 @@ pub State is saved_state.Stored {
       }
     }
   }
+}
+
+fn State.has_added(self, before: State, channel: Name, person: Name) -> Bool {
+  @memberships.has((channel, person)) and not before.memberships.has((channel, person))
 }
 
 fn State.is_listed_or_zero(self, person: Name, place: Place) -> Bool {

@@ -121,6 +121,24 @@ test "people choose for themselves what to follow" {
   expect broken_rule("bo", state => state.follows.remove((general, "ann"))) == rule
 }
 
+test "adding someone may have them follow just that channel, from that moment" {
+  rule = "people choose for themselves what to follow"
+  chosen = Follow { since: 2, is_chosen: true }
+  (place, follow) = each(
+    (plans, chosen),
+    (plans, Follow { ..chosen, since: 0 }),
+    (plans.thread_of(1), chosen),
+    (general, chosen),
+  )
+
+  expect broken_rule("ann", state => {
+    state.memberships.put(("plans", "root"), ())
+    state.follows.put((place, "root"), follow)
+  }) == if (place, follow) == (plans, chosen) { "" } else { rule }
+
+  expect broken_rule("ann", state => state.follows.put((plans, "bo"), chosen)) == rule
+}
+
 test "people mark things read for themselves, and only what has happened" {
   expect broken_rule("bo", state => state.read_marks.put(("bo", general), 1)) == ""
   expect broken_rule("root", state => state.read_marks.put(("bo", general), 1))

@@ -39,6 +39,11 @@ pub spec fn is_inside(state: State, channel: Name, person: Name) -> Bool {
     and (not found.is_private or state.memberships.row((channel, person)) is not none)
 }
 
+pub spec fn is_member(state: State, channel: Name, person: Name) -> Bool {
+  state.channels.row(channel)?.is_private == true
+    and state.memberships.row((channel, person)) is not none
+}
+
 // Nobody outside a channel follows it or its threads, or is mentioned there.
 pub spec fn has_no_outsiders(state: State) -> Bool {
   (every key: (Place, Name) {

@@ -28,6 +28,7 @@ test "for an outsider, even the owner, a private channel doesn't exist" {
     expect_hidden(team.root, "plans", id)
     expect team.ann.get("/channels/plans/messages").body == before
     expect listed(team.ann, "/channels/plans/followers") == "ann"
+    expect listed(team.ann, "/channels/plans/members") == "ann"
     expect listed(team.root, "/following") == "general"
     expect team.root.get("/badges").int_at("as_of") == id
 
