@@ -105,3 +105,21 @@ pub spec fn spares_bystanders(state: State, before: State, id: MessageId) -> Boo
     }
   }
 }
+
+// Whether everyone has the same items to read, apart from this person's in this channel.
+pub spec fn keeps_items_apart_from(
+  state: State,
+  before: State,
+  channel: Name,
+  person: Name,
+) -> Bool {
+  (every reader: Name, place: Place, id: MessageId {
+    (reader == person and place.channel == channel)
+      or is_unread(state, reader, place, id) == is_unread(before, reader, place, id)
+  })
+    and (every reader: Name, place: Place, key: MentionKey {
+      (reader == person and place.channel == channel)
+        or is_unread_mention(state, reader, place, key)
+          == is_unread_mention(before, reader, place, key)
+    })
+}

@@ -26,6 +26,7 @@ fn set_up_member(name: Str) -> Customer {
   _ = member.put("/channels/{name}-plans/members/root", "")
   _ = member.get("/channels/{name}-plans/members")
   _ = say(root, "{name}-plans", "just for @{name}")
+  _ = member.delete("/channels/{name}-plans/members/root")
   Customer {
     people: [root, member],
     refused: [(member, "POST PUT DELETE /groups/*"), (member, "/admins/*")],

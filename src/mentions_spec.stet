@@ -2,7 +2,7 @@
 import ./name { Name }
 import ./reach { Chain }
 import ./state { Mention, MentionKey, Mentions, MessageId, Place, State, Tick }
-import ./state_spec { is_drawn_in, is_inside }
+import ./state_spec { is_drawn_in, is_inside, is_member }
 
 // Whether this is the name of another person, who is inside the channel.
 pub spec fn can_mention(state: State, author: Name, channel: Name, name: Name) -> Bool {
@@ -118,8 +118,15 @@ pub spec fn follows_match_mentions(
   }
 }
 
+// Whether a message is as it was, and so are its mentions, but for those that were taken from
+// people who have just been removed from its channel.
 pub spec fn is_untouched(state: State, before: State, id: MessageId) -> Bool {
   identical(state.messages.row(id), before.messages.row(id)) and every person: Name {
-    identical(state.mentions.row((id, person)), before.mentions.row((id, person)))
+    (now, was) = (state.mentions.row((id, person)), before.mentions.row((id, person)))
+    identical(now, was)
+      or (now is none
+        and was is some(mention)
+        and is_member(before, mention.place.channel, person)
+        and not is_member(state, mention.place.channel, person))
   }
 }

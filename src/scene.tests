@@ -114,6 +114,10 @@ pub fn add_to_plans(member: TestClient, who: Str) -> Int {
   member.put("/channels/plans/members/{who}", "").status()
 }
 
+pub fn remove_from_plans(member: TestClient, who: Str) -> Int {
+  member.delete("/channels/plans/members/{who}").status()
+}
+
 // A list of names or places, with spaces between them.
 pub fn listed(client: TestClient, path: Str) -> Text {
   json.decode<List<Text>>(client.get(path).json_at("items")).join(" ")
@@ -146,6 +150,7 @@ fn try_every_route(client: TestClient, channel: Str, id: Int) -> List<(Int, Text
     replies.push(client.delete("{path}/follow"))
     for who in [client.name, "ann", "eng", "zed"] {
       replies.push(client.put("{path}/members/{who}", ""))
+      replies.push(client.delete("{path}/members/{who}"))
     }
 
     for through in [0, 1_000] { replies.push(read_through(client, place, through)) }

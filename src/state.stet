@@ -150,6 +150,9 @@ pub type Inbox = Text
 
 pub fn inbox(person: Name, place: Place) -> Inbox { "{person} {place.channel} {place.root}" }
 
+// What each of a person's inboxes in a channel begins with.
+pub fn inboxes_in(person: Name, channel: Name) -> Text { "{person} {channel} " }
+
 pub proof fn inboxes_differ(person: Name, place: Place, other: Name, other_place: Place) {
   claim if inbox(person, place) == inbox(other, other_place) {
     person == other and place == other_place
@@ -253,8 +256,10 @@ pub State is saved_state.Stored {
     kept_stays_put = tx.keeps_rule("a message stays in its place, and stays deleted", stays_put)
     proved require kept_stays_put
 
+    // Anyone who removes someone from a channel takes away their mentions there.
     mentions_fit = mentions.all_changes(before.mentions, ((id, person), _, now) => {
       message = messages.get(id) else return false
+      if now is none and after.has_removed(before, message.place.channel, person) { return true }
       message.author == me and person != me and (now is none or now?.place == message.place)
     })
 
@@ -275,13 +280,15 @@ pub State is saved_state.Stored {
     proved require kept_none_left
 
     // A mention may draw someone else into a thread, but can't touch what they chose. Someone
-    // who is added to a channel follows it as if they had asked to.
+    // who is added to a channel follows it as if they had asked to, and someone who is removed
+    // stops.
     own_choices = follows.all_changes(before.follows, ((place, person), was, now) => {
       person == me
         or (was?.is_chosen != true and now?.is_chosen != true)
         or (place.thread() is none
           and now == Follow { since: last_tick, is_chosen: true }
           and after.has_added(before, place.channel, person))
+        or (now is none and after.has_removed(before, place.channel, person))
     })
 
     tx.guard_rule("people choose for themselves what to follow", own_choices)
@@ -333,7 +340,8 @@ pub State is saved_state.Stored {
     if not tx.skips_proof {
       proved require if is_valid(before) and is_countable(after) { is_valid(after) }
 
-      // A change leaves each message and its mentions alone, or else makes them match.
+      // A change leaves each message and its mentions alone, apart from those of someone whom it
+      // removes from the channel, or else makes them match.
       proved require every id: MessageId {
         is_untouched(after, before, id)
           or if after.messages.row(id)?.text is some(text) {
@@ -355,6 +363,10 @@ pub State is saved_state.Stored {
 
 fn State.has_added(self, before: State, channel: Name, person: Name) -> Bool {
   @memberships.has((channel, person)) and not before.memberships.has((channel, person))
+}
+
+fn State.has_removed(self, before: State, channel: Name, person: Name) -> Bool {
+  before.memberships.has((channel, person)) and not @memberships.has((channel, person))
 }
 
 fn State.is_listed_or_zero(self, person: Name, place: Place) -> Bool {

@@ -31,7 +31,10 @@ fn sample() -> State {
 
 // Returns the rule that this edit of the sample breaks, or "" if it breaks none.
 fn broken_rule(by: Str, make_edit: fn(edit State)) -> Text {
-  before = sample()
+  broken_rule_from(sample(), by, make_edit)
+}
+
+fn broken_rule_from(before: State, by: Str, make_edit: fn(edit State)) -> Text {
   role = if by == "root" { admin_role } else { 0 }
   var after = copy before, tx = saved_state.fake_tx("id-{by}", Moment.epoch(), role)
   make_edit(edit after)
@@ -137,6 +140,35 @@ test "adding someone may have them follow just that channel, from that moment" {
   }) == if (place, follow) == (plans, chosen) { "" } else { rule }
 
   expect broken_rule("ann", state => state.follows.put((plans, "bo"), chosen)) == rule
+}
+
+test "removing someone may take away just their own following and mentions, in that channel" {
+  var before = sample()
+  for place in [plans, general] {
+    id = before.tick()
+    before.messages.insert(id, Message { ..message_by("ann"), place })
+    before.mentions.insert((id, "bo"), Mention { place, tick: id, via: [] })
+    before.follows.insert((place, "bo"), Follow { since: id, is_chosen: true })
+  }
+
+  before.memberships.insert(("plans", "root"), ())
+  removed = each("bo", "root", "nobody")
+  (place, id) = each((plans, 3), (general, 4))
+  is_allowed = removed == "bo" and place == plans
+  expect broken_rule_from(before, "root", state => {
+    state.memberships.remove(("plans", removed))
+    state.follows.remove((place, "bo"))
+  }) == if is_allowed { "" } else { "people choose for themselves what to follow" }
+
+  expect broken_rule_from(before, "root", state => {
+    state.memberships.remove(("plans", removed))
+    state.mentions.remove((id, "bo"))
+  })
+    == if is_allowed {
+      ""
+    } else {
+      "a mention comes from its message's author, and is for someone else"
+    }
 }
 
 test "people mark things read for themselves, and only what has happened" {

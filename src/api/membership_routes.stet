@@ -10,6 +10,7 @@ import ./paging { Page, Wanted }
 pub fn add_routes(edit router: http.Router<Text>) {
   router.read("GET /channels/:channel/members", list)
   router.write("PUT /channels/:channel/members/:who", add)
+  router.write("DELETE /channels/:channel/members/:who", remove)
 }
 
 fn list(caller: SignedIn<Text>, request: Request, channel: Name, wanted: Wanted) -> Page<Name> {
@@ -24,6 +25,14 @@ fn add(caller: SignedIn<Text>, request: Request, channel: Name, who: Name) -> Re
   database.write(request, caller, (state, tx) => {
     me = people.name_of(state, tx.user_id)
     memberships.add(edit state, me, channel, who)
+    http.empty(204)
+  })
+}
+
+fn remove(caller: SignedIn<Text>, request: Request, channel: Name, who: Name) -> Response {
+  database.write(request, caller, (state, tx) => {
+    me = people.name_of(state, tx.user_id)
+    memberships.remove(edit state, me, channel, who)
     http.empty(204)
   })
 }

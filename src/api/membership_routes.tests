@@ -1,5 +1,8 @@
-import server/scenarios
-import /src/scene { add_group, add_to_plans, badges_of, listed, say, with_plans, written }
+import server/scenarios { kill, start }
+import /src/scene {
+  add_group, add_to_plans, badges_of, create_private, edit_to, expect_hidden, listed,
+  remove_from_plans, say, signed_up, Team, with_plans, written,
+}
 
 with scenarios
 
@@ -65,8 +68,85 @@ test "a public channel has no members" {
   who = each("bo", "zed")
   with_plans((team, _) => {
     path = "/channels/general/members"
-    for reply in [team.root.get(path), team.root.put("{path}/{who}", "")] {
+    root = team.root
+    for reply in [root.get(path), root.put("{path}/{who}", ""), root.delete("{path}/{who}")] {
       expect reply.status() == 409 and reply.text_at("error") == "public"
     }
+  })
+}
+
+fn expect_bo_is_out(team: Team) {
+  expect badges_of(team.bo) == "general 0/1" and team.bo.get("/badges").int_at("as_of") == 4
+  expect listed(team.bo, "/following") == "general:4"
+  mentions = team.bo.get("/mentions")
+  expect mentions.int_at("items.size") == 1 and mentions.int_at("items.0.message.id") == 4
+  expect_hidden(team.bo, "plans", 3)
+  expect team.ann.get("/messages/1").int_at("mentioned") == 0
+  expect team.ann.get("/messages/1/mentions").json_at("items") == "[]"
+  expect team.ann.get("/messages/2").int_at("mentioned") == 1
+  expect badges_of(team.cy) == "plans 2/0, plans:1 1/1"
+}
+
+test "someone who is removed loses all that they had there, and comes back as a new member" {
+  with_plans((team, _) => {
+    for who in ["bo", "cy"] { expect add_to_plans(team.ann, who) == 204 }
+    _ = say(team.ann, "plans", "@bo hi")
+    _ = say(team.ann, "plans:1", "@eng more")
+    _ = say(team.bo, "plans", "mine")
+    _ = say(team.root, "general", "@bo hello")
+    expect badges_of(team.bo) == "general 0/1, plans 1/1, plans:1 1/1"
+    expect badges_of(team.cy) == "plans 2/0, plans:1 1/1"
+
+    expect remove_from_plans(team.cy, "bo") == 204
+    expect_bo_is_out(team)
+    kill()
+    start([])
+    expect_bo_is_out(team)
+
+    expect add_to_plans(team.ann, "bo") == 204
+    expect badges_of(team.bo) == "general 0/1"
+    expect listed(team.bo, "/following") == "general:4 plans"
+    expect team.ann.patch("/messages/1", written("@bo hi!")).int_at("mentioned") == 0
+    _ = say(team.ann, "plans:1", "soon")
+    _ = say(team.ann, "plans", "news")
+    expect badges_of(team.bo) == "general 0/1, plans 1/0"
+    expect edit_to(team.bo, 3, "still mine") == 200
+      and team.bo.delete("/messages/3").status() == 204
+  })
+}
+
+test "anyone may leave but the last member, and their messages go on mentioning others" {
+  with_plans((team, _) => {
+    expect add_to_plans(team.ann, "bo") == 204
+    expect team.bo.delete("/channels/plans/follow").status() == 204
+    expect add_to_plans(team.ann, "bo") == 204
+    id = say(team.ann, "plans", "@bo hi")
+    expect badges_of(team.bo) == "plans 0/1"
+
+    expect remove_from_plans(team.ann, "di") == 204
+    for who in ["eng", "zed"] { expect remove_from_plans(team.ann, who) == 404 }
+    expect remove_from_plans(team.ann, "ann") == 204
+    expect_hidden(team.ann, "plans", id)
+    expect badges_of(team.bo) == "plans 0/1"
+
+    refused = team.bo.delete("/channels/plans/members/bo")
+    expect refused.status() == 409 and refused.text_at("error") == "last_member"
+    expect badges_of(team.bo) == "plans 0/1" and remove_from_plans(team.bo, "ann") == 204
+  })
+}
+
+test "a removal spares channels and people whose names begin the same way" {
+  with_plans((team, _) => {
+    bob = signed_up("bob")
+    for name in ["plan", "plans-2"] { create_private(team.ann, name) }
+    for name in ["plan", "plans", "plans-2"] {
+      for who in ["bo", "bob"] { _ = team.ann.put("/channels/{name}/members/{who}", "") }
+      _ = say(team.ann, name, "@bo @bob")
+    }
+
+    expect remove_from_plans(team.ann, "bo") == 204
+    expect badges_of(team.bo) == "plan 1/1, plans-2 1/1"
+    expect listed(team.bo, "/following") == "plan plan:1 plans-2 plans-2:3"
+    expect badges_of(bob) == "plan 1/1, plans 1/1, plans-2 1/1"
   })
 }
