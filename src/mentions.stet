@@ -1,13 +1,14 @@
 // Whom each message addresses, and why.
 import ./badges
 import ./follows
+import ./markup { names_in }
 import ./mentions_spec {
   are_same_names, can_mention, follows_match_mentions, keeps_other_mentions, lasting_reason,
   mentions_stem_from, reason_after_edit,
 }
 import ./name { Name }
 import ./reach { Chain, reach }
-import ./state { Mention, Mentions, MessageId, Place, State, Tick }
+import ./state { Mention, Mentions, MessageId, MessageText, Place, State, Tick }
 import ./state_spec { follows_only_from, is_drawn_in, is_inside, keeps_news }
 
 // Returns the people whom these names reach today, each with the groups that lead to them. Nobody
@@ -108,6 +109,19 @@ pub fn addressees_after_edit(
   }
 
   addressed
+}
+
+// Returns how many people the names in this text reach today who are outside the channel.
+pub fn count_left_out(state: State, channel: Name, text: MessageText) -> Int {
+  proved require state.channels.row(channel) is not none
+  claim result == reach(state.listings, names_in(text)).keys().count(name => {
+    state.people.row(name) is not none and not is_inside(state, channel, name)
+  })
+
+  if state.channels.get(channel)?.is_private != true { return 0 }
+  reach(state.listings, names_in(text)).keys().count(name => {
+    state.people.has(name) and not state.memberships.has((channel, name))
+  })
 }
 
 pub fn added_names(earlier: [Name], names: [Name]) -> List<Name> {

@@ -11,6 +11,7 @@ test "a message in a private channel mentions only its members" {
     expect add_to_plans(team.ann, "bo") == 204
     posted = team.ann.post("/channels/plans/messages", written("@eng @cy @di hi"))
     expect posted.int_at("id") == 1 and posted.int_at("mentioned") == 1
+    expect posted.int_at("left_out") == 2
     expect badges_of(team.bo) == "plans 1/1" and listed(team.bo, "/following") == "plans plans:1"
     expect team.bo.get("/mentions").json_at("items.0.reason.via") == `["eng"]`
     for outsider in [team.cy, di] {
@@ -19,21 +20,21 @@ test "a message in a private channel mentions only its members" {
     }
 
     in_public = team.ann.post("/channels/general/messages", written("@eng @cy @di hi"))
-    expect in_public.int_at("mentioned") == 3
+    expect in_public.int_at("mentioned") == 3 and in_public.int_at("left_out") == 0
   })
 }
 
 test "a new member reads the history, and is alerted only by a name that an edit adds" {
   with_plans((team, _) => {
     posted = team.ann.post("/channels/plans/messages", written("@eng hi"))
-    expect posted.int_at("mentioned") == 0
+    expect posted.int_at("mentioned") == 0 and posted.int_at("left_out") == 2
     expect add_to_plans(team.ann, "eng") == 204
     expect listed(team.ann, "/channels/plans/members") == "ann bo cy"
     expect team.bo.get("/messages/1").text_at("text") == "@eng hi"
     expect listed(team.bo, "/following") == "plans" and badges_of(team.bo) == ""
 
     retouched = team.ann.patch("/messages/1", written("@eng hello"))
-    expect retouched.int_at("mentioned") == 0
+    expect retouched.int_at("mentioned") == 0 and retouched.int_at("left_out") == 0
     expect team.ann.patch("/messages/1", written("@eng @web hello")).int_at("mentioned") == 1
     mentions = team.cy.get("/mentions")
     expect mentions.int_at("items.0.tick") == 3
@@ -42,6 +43,15 @@ test "a new member reads the history, and is alerted only by a name that an edit
     expect team.root.delete("/groups/eng/members/bo").status() == 204
     expect team.root.put("/groups/eng/members/di", "").status() == 204
     expect listed(team.ann, "/channels/plans/members") == "ann bo cy"
+  })
+}
+
+test "left_out counts all of an edit's names, and is all that its answer adds to the message" {
+  with_plans((team, _) => {
+    id = say(team.ann, "plans", "@eng")
+    edited = team.ann.patch("/messages/{id}", written("@eng @web @zed @ann `@di`\n> @root"))
+    shown = team.ann.get("/messages/{id}").body
+    expect edited.body == shown.trim_suffix("}") + `,"left_out":2}`
   })
 }
 

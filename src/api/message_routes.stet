@@ -1,10 +1,13 @@
 // Writing, reading, editing and deleting messages.
+import format { Flat }
 import json { Json }
 import server/http { Created, Reply, Request, Response, SignedIn }
 import server/verbs { Verbs }
+import /src/mentions
 import /src/messages
+import /src/name { Name }
 import /src/people
-import /src/state { database, MessageId, MessageText }
+import /src/state { database, MessageId, MessageText, State }
 import ./address { Address }
 import ./paging { Page, Wanted }
 import ./views { MessageView }
@@ -34,11 +37,23 @@ fn list(
 
 data Written is Json { text: MessageText }
 
+// The answer to a post or an edit, which also tells its author how many outsiders it didn't
+// mention.
+data Receipt is Json { message: Flat<MessageView>, left_out: Int }
+
+fn Receipt.of(state: State, author: Name, id: MessageId, text: MessageText) -> Receipt {
+  message = messages.find(state, author, id)
+  Receipt {
+    message: Flat(MessageView.of(state, id, message)),
+    left_out: mentions.count_left_out(state, message.place.channel, text),
+  }
+}
+
 fn post(caller: SignedIn<Text>, request: Request, place: Address, written: Written) -> Response {
   database.write(request, caller, (state, tx) => {
     me = people.name_of(state, tx.user_id)
     id = messages.post(edit state, me, place.find(state, me), written.text, tx.now)
-    Created(MessageView.of(state, id, messages.find(state, me, id))).respond()
+    Created(Receipt.of(state, me, id, written.text)).respond()
   })
 }
 
@@ -53,7 +68,7 @@ fn rewrite(caller: SignedIn<Text>, request: Request, id: MessageId, written: Wri
   database.write(request, caller, (state, tx) => {
     me = people.name_of(state, tx.user_id)
     messages.rewrite(edit state, me, id, written.text, tx.now)
-    http.json_of(200, MessageView.of(state, id, messages.find(state, me, id)))
+    http.json_of(200, Receipt.of(state, me, id, written.text))
   })
 }
 
