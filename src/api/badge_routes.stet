@@ -9,6 +9,7 @@ import /src/people
 import /src/state { database, Place, State, Tick }
 import ./address { Address }
 import ./paging { Page, Wanted }
+import ./retries
 import ./views { MentionView, MessageView }
 
 pub fn add_routes(edit router: http.Router<Text>) {
@@ -95,6 +96,7 @@ fn mark_read(
   place: Address,
   reading: Reading,
 ) -> Response {
+  retries.check_channel(caller, place.channel)
   database.write(request, caller, (state, tx) => {
     me = people.name_of(state, tx.user_id)
     found = place.find(state, me)

@@ -7,6 +7,7 @@ import /src/people
 import /src/state { database }
 import ./address { Address }
 import ./paging { Page, Wanted }
+import ./retries
 
 pub fn add_routes(edit router: http.Router<Text>) {
   router.write("PUT /channels/:place/follow", follow)
@@ -16,6 +17,7 @@ pub fn add_routes(edit router: http.Router<Text>) {
 }
 
 fn follow(caller: SignedIn<Text>, request: Request, place: Address) -> Response {
+  retries.check_channel(caller, place.channel)
   database.write(request, caller, (state, tx) => {
     me = people.name_of(state, tx.user_id)
     follows.choose(edit state, me, place.find(state, me))
@@ -24,6 +26,7 @@ fn follow(caller: SignedIn<Text>, request: Request, place: Address) -> Response 
 }
 
 fn unfollow(caller: SignedIn<Text>, request: Request, place: Address) -> Response {
+  retries.check_channel(caller, place.channel)
   database.write(request, caller, (state, tx) => {
     me = people.name_of(state, tx.user_id)
     follows.stop(edit state, me, place.find(state, me))

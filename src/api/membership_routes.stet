@@ -6,6 +6,7 @@ import /src/name { Name }
 import /src/people
 import /src/state { database }
 import ./paging { Page, Wanted }
+import ./retries
 
 pub fn add_routes(edit router: http.Router<Text>) {
   router.read("GET /channels/:channel/members", list)
@@ -22,6 +23,7 @@ fn list(caller: SignedIn<Text>, request: Request, channel: Name, wanted: Wanted)
 }
 
 fn add(caller: SignedIn<Text>, request: Request, channel: Name, who: Name) -> Response {
+  retries.check_channel(caller, channel)
   database.write(request, caller, (state, tx) => {
     me = people.name_of(state, tx.user_id)
     memberships.add(edit state, me, channel, who)
@@ -30,6 +32,7 @@ fn add(caller: SignedIn<Text>, request: Request, channel: Name, who: Name) -> Re
 }
 
 fn remove(caller: SignedIn<Text>, request: Request, channel: Name, who: Name) -> Response {
+  retries.check_channel(caller, channel)
   database.write(request, caller, (state, tx) => {
     me = people.name_of(state, tx.user_id)
     memberships.remove(edit state, me, channel, who)

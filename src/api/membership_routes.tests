@@ -160,3 +160,34 @@ test "a removal spares channels and people whose names begin the same way" {
     expect badges_of(bob) == "plan 1/1, plans 1/1, plans-2 1/1"
   })
 }
+
+test "a retry gets an outsider nothing, and isn't done again once they're back" {
+  (method, path, body) = each(
+    ("POST", "/channels/plans/messages", `{"text":"again"}`),
+    ("POST", "/channels/plans:1/read", `{"through":1}`),
+    ("PUT", "/channels/plans/follow", ""),
+    ("DELETE", "/channels/plans/follow", ""),
+    ("PUT", "/channels/plans/members/cy", ""),
+    ("DELETE", "/channels/plans/members/bo", ""),
+    ("PATCH", "/messages/1", `{"text":"again"}`),
+    ("DELETE", "/messages/1", ""),
+  )
+
+  with_plans((team, _) => {
+    _ = add_to_plans(team.ann, "bo")
+    _ = say(team.bo, "plans", "mine")
+    retrier = team.bo.with_header("idempotency-key", "once")
+    first = retrier.call(method, path, body)
+    expect first.status() < 300 and remove_from_plans(team.ann, "bo") == 204
+    ticks = team.ann.get("/badges").int_at("as_of")
+
+    hidden = retrier.call(method, path, body)
+    missing = retrier.call(method, path.replace("plans", "nope").replace("/1", "/99"), body)
+    expect hidden.status() == 404 and missing.status() == 404 and hidden.body == missing.body
+
+    _ = add_to_plans(team.ann, "bo")
+    expect retrier.call(method, path, body).body == first.body
+    expect team.bo.get("/channels/plans").status() == 200
+    expect team.ann.get("/badges").int_at("as_of") == ticks
+  })
+}

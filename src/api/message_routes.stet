@@ -10,6 +10,7 @@ import /src/people
 import /src/state { database, MessageId, MessageText, State }
 import ./address { Address }
 import ./paging { Page, Wanted }
+import ./retries
 import ./views { MessageView }
 
 pub fn add_routes(edit router: http.Router<Text>) {
@@ -50,6 +51,7 @@ fn Receipt.of(state: State, author: Name, id: MessageId, text: MessageText) -> R
 }
 
 fn post(caller: SignedIn<Text>, request: Request, place: Address, written: Written) -> Response {
+  retries.check_channel(caller, place.channel)
   database.write(request, caller, (state, tx) => {
     me = people.name_of(state, tx.user_id)
     id = messages.post(edit state, me, place.find(state, me), written.text, tx.now)
@@ -65,6 +67,7 @@ fn show(caller: SignedIn<Text>, request: Request, id: MessageId) -> MessageView 
 }
 
 fn rewrite(caller: SignedIn<Text>, request: Request, id: MessageId, written: Written) -> Response {
+  retries.check_message(caller, id)
   database.write(request, caller, (state, tx) => {
     me = people.name_of(state, tx.user_id)
     messages.rewrite(edit state, me, id, written.text, tx.now)
@@ -73,6 +76,7 @@ fn rewrite(caller: SignedIn<Text>, request: Request, id: MessageId, written: Wri
 }
 
 fn delete(caller: SignedIn<Text>, request: Request, id: MessageId) -> Response {
+  retries.check_message(caller, id)
   database.write(request, caller, (state, tx) => {
     me = people.name_of(state, tx.user_id)
     messages.delete(edit state, me, id)
