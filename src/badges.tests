@@ -2,19 +2,25 @@
 // badge, list, mention, reason and follower after each step.
 import random
 import server/saved_state
+import ./channels
 import ./follows
 import ./groups
+import ./memberships
 import ./messages
-import ./history { channel_names, group_names, next_step, pick, spots }
+import ./history { channel_names, group_names, next_step, pick, some_channels, spots }
 import ./model { ids_of, Model, Spot, Step, team }
 import ./people
-import ./state { admin_role, Channel }
+import ./state { admin_role }
 
 const now = Moment.epoch()
 
 fn place_of(spot: Spot) -> Place { Place { channel: spot.0, root: spot.1 } }
 
 fn take_step(edit state: State, me: Text, step: Step) {
+  if step is :post(spot, _) | :follow(spot) | :unfollow(spot) | :read(spot, _) {
+    _ = channels.find(state, me, spot.0)
+  }
+
   match step {
     :post(spot, written) => _ = messages.post(edit state, me, place_of(spot), written.text, now)
     :rewrite(id, written) => messages.rewrite(edit state, me, id, written.text, now)
@@ -26,6 +32,8 @@ fn take_step(edit state: State, me: Text, step: Step) {
     :delete_group(group) => groups.delete(edit state, group)
     :add_member(group, member) => groups.add_member(edit state, group, member)
     :remove_member(group, member) => groups.remove_member(edit state, group, member)
+    :add_to_channel(channel, who) => memberships.add(edit state, me, channel, who)
+    :remove_from_channel(channel, who) => memberships.remove(edit state, me, channel, who)
   }
 }
 
@@ -70,19 +78,35 @@ fn compare(state: State, model: Model) {
   }
 
   expect state.listings.all().keys().map<(Text, Text)>(key => key) == model.listed.sorted()
+  for channel, members in model.members {
+    expect state.memberships.keys_in(:under(channel)).map<Text>(key => key.1) == members.sorted()
+  }
 }
 
-fn new_team() -> State {
-  var state = State {}
+fn new_team(private: [Text]) -> (State, Model) {
+  var state = State {}, model = Model { groups: group_names }
   for person in team { people.add(edit state, person, "id-{person}") }
   for group in group_names { groups.create(edit state, group, now) }
-  for name in channel_names { state.channels.insert(name, Channel { creator: "ann" }) }
-  state
+  for name in channel_names {
+    channels.create(edit state, "ann", name, private.has(name))
+    model.create_channel("ann", name, private.has(name))
+  }
+
+  (state, model)
 }
 
 test "the service agrees with a plain model, and breaks no rule" (seed: u64) {
   set_time_limit(120s)
-  var rng = random.new(seed), state = new_team(), model = Model { groups: group_names }
+  compare_history(seed, private: [])
+}
+
+test "the service agrees with the model as people come and go in private channels" (seed: u64) {
+  set_time_limit(120s)
+  compare_history(seed, private: some_channels(seed))
+}
+
+fn compare_history(seed: u64, private: [Text]) {
+  var rng = random.new(seed), (state, model) = new_team(private)
   for _ in 0..130 {
     me = pick(edit rng, team)
     before = copy state
@@ -97,7 +121,7 @@ test "the service agrees with a plain model, and breaks no rule" (seed: u64) {
 
 // The model only chooses the steps here, so this doesn't rely on its rules for an edit.
 test "after any history, an edit that keeps its names moves no badge and no follower" (seed: u64) {
-  var rng = random.new(seed), state = new_team(), model = Model { groups: group_names }
+  var rng = random.new(seed), (state, model) = new_team(each([], some_channels(seed)))
   for _ in 0..80 {
     me = pick(edit rng, team)
     step = next_step(edit rng, model, me)
@@ -106,6 +130,7 @@ test "after any history, an edit that keeps its names moves no badge and no foll
 
   before = copy state
   for post in model.posts.filter(post => not post.is_deleted) {
+    if model.is_outsider(post.author, post.spot.0) { continue }
     messages.rewrite(edit state, post.author, post.id, post.text.upper_ascii(), now)
   }
 
@@ -117,7 +142,7 @@ test "after any history, an edit that keeps its names moves no badge and no foll
 }
 
 test "a deleted thread leaves nothing for /badges to look through" {
-  var state = new_team()
+  var state = new_team([]).0
   channel = Place.of_channel("a")
   root = messages.post(edit state, "bo", channel, "@ann", now)
   reply = messages.post(edit state, "bo", channel.thread_of(root), "hi", now)

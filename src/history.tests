@@ -6,6 +6,11 @@ import ./model { Model, Spot, Step, team, Written }
 pub const channel_names: List<Text> = ["a", "b"]
 pub const group_names: List<Text> = ["g1", "g2", "g3", "g4"]
 
+// The channels that are private, in a history that has some.
+pub fn some_channels(seed: u64) -> List<Text> {
+  if seed % 2 == 0 { ["b"] } else { channel_names }
+}
+
 // The channels and their first few threads, so that steps often meet.
 pub fn spots(model: Model) -> List<Spot> {
   threads = model.posts.filter(post => post.spot.1 == 0).map(post => post.thread)
@@ -20,6 +25,15 @@ pub fn pick<T: Copy + Owned>(edit rng: random.Rng, choices: [T]) -> T {
 pub fn next_step(edit rng: random.Rng, model: Model, me: Text) -> Step {
   spot = pick(edit rng, spots(model))
   (group, member) = (pick(edit rng, group_names), pick(edit rng, team + group_names))
+  if not model.members.is_empty() {
+    match rng.below(16) {
+      0 | 1 => return :add_to_channel(spot.0, pick(edit rng, team))
+      2 => return :add_to_channel(spot.0, member)
+      3 => return :remove_from_channel(spot.0, pick(edit rng, team + [group]))
+      else => {}
+    }
+  }
+
   match rng.below(26) {
     0..=4 => :post(spot, compose(edit rng))
     5..=7 => :rewrite(pick_message(edit rng, model, me), compose(edit rng))

@@ -21,6 +21,8 @@ pub type Step =
   | delete_group(Text)
   | add_member(Text, Text)
   | remove_member(Text, Text)
+  | add_to_channel(Text, Text)
+  | remove_from_channel(Text, Text)
 
 pub data Post {
   id: Int,
@@ -42,10 +44,24 @@ pub data Model {
   tick: Int = 0,
   groups: List<Text> = [],
   listed: List<(Text, Text)> = [],
+  members: Map<Text, List<Text>> = Map(),  // of each channel that's private
   posts: List<Post> = [],
   followers: List<Follower> = [],
   unread: List<Item> = [],
   unread_mentions: List<Item> = [],
+}
+
+pub fn Model.create_channel(edit self, creator: Text, channel: Text, is_private: Bool) {
+  if is_private { @members[channel] = [creator] }
+  @follow(creator, (channel, 0))
+}
+
+pub fn Model.is_outsider(self, person: Text, channel: Text) -> Bool {
+  @members.get(channel) is some(members) and not members.has(person)
+}
+
+pub fn Model.left_out(self, channel: Text, names: [Text]) -> Int {
+  team.count(person => @is_outsider(person, channel) and @reason(names, person) is not none)
 }
 
 // Takes a step, unless it has to be refused, and returns the status that it's refused with.
@@ -62,6 +78,8 @@ pub fn Model.take_step(edit self, me: Text, step: Step) -> Int? {
     :delete_group(group) => @delete_group(group)
     :add_member(group, member) => @listed.push_unique((group, member))
     :remove_member(group, member) => @listed.retain(pair => pair != (group, member))
+    :add_to_channel(channel, who) => @add_to_channel(channel, who)
+    :remove_from_channel(channel, person) => @remove_from_channel(channel, person)
   }
 
   none
@@ -71,10 +89,24 @@ fn Model.refusal(self, me: Text, step: Step) -> Int? {
   match step {
     :rewrite(id, _) | :delete(id) => {
       post = @posts.first_where(post => post.id == id) else return 404
+      if @is_outsider(me, post.spot.0) { return 404 }
       if post.author != me { return 403 }
       if post.is_deleted and step is :rewrite(_, _) { return 409 }
     }
-    :read(_, through) => if through > @tick { return 400 }
+    :post(spot, _) | :follow(spot) | :unfollow(spot) | :read(spot, _) => {
+      if @is_outsider(me, spot.0) { return 404 }
+      if step is :read(_, through) and through > @tick { return 400 }
+    }
+    :add_to_channel(channel, who) | :remove_from_channel(channel, who) => {
+      members = @members.get(channel) else return 409
+      if not members.has(me) { return 404 }
+      if step is :add_to_channel(_, _) {
+        return if (team + @groups).has(who) { none } else { 404 }
+      }
+
+      if not team.has(who) { return 404 }
+      if members == [who] { return 409 }
+    }
     :add_member(group, member) => {
       if not (team + @groups).has(member) { return 404 }
       if @paths([member]).any(path => path.has(group)) { return 409 }
@@ -114,6 +146,24 @@ fn Model.delete_group(edit self, group: Text) {
   @listed.retain(((outer, inner)) => outer != group and inner != group)
 }
 
+fn Model.add_to_channel(edit self, channel: Text, who: Text) {
+  for person in team {
+    if @reason([who], person) is none or not @is_outsider(person, channel) { continue }
+    @members[channel].push(person)
+    @follow(person, (channel, 0))
+  }
+}
+
+fn Model.remove_from_channel(edit self, channel: Text, person: Text) {
+  @members[channel].retain(member => member != person)
+  @followers.retain(each_one => (each_one.person, each_one.spot.0) != (person, channel))
+  @unread.retain(item => (item.person, item.spot.0) != (person, channel))
+  @unread_mentions.retain(item => (item.person, item.spot.0) != (person, channel))
+  for edit post in @posts {
+    if post.spot.0 == channel { post.mentioned.retain((name, _) => name != person) }
+  }
+}
+
 fn Model.follow(edit self, person: Text, spot: Spot) {
   @followers.retain(each_one => (each_one.person, each_one.spot) != (person, spot))
   @followers.push(Follower { person, spot, is_chosen: true })
@@ -148,7 +198,9 @@ fn Model.rewrite(edit self, index: Int, written: Written) {
   post = copy @posts[index]
   added = written.names.filter(name => not post.names.has(name))
   var mentioned = Map<Text, List<Text>>()
-  for person in team.filter(person => person != post.author) {
+  for person in team.filter(
+    person => person != post.author and not @is_outsider(person, post.spot.0)
+  ) {
     match (post.mentioned.get(person), @reason(written.names, person)) {
       (none, some(best)) => if @reason(added, person) is not none { mentioned[person] = best }
       (some(_), some(best)) => mentioned[person] = best

@@ -3,9 +3,11 @@
 import json { Json }
 import random
 import server/scenarios { kill, Reply, start, TestClient }
-import /src/history { channel_names, group_names, next_step, pick, spots }
+import /src/history { channel_names, group_names, next_step, pick, some_channels, spots }
 import /src/model { ids_of, Model, Post, Spot, Step, team }
-import /src/scene { named, read_through, signed_in, signed_up, with_server, written }
+import /src/scene {
+  create_private, named, read_through, signed_in, signed_up, with_server, written,
+}
 
 // These are written out again, so that a change to what the server sends is noticed.
 data Page<Item: Owned> { items: List<Item>, next: Text? }
@@ -42,6 +44,8 @@ fn send(client: TestClient, admin: TestClient, step: Step) -> Reply {
     :delete_group(group) => admin.delete("/groups/{group}")
     :add_member(group, member) => admin.put("/groups/{group}/members/{member}", "")
     :remove_member(group, member) => admin.delete("/groups/{group}/members/{member}")
+    :add_to_channel(channel, who) => client.put("/channels/{channel}/members/{who}", "")
+    :remove_from_channel(channel, who) => client.delete("/channels/{channel}/members/{who}")
   }
 }
 
@@ -117,6 +121,18 @@ fn Reader.compare_badges(self, model: Model) {
 
 fn Reader.compare_place(self, model: Model, spot: Spot) {
   path = "/channels/{address(spot)}"
+  if model.is_outsider(@name, spot.0) {
+    for list in ["messages", "unread", "unread-mentions", "followers"] {
+      expect @client.get("{path}/{list}").status() == 404
+    }
+
+    return
+  }
+
+  if spot.1 == 0 and model.members.get(spot.0) is some(members) {
+    expect @list<Text>("{path}/members") == members.sorted()
+  }
+
   messages = model.posts.filter(post => post.spot == spot).map(post => message_of(model, post))
   expect @list<Message>("{path}/messages") == messages.reversed()
 
@@ -131,6 +147,8 @@ fn Reader.compare_place(self, model: Model, spot: Spot) {
 }
 
 fn Reader.compare_own_lists(self, model: Model) {
+  expect @list<Text>("/channels")
+    == channel_names.filter(name => not model.is_outsider(@name, name))
   expect @list<Mention>("/mentions") == mentions_of(model, @name).reversed()
 
   followed = model.followers.filter(each_one => each_one.person == @name)
@@ -139,7 +157,7 @@ fn Reader.compare_own_lists(self, model: Model) {
 }
 
 fn Reader.compare_addressees(self, model: Model) {
-  for post in model.posts {
+  for post in model.posts.filter(post => not model.is_outsider(@name, post.spot.0)) {
     expected = post.mentioned.map((name, via) => Addressee { name, reason: reason_of(via) })
     expect @list<Addressee>("/messages/{post.id}/mentions") == expected
   }
@@ -148,14 +166,29 @@ fn Reader.compare_addressees(self, model: Model) {
 test "the routes agree with a plain model, on every page and after a kill" (seed: u64)
     with scenarios {
   set_time_limit(5m)
+  compare_history(seed, private: [])
+}
+
+test "the routes agree with the model as people come and go in private channels" (seed: u64)
+    with scenarios {
+  set_time_limit(5m)
+  compare_history(seed, private: some_channels(seed))
+}
+
+fn compare_history(seed: u64, private: [Text]) {
   with_server(() => {
     var rng = random.new(seed), model = Model {}
     root = signed_in("root")
     readers =
       team.map(name => Reader { name, client: signed_up(name), page_size: 1 + rng.below(3) })
     for name in channel_names {
-      expect readers[0].client.post("/channels", named(name)).status() == 201
-      _ = model.take_step(readers[0].name, :follow((name, 0)))
+      if private.has(name) {
+        create_private(readers[0].client, name)
+      } else {
+        expect readers[0].client.post("/channels", named(name)).status() == 201
+      }
+
+      model.create_channel(readers[0].name, name, private.has(name))
     }
 
     for _ in 0..100 {
@@ -167,14 +200,24 @@ test "the routes agree with a plain model, on every page and after a kill" (seed
         expect json.decode<Badge>(reply.body) == badge_of(model, me.name, spot)
       }
 
+      if step is :post(_, body) | :rewrite(_, body) and reply.status() < 300 {
+        channel = reply.text_at("place").cut(':').0
+        expect reply.int_at("left_out") == model.left_out(channel, body.names)
+      }
+
+      if step is :remove_from_channel(_, _) {
+        for reader in readers { reader.compare_own_lists(model) }
+        me.compare_addressees(model)
+      }
+
       for reader in readers { reader.compare_badges(model) }
       pick(edit rng, readers).compare_place(model, pick(edit rng, spots(model)))
     }
 
     kill()
     start([])
-    readers[0].compare_addressees(model)
     for reader in readers {
+      reader.compare_addressees(model)
       reader.compare_badges(model)
       reader.compare_own_lists(model)
       for spot in spots(model) { reader.compare_place(model, spot) }
