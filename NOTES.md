@@ -84,6 +84,8 @@ Private channels
 - Adding a group that reaches nobody new gets 204. The creator is a member like any other.
 - An outsider gets 404 even for a retry, under its `Idempotency-Key`, of a write that they made as a
   member. That includes leaving. The write isn't done again, even once they're added back.
+- A removal shows at once, and the person's rows are cleared in the background. Adding them again
+  before that's over waits for it.
 - `left_out` counts people and not groups, and counts all of an edit's names, added or not.
 
 Limits

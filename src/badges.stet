@@ -12,7 +12,7 @@ import ./name { Name }
 import ./state {
   Inbox, inbox, inboxes_differ, Mention, MentionKey, Message, MessageId, Place, State, Tick,
 }
-import ./state_spec { is_valid, keeps_news }
+import ./state_spec { is_departed, is_inside, is_valid, keeps_news }
 
 pub data Badge { unread: Int, mentions: Int }
 
@@ -48,14 +48,18 @@ fn has_news(state: State, person: Name, place: Place, unread: Int) -> Bool {
 pub fn all_badges(state: State, person: Name) -> List<(Place, Badge)> {
   claim every (place, found) in result { found == badge(state, person, place) }
 
-  // It has each place where they have something to read, once, and no others.
+  // It has each place where they have something to read, once, and no others. None is in a channel
+  // that they're outside.
   spec listed = result.map(each_one => each_one.0)
   claim listed.all_distinct(place => place)
-  claim if is_countable(state) and is_news_complete(state) {
-    every place: Place { listed.has(place) == has_items(state, person, place) }
+  claim if is_countable(state) and is_valid(state) {
+    every place: Place {
+      listed.has(place)
+        == (is_inside(state, place.channel, person) and has_items(state, person, place))
+    }
   }
 
-  claim if is_countable(state) and is_news_complete(state) {
+  claim if is_countable(state) and is_valid(state) {
     result.sum(each_one => each_one.1.unread) == unread_anywhere(state, person).size()
   }
 
@@ -70,9 +74,10 @@ pub fn all_badges(state: State, person: Name) -> List<(Place, Badge)> {
     }
   }
 
-  prove if is_countable(state) and is_news_complete(state) {
+  prove if is_countable(state) and is_valid(state) {
     every place: Place {
-      if has_items(state, person, place) { places.has(place) }
+      places.has(place)
+        == (is_inside(state, place.channel, person) and has_items(state, person, place))
     }
   }
 
@@ -82,7 +87,7 @@ pub fn all_badges(state: State, person: Name) -> List<(Place, Badge)> {
       == places.sum(place => all_unread(state, person, place).size())
   }
 
-  prove if is_countable(state) and is_news_complete(state) {
+  prove if is_countable(state) and is_valid(state) {
     unread_in(state, person, places).size() == unread_anywhere(state, person).size()
   } by {
     sizes_add(
@@ -98,12 +103,14 @@ pub fn all_badges(state: State, person: Name) -> List<(Place, Badge)> {
 fn places_with_news(state: State, person: Name) -> List<Place> {
   claim result.all_distinct(place => place)
   claim every place: Place {
-    if state.news.row((person, place)) is not none { result.has(place) }
+    result.has(place)
+      == (state.news.row((person, place)) is not none
+        and not is_departed(state, place.channel, person))
   }
 
   keys = state.news.keys_in(:under(person))
   prove every key in keys { key.0 == person }
-  keys.map(key => key.1)
+  keys.map(key => key.1).filter(place => not state.has_left(place.channel, person))
 }
 
 // Call this whenever someone gets an item to read, or `all_badges` won't look in that place.

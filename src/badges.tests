@@ -3,9 +3,11 @@
 import random
 import server/saved_state
 import ./channels
+import ./departures
 import ./follows
 import ./groups
 import ./memberships
+import ./mentions
 import ./messages
 import ./history { channel_names, group_names, next_step, pick, some_channels, spots }
 import ./model { ids_of, Model, Spot, Step, team }
@@ -33,7 +35,7 @@ fn take_step(edit state: State, me: Text, step: Step) {
     :add_member(group, member) => groups.add_member(edit state, group, member)
     :remove_member(group, member) => groups.remove_member(edit state, group, member)
     :add_to_channel(channel, who) => memberships.add(edit state, me, channel, who)
-    :remove_from_channel(channel, who) => memberships.remove(edit state, me, channel, who)
+    :remove_from_channel(channel, who) => memberships.remove(edit state, me, channel, who, now)
   }
 }
 
@@ -45,14 +47,14 @@ fn refusal_of(edit state: State, me: Text, step: Step) -> Int? {
 
 fn compare_badges(state: State, model: Model, person: Text) {
   var expected = List<(Place, Badge)>()
-  for spot in spots(model).sorted() {
+  for spot in spots(model).sorted().filter(spot => not model.is_outsider(person, spot.0)) {
     place = place_of(spot)
-    (unread, mentions) =
+    (unread, mentioned) =
       (ids_of(model.unread, person, spot), ids_of(model.unread_mentions, person, spot))
     expect unread_page(state, person, place, "", 200).items.map(item => item.0) == unread
-    expect unread_mentions(state, person, place).keys().map(key => key.0) == mentions
-    if unread.size + mentions.size > 0 {
-      expected.push((place, Badge { unread: unread.size, mentions: mentions.size }))
+    expect unread_mentions(state, person, place).keys().map(key => key.0) == mentioned
+    if unread.size + mentioned.size > 0 {
+      expected.push((place, Badge { unread: unread.size, mentions: mentioned.size }))
     }
   }
 
@@ -60,17 +62,34 @@ fn compare_badges(state: State, model: Model, person: Text) {
   expect places_with_news(state, person) == expected.map(((place, _)) => place)
 }
 
+// The state once every sweep has finished.
+fn swept(unswept: State) -> State {
+  var state = copy unswept
+  while state.departures.all().keys().first() is some((channel, person)) {
+    departures.sweep(edit state, channel, person)
+  }
+
+  state
+}
+
 fn compare(state: State, model: Model) {
   for person in team { compare_badges(state, model, person) }
 
+  settled = swept(state)
+  expect settled.news.size() == team.sum(person => all_badges(state, person).size)
+
   followers =
     model.followers.map<(Place, Name)>(follower => (place_of(follower.spot), follower.person))
-  expect state.follows.all().keys() == followers.sorted()
+  expect settled.follows.all().keys() == followers.sorted()
 
-  mentions =
+  mentioned =
     model.posts.flat_map(post => post.mentioned.keys().map<MentionKey>(person => (post.id, person)))
-  expect state.mentions.all().keys() == mentions.sorted()
-  for ((id, person), mention) in state.mentions.all().to_list() {
+  expect settled.mentions.all().keys() == mentioned.sorted()
+  for post in model.posts {
+    expect mentions.count(state, post.id, post.spot.0) == post.mentioned.size
+  }
+
+  for ((id, person), mention) in settled.mentions.all().to_list() {
     is_unread = model.unread_mentions.any(item => item.person == person and item.id == id)
     expect is_mention_read(state, person, mention) == not is_unread
     expect model.posts.first_where(post => post.id == id)?.mentioned.get(person)
@@ -112,11 +131,23 @@ fn compare_history(seed: u64, private: [Text]) {
     before = copy state
     step = next_step(edit rng, model, me)
     expect refusal_of(edit state, me, step) == model.take_step(me, step)
-    var tx = saved_state.fake_tx("id-{me}", now, admin_role)
-    saved_state.run_rules(before, state, edit tx)
-    expect tx.broken_rule is none
+    expect_rules_hold(before, state, "id-{me}")
+
+    // Sweeps are small and rare, so that many steps meet one that's half done.
+    if rng.choice(state.departures.all().keys()) is some((channel, person)) and rng.below(4) == 0 {
+      unswept = copy state
+      departures.sweep(edit state, channel, person, limit: 1 + rng.below(2))
+      expect_rules_hold(unswept, state, "")
+    }
+
     compare(state, model)
   }
+}
+
+fn expect_rules_hold(before: State, after: State, user_id: Str) {
+  var tx = saved_state.fake_tx(user_id, now, admin_role)
+  saved_state.run_rules(before, after, edit tx)
+  expect tx.broken_rule is none
 }
 
 // The model only chooses the steps here, so this doesn't rely on its rules for an edit.
@@ -138,7 +169,7 @@ test "after any history, an edit that keeps its names moves no badge and no foll
     expect all_badges(state, person) == all_badges(before, person)
   }
 
-  expect state.follows.all().to_list() == before.follows.all().to_list()
+  expect swept(state).follows.all().to_list() == swept(before).follows.all().to_list()
 }
 
 test "a deleted thread leaves nothing for /badges to look through" {

@@ -2,6 +2,7 @@
 // rows themselves, with no index and no code from badges.stet.
 import ./name { Name }
 import ./state { Mention, MentionKey, Message, MessageId, Place, State, Tick }
+import ./state_spec { follow_of, is_inside }
 
 pub spec fn mark(state: State, person: Name, place: Place) -> Tick {
   state.read_marks.row((person, place)) else 0
@@ -68,7 +69,9 @@ pub spec fn unread_in(state: State, person: Name, places: [Place]) -> SpecMap<Me
 }
 
 pub spec fn unread_anywhere(state: State, person: Name) -> SpecMap<MessageId, Message> {
-  state.messages.contents().filter((id, message) => is_unread(state, person, message.place, id))
+  state.messages.contents().filter((id, message) => {
+    is_inside(state, message.place.channel, person) and is_unread(state, person, message.place, id)
+  })
 }
 
 pub spec fn has_no_new_unread(state: State, before: State) -> Bool {
@@ -79,16 +82,21 @@ pub spec fn has_no_new_unread(state: State, before: State) -> Bool {
 
 // Whether everyone follows what they did, and has the same items to read.
 pub spec fn moves_no_badge(state: State, before: State) -> Bool {
-  (every key: (Place, Name) { state.follows.row(key) == before.follows.row(key) })
-    and has_same_items(state, before)
+  (every key: (Place, Name) { follow_of(state, key) == follow_of(before, key) })
+    and (every person: Name, place: Place { has_same_items(state, before, person, place) })
 }
 
-pub spec fn has_same_items(state: State, before: State) -> Bool {
-  (every person: Name, place: Place, id: MessageId {
-    is_unread(state, person, place, id) == is_unread(before, person, place, id)
+// Whether someone has the same items to read in a place. An outsider has none.
+pub spec fn has_same_items(state: State, before: State, person: Name, place: Place) -> Bool {
+  (is_in, was_in) =
+    (is_inside(state, place.channel, person), is_inside(before, place.channel, person))
+  (every id: MessageId {
+    (is_in and is_unread(state, person, place, id))
+      == (was_in and is_unread(before, person, place, id))
   })
-    and (every person: Name, place: Place, key: MentionKey {
-      is_unread_mention(state, person, place, key) == is_unread_mention(before, person, place, key)
+    and (every key: MentionKey {
+      (is_in and is_unread_mention(state, person, place, key))
+        == (was_in and is_unread_mention(before, person, place, key))
     })
 }
 
@@ -104,22 +112,4 @@ pub spec fn spares_bystanders(state: State, before: State, id: MessageId) -> Boo
       is_unread(state, person, place, other)
     }
   }
-}
-
-// Whether everyone has the same items to read, apart from this person's in this channel.
-pub spec fn keeps_items_apart_from(
-  state: State,
-  before: State,
-  channel: Name,
-  person: Name,
-) -> Bool {
-  (every reader: Name, place: Place, id: MessageId {
-    (reader == person and place.channel == channel)
-      or is_unread(state, reader, place, id) == is_unread(before, reader, place, id)
-  })
-    and (every reader: Name, place: Place, key: MentionKey {
-      (reader == person and place.channel == channel)
-        or is_unread_mention(state, reader, place, key)
-          == is_unread_mention(before, reader, place, key)
-    })
 }

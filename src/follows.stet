@@ -1,9 +1,12 @@
 // Who follows which channels and threads. Only a follower has unread messages in a place.
+import server/store
 import ./badges
 import ./badges_spec { is_countable }
 import ./name { Name }
 import ./state { Follow, inbox, Place, State, Tick }
-import ./state_spec { follows_only_from, is_drawn_in, is_inside, is_valid }
+import ./state_spec {
+  follow_of, follows_only_from, has_no_outsiders, is_drawn_in, is_inside, is_valid,
+}
 
 // Follows a place until they say otherwise. If they already do, what's unread stays unread.
 pub fn choose(edit state: State, person: Name, place: Place) {
@@ -59,4 +62,27 @@ fn is_involved(state: State, person: Name, thread: Place, since: Tick) -> Bool {
     or (state.mentions.get((thread.root, person)) is some(mention) and mention.tick > since)
     or replies.after(since).count() > 0
     or mentions.after((theirs, since)).count() > 0
+}
+
+// Who follows a place, by the alphabet.
+pub fn page_of_followers(state: State, place: Place, cursor: Str, limit: Int) -> store.Page<Name> {
+  claim if succeeds and has_no_outsiders(state) {
+    every person in result.items { follow_of(state, (place, person)) is not none }
+  }
+
+  state.follows.all().under(place).page<Name>(cursor, limit, ((_, person), _) => {
+    if state.has_left(place.channel, person) { none } else { person }
+  })
+}
+
+// The places that a person follows, with a channel before its threads.
+pub fn page_of_places(state: State, person: Name, cursor: Str, limit: Int) -> store.Page<Place> {
+  claim if succeeds and has_no_outsiders(state) {
+    every place in result.items { follow_of(state, (place, person)) is not none }
+  }
+
+  rows = state.follows.all_with_key(it => it.by_person, person)
+  rows.page<Place>(cursor, limit, ((place, _), _) => {
+    if state.has_left(place.channel, person) { none } else { place }
+  })
 }

@@ -1,12 +1,13 @@
 // Who is in each private channel. Any of its members may add and remove people.
 import error
-import ./badges_spec { has_same_items, keeps_items_apart_from }
+import ./badges_spec { has_same_items }
 import ./channels
+import ./departures
 import ./follows
 import ./name { Name }
 import ./reach { reach }
-import ./state { Follow, inboxes_in, MentionKey, Place, State }
-import ./state_spec { is_member, is_valid }
+import ./state { Follow, MentionKey, Place, State }
+import ./state_spec { follow_of, is_inside, is_member, is_valid, mention_of }
 
 // Fails unless this is a private channel, and the viewer is in it.
 pub fn check_member(state: State, viewer: Name, channel: Name) {
@@ -36,61 +37,80 @@ pub fn add(edit state: State, adder: Name, channel: Name, who: Name) {
   // Those who are new follow the channel from now on, and no other following changes.
   claim if is_valid(old state) { only_newcomers_follow(state, old state, channel) }
 
-  // Nobody gains or loses a mention, or anything to read.
-  claim identical(state.mentions, old state.mentions) and state.last_tick == old state.last_tick
-  claim if is_valid(old state) { has_same_items(state, old state) }
+  // Nobody gains or loses a mention, or anything to read, even if they've been a member before.
+  claim if is_valid(old state) {
+    every key: MentionKey { mention_of(state, key) == mention_of(old state, key) }
+  }
+
+  claim if is_valid(old state) {
+    every person: Name, place: Place { has_same_items(state, old state, person, place) }
+  }
+
+  claim identical(state.messages, old state.messages) and state.last_tick == old state.last_tick
   claim if is_valid(old state) { is_valid(state) }
 
   check_member(state, adder, channel)
   if not state.people.has(who) and not state.groups.has(who) { fail error.not_found() }
   for person in reach(state.listings, [who]).keys() {
     if not state.people.has(person) or state.memberships.has((channel, person)) { continue }
+    while state.has_left(channel, person) { departures.sweep(edit state, channel, person) }
     state.memberships.insert((channel, person), ())
     follows.choose(edit state, person, Place.of_channel(channel))
   }
 }
 
+// Those whom `add` would bring back before they've been swept.
+pub fn returning(state: State, channel: Name, who: Name) -> List<Name> {
+  if state.departures.count_under(channel) == 0 { return [] }
+  reach(state.listings, [who]).keys().filter(person => state.has_left(channel, person))
+}
+
 spec fn only_newcomers_follow(state: State, before: State, channel: Name) -> Bool {
   every key: (Place, Name) {
     is_new = is_member(state, channel, key.1) and not is_member(before, channel, key.1)
-    state.follows.row(key)
+    follow_of(state, key)
       == if is_new and key.0 == Place.of_channel(channel) {
         Follow { since: before.last_tick, is_chosen: true }
       } else {
-        before.follows.row(key)
+        follow_of(before, key)
       }
   }
 }
 
-// Takes a person out of a channel, along with all that they follow there and all their mentions.
-// Their read marks stay, and do no harm, since anything new comes after them.
-pub fn remove(edit state: State, remover: Name, channel: Name, person: Name) {
+// Takes a person out of a channel. What they followed there and their mentions stop counting at
+// once, and `departures` sweeps the rows away later. Their read marks stay, and do no harm, since
+// anything new comes after them.
+pub fn remove(edit state: State, remover: Name, channel: Name, person: Name, now: Moment) {
   claim succeeds
     == (is_member(old state, channel, remover)
       and (old state).people.row(person) is not none
       and (person != remover or (old state).memberships.count_under(channel) > 1))
   claim if fails { identical(state, old state) }
-  claim if succeeds { state.memberships.row((channel, person)) is none }
+  claim if succeeds { not is_inside(state, channel, person) }
   claim state.memberships.differs_only_at(old state.memberships, (channel, person))
 
-  // They lose just what they followed in this channel, and their mentions there.
-  claim if succeeds and is_valid(old state) {
+  // They lose what they followed in this channel, and their mentions there. Nothing else changes.
+  claim if succeeds {
     every key: (Place, Name) {
       is_theirs = key.0.channel == channel and key.1 == person
-      state.follows.row(key) == if is_theirs { none } else { (old state).follows.row(key) }
+      follow_of(state, key) == if is_theirs { none } else { follow_of(old state, key) }
     }
   }
 
-  claim if succeeds and is_valid(old state) {
+  claim if succeeds {
     every key: MentionKey {
-      was = (old state).mentions.row(key)
+      was = mention_of(old state, key)
       is_theirs = was?.place.channel == channel and key.1 == person
-      state.mentions.row(key) == if is_theirs { none } else { was }
+      mention_of(state, key) == if is_theirs { none } else { was }
     }
+  }
+
+  claim every reader: Name, place: Place {
+    (reader == person and place.channel == channel)
+      or has_same_items(state, old state, reader, place)
   }
 
   claim identical(state.messages, old state.messages) and state.last_tick == old state.last_tick
-  claim keeps_items_apart_from(state, old state, channel, person)
   claim if is_valid(old state) { is_valid(state) }
 
   check_member(state, remover, channel)
@@ -101,15 +121,8 @@ pub fn remove(edit state: State, remover: Name, channel: Name, person: Name) {
   }
 
   state.memberships.remove((channel, person))
-  (first, last) =
-    (Place { channel, root: Int.min_value() }, Place { channel, root: Int.max_value() })
-  followed = state.follows.all_with_key(it => it.by_person, person)
-  for key in followed.from(first).through(last).keys() { state.follows.remove(key) }
-
-  mentions = state.mentions.all_by(it => it.by_inbox)
-  for key in mentions.with_prefix(inboxes_in(person, channel)).keys() { state.mentions.remove(key) }
-
-  for key in state.news.all().from((person, first)).through((person, last)).keys() {
-    state.news.remove(key)
-  }
+  state.departures.put((channel, person), now + sweep_delay)
 }
+
+// The sweep waits a little, so that tests of the routes meet rows that haven't been swept yet.
+const sweep_delay = 1s

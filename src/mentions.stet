@@ -1,15 +1,19 @@
 // Whom each message addresses, and why.
+import server/store
 import ./badges
+import ./channels
 import ./follows
 import ./markup { names_in }
 import ./mentions_spec {
   are_same_names, can_mention, follows_match_mentions, keeps_other_mentions, lasting_reason,
-  mentions_stem_from, reason_after_edit,
+  mention_in, mentions_stem_from, reason_after_edit,
 }
 import ./name { Name }
 import ./reach { Chain, reach }
-import ./state { Mention, Mentions, MessageId, MessageText, Place, State, Tick }
-import ./state_spec { follows_only_from, is_drawn_in, is_inside, keeps_news }
+import ./state { Mention, MentionKey, Mentions, MessageId, MessageText, Place, State, Tick }
+import ./state_spec {
+  follows_only_from, has_no_outsiders, is_drawn_in, is_inside, keeps_news, mention_of,
+}
 
 // Returns the people whom these names reach today, each with the groups that lead to them. Nobody
 // addresses themselves, or anyone outside the channel.
@@ -49,7 +53,7 @@ pub fn addressees_after_edit(
 ) -> Map<Name, Chain> {
   claim every person: Name {
     result.get(person) == reason_after_edit(
-      state.mentions.row((id, person)),
+      mention_in(state, channel, (id, person)),
       names,
       addressees(state, author, channel, names).get(person),
       reach(state.listings, added_names(earlier, names)).has(person),
@@ -58,18 +62,16 @@ pub fn addressees_after_edit(
 
   claim every person, via in result {
     names.has(via.first() else person)
+      and is_inside(state, channel, person)
       and (can_mention(state, author, channel, person)
         or state.mentions.row((id, person)) is not none)
   }
 
   claim if are_same_names(earlier, names)
       and mentions_stem_from(state, id, earlier)
-      and state.mentions.row((id, author)) is none
-      and (every person: Name {
-        state.mentions.row((id, person)) is none or is_inside(state, channel, person)
-      }) {
+      and state.mentions.row((id, author)) is none {
     every person: Name {
-      result.has(person) == (state.mentions.row((id, person)) is not none)
+      result.has(person) == (mention_in(state, channel, (id, person)) is not none)
     }
   }
 
@@ -89,20 +91,21 @@ pub fn addressees_after_edit(
   for done, (_, person) in keys {
     invariant every other: Name {
       addressed.get(other)
-        == if keys[..done].has((id, other)) and state.mentions.row((id, other)) is some(had) {
-          reached.get(other) else lasting_reason(had, names)
-        } else {
-          reached.get(other)
-        }
+        == if keys[..done].has((id, other))
+            and mention_in(state, channel, (id, other)) is some(had) {
+              reached.get(other) else lasting_reason(had, names)
+            } else {
+              reached.get(other)
+            }
     }
 
-    if addressed.has(person) { continue }
+    if addressed.has(person) or not channels.is_open_to(state, channel, person) { continue }
     mention = state.mentions.get((id, person)) else panic("a key has a row")
     if mention.via.first() is some(group) and named.has(group) { addressed[person] = mention.via }
   }
 
   prove every person: Name {
-    addressed.get(person) == match state.mentions.row((id, person)) {
+    addressed.get(person) == match mention_in(state, channel, (id, person)) {
       none => reached.get(person)
       some(had) => today.get(person) else lasting_reason(had, names)
     }
@@ -266,4 +269,43 @@ fn save(
   }
 
   added
+}
+
+// How many people a message in this channel mentions.
+pub fn count(state: State, id: MessageId, channel: Name) -> Int {
+  departed = state.departures.keys_in(:under(channel))
+  state.mentions.count_under(id) - departed.count(((_, person)) => state.mentions.has((id, person)))
+}
+
+// Whom a message mentions, by the alphabet.
+pub fn page_in_message(
+  state: State,
+  id: MessageId,
+  cursor: Str,
+  limit: Int,
+) -> store.Page<(MentionKey, Mention)> {
+  claim if succeeds and has_no_outsiders(state) {
+    every (key, mention) in result.items { mention_of(state, key) == mention }
+  }
+
+  state.mentions.all().under(id).page(cursor, limit, (key, mention) => shown(state, key, mention))
+}
+
+// The mentions of a person, newest first.
+pub fn page_of_person(
+  state: State,
+  person: Name,
+  cursor: Str,
+  limit: Int,
+) -> store.Page<(MentionKey, Mention)> {
+  claim if succeeds and has_no_outsiders(state) {
+    every (key, mention) in result.items { key.1 == person and mention_of(state, key) == mention }
+  }
+
+  rows = state.mentions.all_by(it => it.by_person).under(person).reversed()
+  rows.page(cursor, limit, (key, mention) => shown(state, key, mention))
+}
+
+fn shown(state: State, key: MentionKey, mention: Mention) -> (MentionKey, Mention)? {
+  if state.has_left(mention.place.channel, key.1) { none } else { (key, mention) }
 }

@@ -2,7 +2,7 @@
 import ./name { Name }
 import ./reach { Chain }
 import ./state { Mention, MentionKey, Mentions, MessageId, Place, State, Tick }
-import ./state_spec { is_drawn_in, is_inside, is_member }
+import ./state_spec { is_departed, is_drawn_in, is_inside }
 
 // Whether this is the name of another person, who is inside the channel.
 pub spec fn can_mention(state: State, author: Name, channel: Name, name: Name) -> Bool {
@@ -38,9 +38,15 @@ pub spec fn mentions_fit_edit(
   every person: Name {
     is_eligible = can_mention(state, message.author, message.place.channel, person)
     best = if is_eligible { by_all.get(person) } else { none }
-    reason = reason_after_edit(before.mentions.row((id, person)), names, best, by_added.has(person))
+    had = mention_in(before, message.place.channel, (id, person))
+    reason = reason_after_edit(had, names, best, by_added.has(person))
     is_saved(state, before, (id, person), message.place, reason)
   }
+}
+
+// A mention in this channel, unless it's of someone who has been removed.
+pub spec fn mention_in(state: State, channel: Name, key: MentionKey) -> Mention? {
+  if is_inside(state, channel, key.1) { state.mentions.row(key) } else { none }
 }
 
 // Why someone is mentioned after an edit, or none if they aren't. `best` is how its names reach
@@ -118,15 +124,14 @@ pub spec fn follows_match_mentions(
   }
 }
 
-// Whether a message is as it was, and so are its mentions, but for those that were taken from
-// people who have just been removed from its channel.
+// Whether a message is as it was, and so are its mentions, but for sweeping away those of people
+// who have left its channel.
 pub spec fn is_untouched(state: State, before: State, id: MessageId) -> Bool {
   identical(state.messages.row(id), before.messages.row(id)) and every person: Name {
     (now, was) = (state.mentions.row((id, person)), before.mentions.row((id, person)))
     identical(now, was)
       or (now is none
         and was is some(mention)
-        and is_member(before, mention.place.channel, person)
-        and not is_member(state, mention.place.channel, person))
+        and is_departed(before, mention.place.channel, person))
   }
 }

@@ -19,6 +19,10 @@ pub type State {
   pub channels: store.Table<Name, Channel, store.InMemory, ChannelIndexes> = store.Table(),
   // Who is in each private channel, by the channel's name and the person's.
   pub memberships: store.Table<(Name, Name), ()> = store.Table(),
+  // Those who have been removed from a channel, until their follows, mentions and news there have
+  // all been swept away. Meanwhile those rows count for nothing, and whatever shows them has to ask
+  // `has_left`.
+  pub departures: Departures = store.Table(),
   pub messages: store.Table<MessageId, Message, store.InMemory, MessageIndexes> = store.Table(),
   pub mentions: Mentions = store.Table(),
   pub follows: Follows = store.Table(),
@@ -76,6 +80,18 @@ pub data ChannelIndexes { creator: store.Index<Name> }
 
 pub ChannelIndexes is store.Indexes<Name, Channel> {
   fn add_keys(edit self, _name: Name, channel: Channel) { @creator.add(channel.creator) }
+}
+
+// By the channel's name and the person's, with the time at which the next sweep is due.
+pub type Departures = store.Table<(Name, Name), Moment, store.InMemory, DepartureIndexes>
+pub data DepartureIndexes { sweep: store.Due }
+
+pub DepartureIndexes is store.Indexes<(Name, Name), Moment> {
+  fn add_keys(edit self, _key: (Name, Name), due: Moment) { @sweep.add(due) }
+}
+
+pub fn State.has_left(self, channel: Name, person: Name) -> Bool {
+  @departures.has((channel, person))
 }
 
 // Where messages are written: a channel, or one of its threads. It's part of several keys, which
@@ -188,6 +204,7 @@ pub State is saved_state.Stored {
       listings,
       channels,
       memberships,
+      departures,
       messages,
       mentions,
       follows,
@@ -230,6 +247,13 @@ pub State is saved_state.Stored {
     kept_by_members = tx.keeps_rule("only a member changes a private channel's members", by_members)
     proved require kept_by_members
 
+    were_removed = departures.all_changes(before.departures, (key, was, _) => {
+      was is not none or (before.memberships.has(key) and not memberships.has(key))
+    })
+
+    kept_were_removed = tx.keeps_rule("only someone who is removed has left", were_removed)
+    proved require kept_were_removed
+
     // Mentions and follows are left to `is_valid`, below, since one post may make thousands.
     from_inside = messages.all_changes(before.messages, (_, _, now) => {
       message = now else return true
@@ -256,10 +280,10 @@ pub State is saved_state.Stored {
     kept_stays_put = tx.keeps_rule("a message stays in its place, and stays deleted", stays_put)
     proved require kept_stays_put
 
-    // Anyone who removes someone from a channel takes away their mentions there.
+    // Any change may sweep away the mentions of someone who has left the channel.
     mentions_fit = mentions.all_changes(before.mentions, ((id, person), _, now) => {
       message = messages.get(id) else return false
-      if now is none and after.has_removed(before, message.place.channel, person) { return true }
+      if now is none and before.has_left(message.place.channel, person) { return true }
       message.author == me and person != me and (now is none or now?.place == message.place)
     })
 
@@ -288,7 +312,7 @@ pub State is saved_state.Stored {
         or (place.thread() is none
           and now == Follow { since: last_tick, is_chosen: true }
           and after.has_added(before, place.channel, person))
-        or (now is none and after.has_removed(before, place.channel, person))
+        or (now is none and before.has_left(place.channel, person))
     })
 
     tx.guard_rule("people choose for themselves what to follow", own_choices)
@@ -340,8 +364,8 @@ pub State is saved_state.Stored {
     if not tx.skips_proof {
       proved require if is_valid(before) and is_countable(after) { is_valid(after) }
 
-      // A change leaves each message and its mentions alone, apart from those of someone whom it
-      // removes from the channel, or else makes them match.
+      // A change leaves each message and its mentions alone, apart from those of someone who has
+      // left the channel, or else makes them match.
       proved require every id: MessageId {
         is_untouched(after, before, id)
           or if after.messages.row(id)?.text is some(text) {
@@ -363,10 +387,6 @@ pub State is saved_state.Stored {
 
 fn State.has_added(self, before: State, channel: Name, person: Name) -> Bool {
   @memberships.has((channel, person)) and not before.memberships.has((channel, person))
-}
-
-fn State.has_removed(self, before: State, channel: Name, person: Name) -> Bool {
-  before.memberships.has((channel, person)) and not @memberships.has((channel, person))
 }
 
 fn State.is_listed_or_zero(self, person: Name, place: Place) -> Bool {

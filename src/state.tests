@@ -85,6 +85,14 @@ test "only a member changes a private channel's members" {
   }) == if first == "root" { "" } else { rule }
 }
 
+test "only someone who is removed has left" {
+  is_removed = each(true, false)
+  expect broken_rule("ann", state => {
+    if is_removed { state.memberships.remove(("plans", "bo")) }
+    state.departures.insert(("plans", "bo"), Moment.epoch())
+  }) == if is_removed { "" } else { "only someone who is removed has left" }
+}
+
 test "an outsider writes nothing in a channel" {
   by = each("bo", "root")
   rule = if by == "bo" { "" } else { "an outsider writes nothing in a channel" }
@@ -142,7 +150,7 @@ test "adding someone may have them follow just that channel, from that moment" {
   expect broken_rule("ann", state => state.follows.put((plans, "bo"), chosen)) == rule
 }
 
-test "removing someone may take away just their own following and mentions, in that channel" {
+test "anyone may take away the following and mentions of someone who has left, in that channel" {
   var before = sample()
   for place in [plans, general] {
     id = before.tick()
@@ -151,19 +159,15 @@ test "removing someone may take away just their own following and mentions, in t
     before.follows.insert((place, "bo"), Follow { since: id, is_chosen: true })
   }
 
-  before.memberships.insert(("plans", "root"), ())
-  removed = each("bo", "root", "nobody")
+  removed = each("bo", "ann", "nobody")
+  before.memberships.remove(("plans", removed))
+  before.departures.insert(("plans", removed), Moment.epoch())
   (place, id) = each((plans, 3), (general, 4))
   is_allowed = removed == "bo" and place == plans
-  expect broken_rule_from(before, "root", state => {
-    state.memberships.remove(("plans", removed))
-    state.follows.remove((place, "bo"))
-  }) == if is_allowed { "" } else { "people choose for themselves what to follow" }
+  expect broken_rule_from(before, "root", state => { state.follows.remove((place, "bo")) })
+    == if is_allowed { "" } else { "people choose for themselves what to follow" }
 
-  expect broken_rule_from(before, "root", state => {
-    state.memberships.remove(("plans", removed))
-    state.mentions.remove((id, "bo"))
-  })
+  expect broken_rule_from(before, "root", state => { state.mentions.remove((id, "bo")) })
     == if is_allowed {
       ""
     } else {

@@ -2,7 +2,7 @@
 // this true, so the claims about badges may start from it. None of this runs.
 import ./badges_spec { is_news_complete }
 import ./name { Name }
-import ./state { Follows, MentionKey, MessageId, News, Place, State, Tick }
+import ./state { Follow, Follows, Mention, MentionKey, MessageId, News, Place, State, Tick }
 
 pub spec fn is_valid(state: State) -> Bool {
   has_no_future_ticks(state)
@@ -44,14 +44,41 @@ pub spec fn is_member(state: State, channel: Name, person: Name) -> Bool {
     and state.memberships.row((channel, person)) is not none
 }
 
-// Nobody outside a channel follows it or its threads, or is mentioned there.
+pub spec fn is_departed(state: State, channel: Name, person: Name) -> Bool {
+  state.departures.row((channel, person)) is not none
+}
+
+// Every follow and mention is of someone inside its channel, or is waiting to be swept. Nobody is
+// both inside and waiting for that.
 pub spec fn has_no_outsiders(state: State) -> Bool {
   (every key: (Place, Name) {
-    state.follows.row(key) is none or is_inside(state, key.0.channel, key.1)
+    state.follows.row(key) is none or is_accounted_for(state, key.0.channel, key.1)
   })
     and (every key: MentionKey {
-      if state.mentions.row(key) is some(mention) { is_inside(state, mention.place.channel, key.1) }
+      if state.mentions.row(key) is some(mention) {
+        is_accounted_for(state, mention.place.channel, key.1)
+      }
     })
+    and (every key: (Name, Name) {
+      if state.departures.row(key) is not none {
+        state.channels.row(key.0)?.is_private == true and state.memberships.row(key) is none
+      }
+    })
+}
+
+spec fn is_accounted_for(state: State, channel: Name, person: Name) -> Bool {
+  is_inside(state, channel, person) or is_departed(state, channel, person)
+}
+
+// How someone follows a place. An outsider doesn't, whatever is still to be swept.
+pub spec fn follow_of(state: State, key: (Place, Name)) -> Follow? {
+  if is_inside(state, key.0.channel, key.1) { state.follows.row(key) } else { none }
+}
+
+// How a message mentions someone. It doesn't mention an outsider, whatever is still to be swept.
+pub spec fn mention_of(state: State, key: MentionKey) -> Mention? {
+  mention = try state.mentions.row(key)
+  if is_inside(state, mention.place.channel, key.1) { mention } else { none }
 }
 
 // Whether everyone who follows a place either did so `before`, from the same tick, or does so from

@@ -3,10 +3,11 @@ import json { Json }
 import server/http { Request, Response, SignedIn }
 import server/verbs { Verbs }
 import /src/badges
-import /src/badges_spec { is_countable, is_news_complete, unread_anywhere }
+import /src/badges_spec { is_countable, unread_anywhere }
 import /src/name { Name }
 import /src/people
 import /src/state { database, Place, State, Tick }
+import /src/state_spec { is_valid }
 import ./address { Address }
 import ./paging { Page, Wanted }
 import ./retries
@@ -37,7 +38,7 @@ fn BadgesView.of(state: State, person: Name) -> BadgesView {
       and result.places[i].mentions == badge.mentions
   }
 
-  claim if is_countable(state) and is_news_complete(state) {
+  claim if is_countable(state) and is_valid(state) {
     result.unread == unread_anywhere(state, person).size()
   }
 

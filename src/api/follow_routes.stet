@@ -42,14 +42,14 @@ fn list_followers(
 ) -> Page<Name> {
   database.read(request, state => {
     me = people.name_of(state, caller.id)
-    rows = state.follows.all().under(place.find(state, me))
-    Page.of(rows.page<Name>(wanted.from, wanted.limit, ((_, name), _) => name))
+    Page.of(follows.page_of_followers(state, place.find(state, me), wanted.from, wanted.limit))
   })
 }
 
 fn list_followed(caller: SignedIn<Text>, request: Request, wanted: Wanted) -> Page<Address> {
   database.read(request, state => {
-    rows = state.follows.all_with_key(it => it.by_person, people.name_of(state, caller.id))
-    Page.of(rows.page(wanted.from, wanted.limit, ((place, _), _) => Address.of(place)))
+    me = people.name_of(state, caller.id)
+    page = follows.page_of_places(state, me, wanted.from, wanted.limit)
+    Page { items: page.items.map(place => Address.of(place)), next: page.next }
   })
 }

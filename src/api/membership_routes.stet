@@ -1,17 +1,26 @@
 // The members of a private channel, which any of them may list and change.
 import server/http { Request, Response, SignedIn }
+import server/jobs
+import server/rules
+import server/saved_state { Tx }
 import server/verbs { Verbs }
+import /src/departures
 import /src/memberships
 import /src/name { Name }
 import /src/people
-import /src/state { database }
+import /src/state { database, State }
 import ./paging { Page, Wanted }
 import ./retries
 
 pub fn add_routes(edit router: http.Router<Text>) {
   router.read("GET /channels/:channel/members", list)
-  router.write("PUT /channels/:channel/members/:who", add)
   router.write("DELETE /channels/:channel/members/:who", remove)
+  router.background(() => jobs.when_due(database, s => s.departures.times(it => it.sweep), sweep))
+
+  // This may have to finish a long sweep first.
+  router.with(http.Options { time_limit: 10m }, group => {
+    group.write("PUT /channels/:channel/members/:who", add)
+  })
 }
 
 fn list(caller: SignedIn<Text>, request: Request, channel: Name, wanted: Wanted) -> Page<Name> {
@@ -24,6 +33,17 @@ fn list(caller: SignedIn<Text>, request: Request, channel: Name, wanted: Wanted)
 
 fn add(caller: SignedIn<Text>, request: Request, channel: Name, who: Name) -> Response {
   retries.check_channel(caller, channel)
+
+  // Adding someone sweeps what they left behind, which may be too much for one change.
+  for person in database.read(request, state => memberships.returning(state, channel, who)) {
+    while database.state().has_left(channel, person) {
+      database.change(
+        rules.no_caller(),
+        (state, tx) => sweep(edit state, edit tx, (channel, person)),
+      )
+    }
+  }
+
   database.write(request, caller, (state, tx) => {
     me = people.name_of(state, tx.user_id)
     memberships.add(edit state, me, channel, who)
@@ -35,7 +55,12 @@ fn remove(caller: SignedIn<Text>, request: Request, channel: Name, who: Name) ->
   retries.check_channel(caller, channel)
   database.write(request, caller, (state, tx) => {
     me = people.name_of(state, tx.user_id)
-    memberships.remove(edit state, me, channel, who)
+    tx.allow_when_full()
+    memberships.remove(edit state, me, channel, who, tx.now)
     http.empty(204)
   })
+}
+
+fn sweep(edit state: State, edit _tx: Tx, key: (Name, Name)) {
+  departures.sweep(edit state, key.0, key.1)
 }

@@ -1,4 +1,4 @@
-import server/scenarios { kill, start }
+import server/scenarios { kill, start, stored_rows, wait }
 import /src/scene {
   add_group, add_to_plans, badges_of, create_private, edit_to, expect_hidden, listed,
   remove_from_plans, say, signed_up, Team, with_plans, written,
@@ -94,10 +94,12 @@ fn expect_bo_is_out(team: Team) {
   expect team.ann.get("/messages/1").int_at("mentioned") == 0
   expect team.ann.get("/messages/1/mentions").json_at("items") == "[]"
   expect team.ann.get("/messages/2").int_at("mentioned") == 1
+  expect listed(team.ann, "/channels/plans:1/followers") == "ann cy"
   expect badges_of(team.cy) == "plans 2/0, plans:1 1/1"
 }
 
 test "someone who is removed loses all that they had there, and comes back as a new member" {
+  pause = each(0s, 1m)  // The sweep hasn't begun, or it's over.
   with_plans((team, _) => {
     for who in ["bo", "cy"] { expect add_to_plans(team.ann, who) == 204 }
     _ = say(team.ann, "plans", "@bo hi")
@@ -111,6 +113,8 @@ test "someone who is removed loses all that they had there, and comes back as a 
     expect_bo_is_out(team)
     kill()
     start([])
+    wait(pause)
+    expect stored_rows("mentions").size == if pause == 0s { 4 } else { 2 }
     expect_bo_is_out(team)
 
     expect add_to_plans(team.ann, "bo") == 204
@@ -155,6 +159,7 @@ test "a removal spares channels and people whose names begin the same way" {
     }
 
     expect remove_from_plans(team.ann, "bo") == 204
+    wait(1m)  // for the sweep
     expect badges_of(team.bo) == "plan 1/1, plans-2 1/1"
     expect listed(team.bo, "/following") == "plan plan:1 plans-2 plans-2:3"
     expect badges_of(bob) == "plan 1/1, plans 1/1, plans-2 1/1"

@@ -2,6 +2,7 @@
 import json { Json }
 import server/http { Request, SignedIn }
 import server/verbs { Verbs }
+import /src/mentions
 import /src/messages
 import /src/name { Name }
 import /src/people
@@ -24,19 +25,24 @@ fn list_addressees(
 ) -> Page<Addressee> {
   database.read(request, state => {
     _ = messages.find(state, people.name_of(state, caller.id), id)
-    rows = state.mentions.all().under(id)
-    Page.of(rows.page(wanted.from, wanted.limit, ((_, name), mention) => {
-      Addressee { name, reason: Reason.of(mention) }
-    }))
+    page = mentions.page_in_message(state, id, wanted.from, wanted.limit)
+    Page {
+      items: page.items.map(((key, mention)) => Addressee {
+        name: key.1,
+        reason: Reason.of(mention),
+      }),
+      next: page.next,
+    }
   })
 }
 
 fn list_mine(caller: SignedIn<Text>, request: Request, wanted: Wanted) -> Page<MentionView> {
   database.read(request, state => {
     me = people.name_of(state, caller.id)
-    rows = state.mentions.all_by(it => it.by_person).under(me).reversed()
-    Page.of(
-      rows.page(wanted.from, wanted.limit, (key, mention) => MentionView.of(state, key, mention))
-    )
+    page = mentions.page_of_person(state, me, wanted.from, wanted.limit)
+    Page {
+      items: page.items.map(((key, mention)) => MentionView.of(state, key, mention)),
+      next: page.next,
+    }
   })
 }

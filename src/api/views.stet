@@ -2,6 +2,7 @@
 // row isn't sent by accident.
 import json { Json }
 import /src/badges
+import /src/mentions
 import /src/name { Name }
 import /src/state { Mention, MentionKey, Message, MessageId, State, Tick }
 import ./address { Address }
@@ -30,7 +31,7 @@ pub fn MessageView.of(state: State, id: MessageId, message: Message) -> MessageV
     posted_at: message.posted_at,
     edited_at: message.edited_at,
     replies: if is_reply { 0 } else { state.messages.count_by(it => it.live, thread) },
-    mentioned: state.mentions.count_under(id),
+    mentioned: mentions.count(state, id, message.place.channel),
   }
 }
 
