@@ -76,13 +76,20 @@ pub fn page_of_followers(state: State, place: Place, cursor: Str, limit: Int) ->
 }
 
 // The places that a person follows, with a channel before its threads.
-pub fn page_of_places(state: State, person: Name, cursor: Str, limit: Int) -> store.Page<Place> {
+pub fn page_of_places(
+  state: State,
+  person: Name,
+  cursor: Str,
+  limit: Int,
+) -> store.Page<(Place, Name)> {
   claim if succeeds and has_no_outsiders(state) {
-    every place in result.items { follow_of(state, (place, person)) is not none }
+    every key in result.items { follow_of(state, key) is not none }
   }
 
-  rows = state.follows.all_with_key(it => it.by_person, person)
-  rows.page<Place>(cursor, limit, ((place, _), _) => {
-    if state.has_left(place.channel, person) { none } else { place }
+  rows = state.follows.all_by(it => it.by_person).under(person)
+  rows.page(cursor, limit, (key, _) => if state.has_left(key.0.channel, key.1) {
+    none
+  } else {
+    key
   })
 }

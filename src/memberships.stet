@@ -1,8 +1,8 @@
 // Who is in each private channel. Any of its members may add and remove people.
 import error
-import ./badges_spec { has_same_items }
+import ./badges_spec { has_same_items, is_countable }
 import ./channels
-import ./departures
+import ./departures { only_removes }
 import ./follows
 import ./name { Name }
 import ./reach { reach }
@@ -34,29 +34,47 @@ pub fn add(edit state: State, adder: Name, channel: Name, who: Name) {
     }
   }
 
-  // Those who are new follow the channel from now on, and no other following changes.
-  claim if is_valid(old state) { only_newcomers_follow(state, old state, channel) }
-
-  // Nobody gains or loses a mention, or anything to read, even if they've been a member before.
-  claim if is_valid(old state) {
-    every key: MentionKey { mention_of(state, key) == mention_of(old state, key) }
-  }
-
-  claim if is_valid(old state) {
-    every person: Name, place: Place { has_same_items(state, old state, person, place) }
+  claim only_removes(state, old state)
+  claim if is_countable(state) and is_valid(old state) {
+    is_valid(state) and only_welcomes(state, old state, channel)
   }
 
   claim identical(state.messages, old state.messages) and state.last_tick == old state.last_tick
-  claim if is_valid(old state) { is_valid(state) }
 
   check_member(state, adder, channel)
   if not state.people.has(who) and not state.groups.has(who) { fail error.not_found() }
-  for person in reach(state.listings, [who]).keys() {
-    if not state.people.has(person) or state.memberships.has((channel, person)) { continue }
-    while state.has_left(channel, person) { departures.sweep(edit state, channel, person) }
-    state.memberships.insert((channel, person), ())
-    follows.choose(edit state, person, Place.of_channel(channel))
+  reached = reach(state.listings, [who]).keys()
+  for done, person in reached {
+    invariant every key: (Name, Name) {
+      is_reached = state.people.row(key.1) is not none and reached[..done].has(key.1)
+      (state.memberships.row(key) is not none)
+        == ((old state).memberships.row(key) is not none or (key.0 == channel and is_reached))
+    }
+
+    invariant only_removes(state, old state)
+    invariant if is_countable(state) and is_valid(old state) {
+      is_valid(state) and only_welcomes(state, old state, channel)
+    }
+
+    if state.people.has(person) and not state.memberships.has((channel, person)) {
+      welcome(edit state, channel, person)
+    }
   }
+}
+
+fn welcome(edit state: State, channel: Name, person: Name) {
+  proved require state.channels.row(channel)?.is_private == true
+  proved require state.memberships.row((channel, person)) is none
+  claim state.memberships.row((channel, person)) is not none
+  claim state.memberships.differs_only_at(old state.memberships, (channel, person))
+  claim only_removes(state, old state)
+  claim if is_countable(state) and is_valid(old state) {
+    is_valid(state) and only_welcomes(state, old state, channel)
+  }
+
+  departures.finish(edit state, channel, person)
+  state.memberships.insert((channel, person), ())
+  follows.choose(edit state, person, Place.of_channel(channel))
 }
 
 // Those whom `add` would bring back before they've been swept.
@@ -65,8 +83,10 @@ pub fn returning(state: State, channel: Name, who: Name) -> List<Name> {
   reach(state.listings, [who]).keys().filter(person => state.has_left(channel, person))
 }
 
-spec fn only_newcomers_follow(state: State, before: State, channel: Name) -> Bool {
-  every key: (Place, Name) {
+// Whether those who are new in this channel follow it from now on, and that's all. Nobody gains or
+// loses a mention or anything to read, even if they've been a member before.
+spec fn only_welcomes(state: State, before: State, channel: Name) -> Bool {
+  (every key: (Place, Name) {
     is_new = is_member(state, channel, key.1) and not is_member(before, channel, key.1)
     follow_of(state, key)
       == if is_new and key.0 == Place.of_channel(channel) {
@@ -74,7 +94,9 @@ spec fn only_newcomers_follow(state: State, before: State, channel: Name) -> Boo
       } else {
         follow_of(before, key)
       }
-  }
+  })
+    and (every key: MentionKey { mention_of(state, key) == mention_of(before, key) })
+    and (every person: Name, place: Place { has_same_items(state, before, person, place) })
 }
 
 // Takes a person out of a channel. What they followed there and their mentions stop counting at

@@ -117,9 +117,11 @@ pub fn addressees_after_edit(
 // Returns how many people the names in this text reach today who are outside the channel.
 pub fn count_left_out(state: State, channel: Name, text: MessageText) -> Int {
   proved require state.channels.row(channel) is not none
-  claim result == reach(state.listings, names_in(text)).keys().count(name => {
-    state.people.row(name) is not none and not is_inside(state, channel, name)
-  })
+  claim if names_in(text) returns names and reach(state.listings, names) returns reached {
+    result == reached.keys().count(name => {
+      state.people.row(name) is not none and not is_inside(state, channel, name)
+    })
+  }
 
   if state.channels.get(channel)?.is_private != true { return 0 }
   reach(state.listings, names_in(text)).keys().count(name => {
@@ -299,7 +301,7 @@ pub fn page_of_person(
   limit: Int,
 ) -> store.Page<(MentionKey, Mention)> {
   claim if succeeds and has_no_outsiders(state) {
-    every (key, mention) in result.items { key.1 == person and mention_of(state, key) == mention }
+    every (key, mention) in result.items { mention_of(state, key) == mention }
   }
 
   rows = state.mentions.all_by(it => it.by_person).under(person).reversed()

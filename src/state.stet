@@ -166,8 +166,25 @@ pub type Inbox = Text
 
 pub fn inbox(person: Name, place: Place) -> Inbox { "{person} {place.channel} {place.root}" }
 
-// What each of a person's inboxes in a channel begins with.
-pub fn inboxes_in(person: Name, channel: Name) -> Text { "{person} {channel} " }
+// A person's inboxes in a channel are those from the first of these texts up to the second.
+pub fn inboxes_in(person: Name, channel: Name) -> (Inbox, Inbox) {
+  ("{person} {channel} ", "{person} {channel}!")
+}
+
+pub proof fn inboxes_are_together(person: Name, channel: Name, other: Name, place: Place) {
+  (first, end) = (inboxes_in(person, channel).0, inboxes_in(person, channel).1)
+  claim (first <= inbox(other, place) < end) == (other == person and place.channel == channel)
+
+  prove inbox(other, place).starts_with(first) == (other == person and place.channel == channel)
+  spec stem = person.bytes + [' '] + channel.bytes
+  prove first.bytes == stem + [' '] and end.bytes == stem + ['!']
+  range_is_prefix(stem, inbox(other, place).bytes)
+}
+
+// `!` is the byte after a space.
+proof fn range_is_prefix(stem: [u8], text: [u8]) {
+  claim (stem + [' '] <= text < stem + ['!']) == text.starts_with(stem + [' '])
+}
 
 pub proof fn inboxes_differ(person: Name, place: Place, other: Name, other_place: Place) {
   claim if inbox(person, place) == inbox(other, other_place) {
@@ -182,10 +199,14 @@ pub type Follows = store.Table<(Place, Name), Follow, store.InMemory, FollowInde
 // Messages up to the tick `since` came before they followed. `is_chosen` is false if they only
 // follow because they wrote or were mentioned in a thread.
 pub data Follow { since: Tick, is_chosen: Bool }
-pub data FollowIndexes { by_person: store.Index<Name> }
+
+// `by_person` has the person's name, and then the channel's.
+pub data FollowIndexes { by_person: store.Index<(Name, Name)> }
 
 pub FollowIndexes is store.Indexes<(Place, Name), Follow> {
-  fn add_keys(edit self, key: (Place, Name), _follow: Follow) { @by_person.add(key.1) }
+  fn add_keys(edit self, key: (Place, Name), _follow: Follow) {
+    @by_person.add((key.1, key.0.channel))
+  }
 }
 
 // An administrator's role in server/members.

@@ -50,6 +50,6 @@ fn list_followed(caller: SignedIn<Text>, request: Request, wanted: Wanted) -> Pa
   database.read(request, state => {
     me = people.name_of(state, caller.id)
     page = follows.page_of_places(state, me, wanted.from, wanted.limit)
-    Page { items: page.items.map(place => Address.of(place)), next: page.next }
+    Page { items: page.items.map(key => Address.of(key.0)), next: page.next }
   })
 }

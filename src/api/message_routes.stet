@@ -5,9 +5,8 @@ import server/http { Created, Reply, Request, Response, SignedIn }
 import server/verbs { Verbs }
 import /src/mentions
 import /src/messages
-import /src/name { Name }
 import /src/people
-import /src/state { database, MessageId, MessageText, State }
+import /src/state { database, MessageId, MessageText }
 import ./address { Address }
 import ./paging { Page, Wanted }
 import ./retries
@@ -42,20 +41,15 @@ data Written is Json { text: MessageText }
 // mention.
 data Receipt is Json { message: Flat<MessageView>, left_out: Int }
 
-fn Receipt.of(state: State, author: Name, id: MessageId, text: MessageText) -> Receipt {
-  message = messages.find(state, author, id)
-  Receipt {
-    message: Flat(MessageView.of(state, id, message)),
-    left_out: mentions.count_left_out(state, message.place.channel, text),
-  }
-}
-
 fn post(caller: SignedIn<Text>, request: Request, place: Address, written: Written) -> Response {
   retries.check_channel(caller, place.channel)
   database.write(request, caller, (state, tx) => {
     me = people.name_of(state, tx.user_id)
-    id = messages.post(edit state, me, place.find(state, me), written.text, tx.now)
-    Created(Receipt.of(state, me, id, written.text)).respond()
+    found = place.find(state, me)
+    left_out = mentions.count_left_out(state, found.channel, written.text)
+    id = messages.post(edit state, me, found, written.text, tx.now)
+    view = MessageView.of(state, id, messages.find(state, me, id))
+    Created(Receipt { message: Flat(view), left_out }).respond()
   })
 }
 
@@ -70,8 +64,11 @@ fn rewrite(caller: SignedIn<Text>, request: Request, id: MessageId, written: Wri
   retries.check_message(caller, id)
   database.write(request, caller, (state, tx) => {
     me = people.name_of(state, tx.user_id)
+    channel = messages.find(state, me, id).place.channel
+    left_out = mentions.count_left_out(state, channel, written.text)
     messages.rewrite(edit state, me, id, written.text, tx.now)
-    http.json_of(200, Receipt.of(state, me, id, written.text))
+    view = MessageView.of(state, id, messages.find(state, me, id))
+    http.json_of(200, Receipt { message: Flat(view), left_out })
   })
 }
 
