@@ -2,11 +2,11 @@
 import tasks
 import server/access_test { Customer }
 import server/request_search
-import server/scenarios { anonymous, Reply, TestClient }
+import server/scenarios { anonymous, Reply, stored_rows, TestClient, wait }
 import server/two_worlds
 import ./scene {
-  badges_of, create_private, named, read_through, say, signed_in, signed_up, with_server, with_team,
-  written,
+  add_to_plans, badges_of, create_private, expect_hidden, listed, named, remove_from_plans,
+  with_plans, read_through, say, signed_in, signed_up, with_server, with_team, written,
 }
 
 // If one of these tests can't make a route's request work, send that route one here.
@@ -56,6 +56,30 @@ test "nobody else can tell what Ann has read" with scenarios {
       outsiders: [bo, anonymous()],
       () => read_through(ann, "general", id),
     )
+
+    _ = bo.put("/channels/general/members/ann", "")
+    _ = bo.delete("/channels/general/members/ann")
+  })
+}
+
+// Both worlds have a post there, since outsiders may tell from the ticks that something happened.
+test "outsiders can't tell what's said in a private channel, even one that they were in"
+    with scenarios {
+  set_time_limit(5m)
+  two_worlds.run(with_server, worlds => {
+    (root, ann, bo) = (signed_in("root"), signed_up("ann"), signed_up("bo"))
+    create_private(ann, "plans")
+    _ = add_to_plans(ann, "bo")
+    id = say(bo, "plans", "hello @ann")
+    _ = remove_from_plans(ann, "bo")
+    _ = worlds.secretly_either(
+      owner: ann,
+      outsiders: [root, bo],
+      () => ann.post("/channels/plans:{id}/messages", written("pay for @bo, says @root")),
+      () => ann.post("/channels/plans/messages", written("lunch")),
+    )
+
+    for outsider in [root, bo] { expect_hidden(outsider, "plans", id) }
   })
 }
 
@@ -88,6 +112,79 @@ test "an edit that races a deletion leaves no mention behind" with scenarios {
 
     expect statuses == [200, 204] or statuses == [409, 204]
     expect badges_of(team.cy) == "" and badges_of(team.ann) == ""
+  })
+}
+
+test "someone who is removed as they write, follow and are mentioned is left with nothing"
+    with scenarios {
+  with_plans((team, _) => {
+    _ = add_to_plans(team.ann, "eng")
+    id = say(team.ann, "plans", "one")
+    statuses = simulate(only: [], () => tasks.map_index(5, i => match i {
+      0 => remove_from_plans(team.cy, "bo")
+      1 => team.ann.patch("/messages/{id}", written("one @bo")).status()
+      2 => team.ann.post("/channels/plans:{id}/messages", written("@eng")).status()
+      3 => team.bo.put("/channels/plans:{id}/follow", "").status()
+      else => team.bo.post("/channels/plans/messages", written("two")).status()
+    }))
+
+    expect statuses[..3] == [204, 200, 201]
+      and statuses[3] is 204 | 404
+      and statuses[4] is 201 | 404
+    expect badges_of(team.bo) == "" and listed(team.bo, "/following") == ""
+    expect team.bo.get("/mentions").json_at("items") == "[]"
+    expect badges_of(team.cy) == "plans {if statuses[4] == 201 { 2 } else { 1 }}/0, plans:1 1/1"
+  })
+}
+
+test "of two members who leave at once, or remove each other, just one goes" with scenarios {
+  names = each(["ann", "bo"], ["bo", "ann"])
+  with_plans((team, _) => {
+    _ = add_to_plans(team.ann, "bo")
+    members = [team.ann, team.bo]
+    statuses =
+      simulate(only: [], () => tasks.map_index(2, i => remove_from_plans(members[i], names[i])))
+    expect statuses.sorted() == [204, if names[0] == "ann" { 409 } else { 404 }]
+    expect members.count(member => member.get("/channels/plans").status() == 200) == 1
+  })
+}
+
+test "adding someone as they're removed or swept brings nothing back" with scenarios {
+  with_plans((team, _) => {
+    _ = add_to_plans(team.ann, "eng")
+    _ = say(team.ann, "plans", "@bo one")
+    statuses = simulate(only: [], () => tasks.map_index(3, i => {
+      if i == 2 { _ = tasks.sleep(1s) }
+      if i == 0 { remove_from_plans(team.cy, "bo") } else { add_to_plans(team.ann, "bo") }
+    }))
+
+    expect statuses == [204, 204, 204] and add_to_plans(team.ann, "bo") == 204
+    _ = say(team.ann, "plans", "@bo two")
+    wait(1m)
+    expect badges_of(team.bo) == "plans 1/1" and listed(team.bo, "/following") == "plans plans:2"
+  })
+}
+
+test "whatever fails, a removal happens in full or not at all, and its sweep is finished"
+    with scenarios {
+  set_time_limit(5m)
+  with_plans((team, _) => {
+    _ = add_to_plans(team.ann, "eng")
+    _ = say(team.ann, "plans:{say(team.ann, "plans", "@eng one")}", "@eng two")
+    reply = simulate(() => {
+      answer = team.ann.delete("/channels/plans/members/bo")
+      wait(2s)
+      answer
+    })
+
+    is_out = listed(team.ann, "/channels/plans/members") == "ann cy"
+    expect is_out or reply.end is not :status(204)
+    expect badges_of(team.cy) == "plans 1/1, plans:1 1/1"
+    expect badges_of(team.bo) == if is_out { "" } else { badges_of(team.cy) }
+    expect listed(team.bo, "/following") == if is_out { "" } else { "plans plans:1" }
+    wait(5m)
+    expect stored_rows("mentions").size == if is_out { 2 } else { 4 }
+    expect stored_rows("departures").is_empty()
   })
 }
 
