@@ -120,8 +120,64 @@ def build_backlog(root, reader, name):
     timed("read all but one", lambda: call(reader, "POST", "/channels/all/read", through))
 
 
+def fill_private_channel(root, groups, people):
+    """Leaves just the last two people with root in "plans"."""
+    call(root, "POST", "/channels", {"name": "plans", "private": True})
+    text = {"text": f"@{groups[0]} ".ljust(8_000, "x")}
+    post = lambda: call(root, "POST", "/channels/plans/messages", text)
+    assert timed("leave everyone out", post)["left_out"] == PEOPLE - 1
+    timed("add everyone", lambda: call(root, "PUT", f"/channels/plans/members/{groups[0]}"))
+    assert len(timed("list the members", lambda: call(root, "GET", "/channels/plans/members?limit=200"))["items"]) == 200
+    posted = timed("mention every member", post)
+    assert (posted["mentioned"], posted["left_out"]) == (PEOPLE - 1, 0)
+    path = f"/messages/{posted['id']}"
+    timed("edit it", lambda: call(root, "PATCH", path, {"text": f"@{groups[1]}"}))
+    remove = lambda name: call(root, "DELETE", f"/channels/plans/members/{name}")
+    in_parallel("remove all but two", remove, people[:-2])
+    assert timed("count its mentions", lambda: call(root, "GET", path))["mentioned"] == 2
+    call(root, "DELETE", path)
+
+
+def build_private_backlog(root, people):
+    def post(_):
+        text = {"text": f"@{people[0]} @{people[1]}"}
+        first = call(root, "POST", "/channels/plans/messages", text)["id"]
+        call(root, "POST", f"/channels/plans:{first}/messages", text)
+
+    in_parallel(f"post {BACKLOG} private mentions", post, range(BACKLOG // 2))
+
+
+def everything_of(token):
+    lists = [call(token, "GET", path)["items"] for path in ["/mentions", "/following"]]
+    return call(token, "GET", "/badges")["places"] + lists[0] + lists[1]
+
+
+def remove_with_backlog(root, tokens, people, restart):
+    """Takes the two members of "plans", who have no other mentions and follow nothing else."""
+    (bo, cy), path = tokens, f"/channels/plans/members/{people[0]}"
+    build_private_backlog(root, people)
+    kept = call(cy, "GET", "/badges")
+    assert kept["mentions"] == BACKLOG and call(bo, "GET", "/badges") == kept
+
+    timed("remove one of the two", lambda: call(root, "DELETE", path))
+    assert timed("list what they have left", lambda: everything_of(bo)) == []
+    time.sleep(1.5)  # so that the sweep is under way
+    timed("write during the sweep", lambda: call(root, "PUT", "/channels/all/follow"))
+    restart()
+    assert everything_of(bo) == [] and call(cy, "GET", "/badges") == kept
+    timed("add them again", lambda: call(root, "PUT", path))
+    assert everything_of(bo) == ["plans"] and call(cy, "GET", "/badges") == kept
+
+
 def main(folder):
     server = start(folder)
+
+    def restart():
+        nonlocal server
+        server.kill()
+        server.wait()
+        server = timed("start again after a kill", lambda: start(folder))
+
     try:
         root = call(None, "POST", "/login", {"name": "root", "password": PASSWORD})["token"]
         people = [f"p{i:031}" for i in range(PEOPLE - 1)]
@@ -138,16 +194,19 @@ def main(folder):
         call(reader, "PUT", "/channels/all/follow")
         groups = fill_groups(root, people)
         mention_everyone(root, reader, groups)
+        fill_private_channel(root, groups, people)
         edit_without_the_group(root, groups)
         fill_channel(root, tokens)
         build_backlog(root, reader, people[0])
         with open(f"/proc/{server.pid}/status") as status:
             print(next(line for line in status if line.startswith("VmHWM")), end="")
 
-        server.kill()
-        server.wait()
-        server = timed("start again after a kill", lambda: start(folder))
+        restart()
         assert call(reader, "GET", "/badges")["places"] == [{"place": "all", "unread": 1, "mentions": 1}]
+
+        for token in tokens[-2:]:
+            call(token, "DELETE", "/channels/news/follow")
+        remove_with_backlog(root, tokens[-2:], people[-2:], restart)
     finally:
         server.kill()
         server.wait()

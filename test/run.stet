@@ -1,5 +1,6 @@
 // A short check of the built server, on real sockets and files: an empty join code, the longest and
-// most awkward messages, and a kill. slow/largest.py tries the largest team.
+// most awkward messages, a removal that takes several sweeps, and a kill. slow/largest.py tries the
+// largest team.
 import exec
 import json { Json }
 import settings
@@ -44,6 +45,21 @@ fn join(name: Str) -> web.Client {
   client
 }
 
+fn change_bo(member: web.Client, method: Str) {
+  _ = member.request("/channels/plans/members/bo", web.Request { method })
+}
+
+// Removes Bo from a private channel where he has more mentions and threads than one sweep takes.
+fn remove_with_backlog(ann: web.Client) {
+  _ = ann.post_json<Named>("/channels", `{"name":"plans","private":true}`)
+  change_bo(ann, "PUT")
+  for _ in 0..1_100 {
+    _ = ann.post_json<Posted>("/channels/plans/messages", `{"text":"@bo"}`)
+  }
+
+  change_bo(ann, "DELETE")
+}
+
 fn main() {
   try_empty_join_code()
   var server = start()
@@ -59,11 +75,17 @@ fn main() {
     if posted.mentioned != 1 { panic("a long message lost its mention") }
   }
 
+  remove_with_backlog(ann)
   _ = exec.stop(server, :kill, 0s)
   server = start()
   if ann.get_json<Badges>("/badges") != (Badges { unread: fillers.size, mentions: fillers.size }) {
     panic("the badges didn't survive a kill")
   }
+
+  no_badges = Badges { unread: 0, mentions: 0 }
+  if bo.get_json<Badges>("/badges") != no_badges { panic("a removal didn't survive a kill") }
+  change_bo(ann, "PUT")
+  if bo.get_json<Badges>("/badges") != no_badges { panic("a new member got old mentions") }
 
   // On Windows, :term is a kill.
   stopped = exec.stop(server, :term, 10s)

@@ -1,0 +1,63 @@
+#!/usr/bin/env python3
+"""Checks that data from before there were private channels opens with the same badges.
+
+Usage: slow/upgrade.py OLD NEW [PORT], where OLD is a build from before them, and NEW is today's.
+"""
+import json
+import os
+import subprocess
+import sys
+import tempfile
+import urllib.request
+from contextlib import contextmanager
+
+OLD, NEW = (os.path.abspath(path) for path in sys.argv[1:3])
+PORT = sys.argv[3] if len(sys.argv) > 3 else "8472"
+PASSWORD = "a long password"
+PATHS = ["/badges", "/mentions", "/following", "/channels", "/channels/general/messages"]
+
+
+def call(token, method, path, body=None):
+    headers = {"content-type": "application/json"}
+    if token:
+        headers["authorization"] = f"Bearer {token}"
+    data = body and json.dumps(body).encode()
+    request = urllib.request.Request(f"http://127.0.0.1:{PORT}{path}", data, headers, method=method)
+    return json.loads(urllib.request.urlopen(request).read() or "null")
+
+
+@contextmanager
+def running(program, folder):
+    settings = {"PORT": PORT, "DATA": folder}
+    server = subprocess.Popen(program, env=settings, stdout=subprocess.PIPE, stderr=subprocess.DEVNULL)
+    try:
+        assert server.stdout.readline(), "the server didn't start"
+        yield
+    finally:
+        server.kill()
+        server.wait()
+
+
+def everything_of(tokens):
+    return [call(token, "GET", path) for token in tokens for path in PATHS]
+
+
+with tempfile.TemporaryDirectory() as data:
+    with running(OLD, data):
+        join = lambda name: call(None, "POST", "/join", {"name": name, "password": PASSWORD})["token"]
+        ann, bo = join("ann"), join("bo")
+        for name in ["general", "other"]:
+            call(bo, "POST", "/channels", {"name": name})
+        for place in ["general", "general:1", "other", "general"]:
+            call(ann, "POST", f"/channels/{place}/messages", {"text": "@bo hi"})
+        call(bo, "POST", "/channels/general:1/messages", {"text": "@ann hello"})
+        call(bo, "POST", "/channels/general/read", {"through": 1})
+        before = everything_of([ann, bo])
+        assert call(bo, "GET", "/badges")["mentions"] == 3
+
+    with running(NEW, data):
+        assert everything_of([ann, bo]) == before
+        for name in ["general", "other"]:
+            assert call(ann, "GET", f"/channels/{name}") == {"name": name, "private": False}
+
+print("The old data opens as it was.")
