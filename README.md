@@ -2,7 +2,7 @@
 
 An HTTP chat service for one team. Members write in channels and side threads, and mention people or
 nested groups. The service works out whom each message addresses and why, who follows each thread,
-and what each member hasn't read.
+and what each member hasn't read. A channel is public, or private to the people who are added to it.
 
 ## Running it
 
@@ -12,9 +12,9 @@ and what each member hasn't read.
 It listens on `HOST` and `PORT` (127.0.0.1:8080), and keeps its data in the folder `DATA` (data/).
 The two `ADMIN_` settings create the owner, who is the first administrator.
 
-**Set `JOIN_CODE` before strangers can reach the server,** or anyone can join and read everything.
-`POST /join` then needs exactly that text as `code`. Make it hard to guess. To change it, restart
-the server, which leaves members and their sessions alone.
+**Set `JOIN_CODE` before strangers can reach the server,** or anyone can join and read every public
+channel. `POST /join` then needs exactly that text as `code`. Make it hard to guess. To change it,
+restart the server, which leaves members and their sessions alone.
 
 To try it out, in another shell, with curl and Python:
 
@@ -54,8 +54,8 @@ A *place* is a channel, such as `general`, or the thread of one of its messages,
 - `unread` is other people's messages since you followed the place, that you haven't read.
 - `mentions` is the mentions of you there that you haven't read, whether or not you follow it.
 
-You follow a channel by asking to, creating it or writing in it. You follow a thread by asking to,
-or by writing or being mentioned in it or in its first message.
+You follow a channel by asking to, creating it, being added to it or writing in it. You follow a
+thread by asking to, or by writing or being mentioned in it or in its first message.
 
 Each post, edit and deletion takes the next *tick*, and a message's id is the tick of its posting.
 To mark a place read, say through which tick. That can be a message's `id`, a mention's `tick`, or
@@ -64,6 +64,23 @@ that an edit has added to an old message.
 
 An edit alerts people only through the names that it adds. Someone who has left a group keeps their
 mention for as long as the message names that group. So mending a typo moves nobody's badges.
+
+## Private channels
+
+A channel that's created with `"private": true` stays private, and its creator is its first member.
+For everyone else, even the owner, it and its threads and messages get the same 404 as ones that
+never existed, and are in no list.
+
+- Any member may add a person, or everyone whom a group reaches today. Later changes to the group
+  move nobody in or out. A new member can read the whole history, and follows the channel from then
+  on. Nothing earlier is unread for them or mentions them.
+- A message there mentions only members. The answer to a post or an edit has `left_out`, which is
+  how many outsiders its names reach. In a public channel that's 0.
+- Any member may remove anyone, or leave, unless they're the last (409 `last_member`). That person
+  at once stops following the channel and its threads, and loses all of their mentions there. Their
+  messages stay. If they're added again they're a new member, who can edit and delete those.
+
+Adding and removing take no tick. A public channel has no members to list or change (409 `public`).
 
 ## Routes
 
@@ -78,7 +95,10 @@ Bodies are JSON. All but the first and the last row need `Authorization: Bearer 
 | `POST /groups`, `DELETE /groups/NAME` | Create a group from its `name`, or delete it (administrators) |
 | `GET /groups/NAME/members` | Lists the people and groups that are directly in it |
 | `PUT`, `DELETE /groups/NAME/members/NAME` | Add or remove a person or a group (administrators) |
-| `POST /channels` | Creates a channel from its `name` |
+| `POST /channels` | Creates a channel from its `name`, and `private` if that's given |
+| `GET /channels/NAME` | Shows its `name`, and whether it's `private` |
+| `GET /channels/NAME/members` | Lists a private channel's members |
+| `PUT`, `DELETE /channels/NAME/members/NAME` | Add a person or a group's people, or remove a person |
 | `POST /channels/PLACE/messages` | Posts a `text` |
 | `GET /channels/PLACE/messages` | Lists its messages, newest first |
 | `GET`, `PATCH`, `DELETE /messages/ID` | Show a message, or replace the `text` of your own, or delete it |
@@ -99,7 +119,9 @@ a write to make it safe to retry.
 ## Limits
 
 - Members are trusted, so there's no quota on mentions. A message to 5,000 people takes about 0.5 MB
-  of memory. For now every member reads every channel, and nobody can be removed.
+  of memory. For now nobody can be removed from the team.
+- A private channel's name is still taken, so an outsider who tries to create it gets 409 `taken`.
+- Ticks are shared by all channels, so gaps in them show an outsider that something happened.
 - Quotation marks don't make a quotation, so `ask "@ann"` mentions Ann.
 - A fence may close in the middle of a line, so code that contains a fence needs a longer one around
   it. A backslash doesn't escape a backtick. Indented lines and `~~~` aren't code.
@@ -126,18 +148,19 @@ Proved:
   chain of groups from a name in the text to the person. That it's the shortest, and how a tie is
   settled, are only tested.
 - After a post, the message mentions exactly the people whom its text reaches, apart from its
-  author, with those reasons and in its own place. After a deletion it mentions nobody.
+  author and outsiders, with those reasons and in its own place. After a deletion it mentions nobody.
 - After an edit, it mentions exactly the other people whom an added name reaches, and those who had
-  a mention and are still reached, or whose reason begins with a group that's still named. Those
-  whom the text reaches get today's reason, and the rest keep theirs.
-- No other message or mention changes, and no route can change a message's mentions in another way.
+  a mention and are still reached, or whose reason begins with a group that's still named, but no
+  outsider. Those whom the text reaches get today's reason, and the rest keep theirs.
+- No other message or mention changes, and no route can change a message's mentions in another way,
+  except to take away those of someone who has been removed from its channel.
 - An edit that adds no name and drops none changes nobody's unread items or following. That supposes
   that each of the message's mentions goes back to a name in its text, which a post makes true and
   an edit keeps true. It may be false of a message that an older build read differently (NOTES.md).
 - A new message is unread for everyone else who follows its place, and so is each of its mentions.
   An edit alerts just those whom it adds, and neither it nor a deletion makes a message unread.
-- The code that posts refuses only someone over their quota, and lets an author delete their message,
-  and edit it until then. That the store then accepts the change is only tested.
+- Inside a channel, the code that posts refuses only someone over their quota, and lets an author
+  delete their message, and edit it until then. That the store then accepts the change is only tested.
 
 A mention is stored under its message and its person, so there can't be two.
 
@@ -162,8 +185,9 @@ Proved:
   it and after your read mark. Its list has nothing else.
 - Its `mentions` counts a range of an index that has all of your unread mentions there, and nothing
   else.
-- `/badges` has each place where you have something to read, once, and no others. Its `unread` is
-  the number of your unread messages anywhere, and its `mentions` is the sum of its places'.
+- `/badges` has each place where you have something to read, once, and no others, so none in a
+  channel that you're outside. Its `unread` is the number of your unread messages in all of those,
+  and its `mentions` is the sum of its places'.
 - Reading clears just your own items in that place, up to the tick that you gave.
 
 The store doesn't tell a proof how it counts that range, or which rows go on which page. So it's
@@ -174,6 +198,28 @@ What's proved of `/badges`, and of what a post, an edit or a deletion makes unre
 saved data being in order (`is_valid` in src/state_spec.stet). That's proved of a new server, and
 after every change. Data that's already saved isn't checked as the server starts. The claims about
 badges also suppose fewer than 2^50 messages, which the quotas ensure.
+
+### Private channels
+A removal only notes that the person has left. Their saved follows and mentions count for nothing
+from then on, and are swept away in the background. Proved:
+
+- The code that finds a channel, a place or a message refuses an outsider. That each route which
+  reads calls it, and that its 404 looks like any other, are only tested.
+- After every change, each saved follow and mention is of someone inside its channel, or is marked
+  to be swept. The lists of followers, of following, of a message's mentions and of your own show
+  none that's marked.
+- Adding succeeds just for a member who names a person or a group, and makes members of exactly the
+  people whom that reaches. Those who are new follow the channel from then on. No other following
+  changes, and nobody gains or loses a mention or an item to read, even if they were a member before.
+- Removing succeeds just for a member who names a person, and isn't the last one leaving. It takes
+  away that person's membership, following and mentions there. Nobody else's following, mentions or
+  unread items change, and nor do theirs in another channel.
+- A sweep changes nobody's following or unread items, and takes only the mentions of those who left.
+- `left_out` is the number of people outside the channel whom the text's names reach.
+
+Apart from what's said of finding, removing and `left_out`, that relies on `is_valid` too. It's only
+tested that a message's `mentioned` leaves out those who were removed, that `/channels` and its
+cursors hide a channel, that a retry shows an outsider nothing, and that a sweep finishes.
 
 ### Joining
 Proved: `POST /join` signs nobody up until the check of the join code has passed, which it does just
@@ -189,19 +235,26 @@ A change that breaks one of these is refused.
 - Proved of every route as well: only its author changes a message, only an administrator changes a
   group, a person keeps their name, a message stays in its place and stays deleted, a deleted
   message mentions nobody, and a read mark isn't set by someone else, ahead of time or backwards.
+  A channel stays public or private, only a member changes its members, only someone who is removed
+  is marked to be swept, and an outsider changes no message or read mark there.
 - Checked at run time: no name is both a person's and a group's, a mention comes from its message's
   author and is for someone else, nobody changes what another chose to follow, and a badge that a
-  change leaves above zero is listed.
+  change leaves above zero is listed. The exceptions are that someone who is added starts to follow
+  the channel, and that someone who was removed loses their following and mentions there.
 
 ### Only tested
 That groups have no cycles, the other limits, signing in, that nobody else can tell what you've
 read, and that an emptied badge leaves nothing behind to slow `/badges`.
 
-Random histories of posts, edits, deletions, group changes, reading and refused requests are
-compared with a plain model, reasons included. That's done on the data after every step, and through
-the routes, with one to three items to a page. Simulations cover overlapping requests, crashes, disk
-faults and retries.
+Random histories of posts, edits, deletions, group changes, adding and removing, reading and refused
+requests are compared with a plain model, reasons included. That's done on the data after every
+step, with sweeps half done, and through the routes, with one to three items to a page. Simulations
+cover overlapping requests, crashes, disk faults and retries.
 
 `slow/largest.py tmp/main` tries the largest team. On four cores, a message that mentions 5,000
 people through 32 groups takes about 0.2 s to post or edit and 0.3 s to delete, and a badge of
-200,000 unread mentions takes about 2 ms.
+200,000 unread mentions takes about 2 ms. So does removing someone who has that many. Their sweep
+takes about 4 s, while other writes go on, and adding them again meanwhile waits for it.
+
+`slow/upgrade.py OLD tmp/main` checks that data from a build without private channels opens as it
+was.
