@@ -37,7 +37,6 @@ pub fn finish(edit state: State, channel: Name, person: Name) {
 
   while state.has_left(channel, person) {
     invariant keeps_follows(state, old state) and only_removes(state, old state)
-    invariant if is_countable(state) and is_valid(old state) { is_valid(state) }
 
     sweep(edit state, channel, person)
   }

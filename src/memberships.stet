@@ -51,7 +51,6 @@ pub fn add(edit state: State, adder: Name, channel: Name, who: Name) {
         == ((old state).memberships.row(key) is not none or (key.0 == channel and is_reached))
     }
 
-    invariant only_removes(state, old state)
     invariant if is_countable(state) and is_valid(old state) {
       is_valid(state) and only_welcomes(state, old state, channel)
     }

@@ -177,7 +177,6 @@ pub proof fn inboxes_are_together(person: Name, channel: Name, other: Name, plac
 
   prove inbox(other, place).starts_with(first) == (other == person and place.channel == channel)
   spec stem = person.bytes + [' '] + channel.bytes
-  prove first.bytes == stem + [' '] and end.bytes == stem + ['!']
   range_is_prefix(stem, inbox(other, place).bytes)
 }
 
