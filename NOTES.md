@@ -1,7 +1,9 @@
 # Notes
 
 ## Open questions
-None.
+- May a share show a private channel's message to people outside that channel? The ticket lets a
+  message be shared anywhere and doesn't speak of private channels, so rule 10 decides: the share is
+  posted, and its `shared` is null for each reader who is outside the original's channel.
 
 ## Rules that must always hold
 1. A name inside a quotation or a code span never mentions anyone.
@@ -20,10 +22,14 @@ None.
 8. While a join code is set, nobody joins without it. The code is in no answer and no log.
 9. An edit that adds no name and drops none changes nobody's badges or following, whatever has
    happened to the groups.
-10. Nobody outside a private channel reads it, writes in it, changes its members, follows it, is
-    mentioned in it or has a badge for it.
+10. Nobody outside a private channel reads it, even through a share, writes in it, changes its
+    members, follows it, is mentioned in it or has a badge for it.
 11. Adding or removing someone changes nobody else's badges or following, and nothing of theirs in
     another channel.
+12. A share gives everyone the same badges and following as a plain post of its comment would.
+13. Editing or deleting an original leaves its shares' own texts and mentions alone, and makes none
+    of them unread again.
+14. Once an original is edited or deleted, reading a share never shows its old text.
 
 ## Other rules
 Joining
@@ -87,6 +93,14 @@ Private channels
 - A removal shows at once, and the person's rows are cleared in the background. Adding them again
   before that's over waits for it.
 - `left_out` counts people and not groups, and counts all of an edit's names, added or not.
+
+Sharing
+- A post is checked for its body (400), then its place (404), its original (404 or 409) and its
+  author's quota. An original in a channel that the sharer is outside gets 404, even if it's deleted.
+- A `shares` of 0 or less is an unknown id. One with an exponent, or past 64 bits, gets 400.
+- Whether a reader sees `shared` goes by who is in the original's channel now, even for the sharer,
+  who can still edit and delete the share after being removed from there.
+- A retry of a post or an edit gets its first answer, but with `shared` as it is now.
 
 Limits
 - A message has up to 8,000 bytes, and can't be blank.
