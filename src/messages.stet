@@ -16,7 +16,7 @@ import ./mentions_spec {
 import ./name { Name }
 import ./reach { Chain, reach }
 import ./state { Message, MessageId, MessageText, Place, State }
-import ./state_spec { is_inside, is_valid, keeps_news }
+import ./state_spec { can_read, is_inside, is_valid, keeps_news }
 
 // A deleted message leaves a row behind, so those count too.
 const max_posts_per_person = 1_000_000
@@ -27,6 +27,7 @@ pub fn post(
   place: Place,
   text: MessageText,
   now: Moment,
+  shares: MessageId? = none,
 ) -> MessageId {
   proved require is_inside(state, place.channel, author)
 
@@ -34,7 +35,7 @@ pub fn post(
   claim if succeeds {
     result == old state.last_tick + 1
       and state.last_tick == result
-      and state.messages.row(result) == Message { place, author, text, posted_at: now }
+      and state.messages.row(result) == Message { place, author, text, posted_at: now, shares }
       and mentions_fit_post(state, old state, result, reach(state.listings, names_in(text)))
       and mentions_stem_from(state, result, names_in(text))
   }
@@ -75,14 +76,18 @@ pub fn post(
     }
   }
 
-  // Only the author's quota can refuse it.
-  claim fails == (((old state).people.row(author)?.posts else 0) >= 1_000_000)
+  // Only the author's quota can refuse it, or an original that they can't read.
+  claim fails
+    == (((old state).people.row(author)?.posts else 0) >= 1_000_000
+      or (shares is some(original) and not can_read(old state, author, original)))
+  claim if fails { identical(state, old state) }
 
   claim if succeeds and is_valid(old state) { is_valid(state) }
 
+  if shares is some(original) and find(state, author, original).text is none { fail was_deleted() }
   count_post(edit state, author)
   id = state.tick()
-  message = Message { place, author, text, posted_at: now }
+  message = Message { place, author, text, posted_at: now, shares }
   state.messages.insert(id, message)
   if place.thread() is none { follows.choose(edit state, author, place) }
   follows.draw_in(edit state, author, place.thread_of(id), id)
@@ -189,7 +194,7 @@ pub fn rewrite(edit state: State, editor: Name, id: MessageId, text: MessageText
   claim if succeeds and is_countable(state) and is_valid(old state) { is_valid(state) }
 
   original = find_own(state, editor, id)
-  earlier = original.text else fail error.conflict("That message was deleted.", code: "deleted")
+  earlier = original.text else fail was_deleted()
   channel = original.place.channel
   addressed =
     mentions.addressees_after_edit(state, id, editor, channel, names_in(earlier), names_in(text))
@@ -278,6 +283,8 @@ fn tidy_news_of(edit state: State, people: [Name], place: Place) {
 
   for person in people { badges.tidy_news(edit state, person, place) }
 }
+
+fn was_deleted() -> error.Error { error.conflict("That message was deleted.", code: "deleted") }
 
 fn find_own(state: State, editor: Name, id: MessageId) -> Message {
   message = find(state, editor, id)

@@ -10,4 +10,9 @@ test "a person may post a million messages" {
     code: "too_many",
     ..,
   }
+
+  expect post(edit state, "ann", place, "b", Moment.epoch(), shares: 1) fails error.Error {
+    code: "too_many",
+    ..,
+  }
 }

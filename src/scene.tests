@@ -47,6 +47,14 @@ pub fn say(author: TestClient, place: Str, text: Str) -> Int {
   author.post("/channels/{place}/messages", written(text)).int_at("id")
 }
 
+pub fn sharing(text: Str, original: Int) -> Text {
+  json.object().put("text", text).put("shares", original).finish()
+}
+
+pub fn share(author: TestClient, place: Str, text: Str, original: Int) -> Reply {
+  author.post("/channels/{place}/messages", sharing(text, original))
+}
+
 // Replaces a message's text, and returns the reply's status.
 pub fn edit_to(author: TestClient, id: Int, text: Str) -> Int {
   author.patch("/messages/{id}", written(text)).status()

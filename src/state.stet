@@ -122,6 +122,8 @@ pub data Message {
   text: MessageText?,
   posted_at: Moment,
   edited_at: Moment? = none,
+  // Just the original's id, since its text may change, and not every reader may see it.
+  shares: MessageId? = none,
 }
 
 // Only `history` has the deleted messages.

@@ -39,6 +39,13 @@ pub spec fn is_inside(state: State, channel: Name, person: Name) -> Bool {
     and (not found.is_private or state.memberships.row((channel, person)) is not none)
 }
 
+// Whether this message is still there, in a channel that exists for this person.
+pub spec fn can_read(state: State, person: Name, id: MessageId) -> Bool {
+  state.messages.row(id) is some(message)
+    and message.text is not none
+    and is_inside(state, message.place.channel, person)
+}
+
 pub spec fn is_member(state: State, channel: Name, person: Name) -> Bool {
   state.channels.row(channel)?.is_private == true
     and state.memberships.row((channel, person)) is not none

@@ -35,19 +35,22 @@ fn list(
   })
 }
 
+data NewMessage { text: MessageText, shares: MessageId? }
+NewMessage is Json { null_is_none = false }
+
 data Written is Json { text: MessageText }
 
 // The answer to a post or an edit, which also tells its author how many outsiders it didn't
 // mention.
 data Receipt is Json { message: Flat<MessageView>, left_out: Int }
 
-fn post(caller: SignedIn<Text>, request: Request, place: Address, written: Written) -> Response {
+fn post(caller: SignedIn<Text>, request: Request, place: Address, new: NewMessage) -> Response {
   retries.check_channel(caller, place.channel)
   database.write(request, caller, (state, tx) => {
     me = people.name_of(state, tx.user_id)
     found = place.find(state, me)
-    left_out = mentions.count_left_out(state, found.channel, written.text)
-    id = messages.post(edit state, me, found, written.text, tx.now)
+    left_out = mentions.count_left_out(state, found.channel, new.text)
+    id = messages.post(edit state, me, found, new.text, tx.now, new.shares)
     view = MessageView.of(state, id, messages.find(state, me, id))
     Created(Receipt { message: Flat(view), left_out }).respond()
   })
