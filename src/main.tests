@@ -6,7 +6,7 @@ import server/scenarios { anonymous, Reply, stored_rows, TestClient, wait }
 import server/two_worlds
 import ./scene {
   add_to_plans, badges_of, create_private, expect_hidden, listed, named, remove_from_plans,
-  with_plans, read_through, say, signed_in, signed_up, with_server, with_team, written,
+  with_plans, read_through, say, share, signed_in, signed_up, with_server, with_team, written,
 }
 
 // If one of these tests can't make a route's request work, send that route one here.
@@ -26,6 +26,7 @@ fn set_up_member(name: Str) -> Customer {
   _ = member.put("/channels/{name}-plans/members/root", "")
   _ = member.get("/channels/{name}-plans/members")
   _ = say(root, "{name}-plans", "just for @{name}")
+  _ = share(member, name, "look, @root", say(member, "{name}-plans", "a plan"))
   _ = member.delete("/channels/{name}-plans/members/root")
   Customer {
     people: [root, member],
@@ -77,6 +78,25 @@ test "outsiders can't tell what's said in a private channel, even one that they 
       outsiders: [root, bo],
       () => ann.post("/channels/plans:{id}/messages", written("pay for @bo, says @root")),
       () => ann.post("/channels/plans/messages", written("lunch")),
+    )
+
+    for outsider in [root, bo] { expect_hidden(outsider, "plans", id) }
+  })
+}
+
+test "outsiders can't tell what a share in a public channel shares from a private one"
+    with scenarios {
+  set_time_limit(5m)
+  two_worlds.run(with_server, worlds => {
+    (root, ann, bo) = (signed_in("root"), signed_up("ann"), signed_up("bo"))
+    _ = root.post("/channels", named("general"))
+    create_private(ann, "plans")
+    id = say(ann, "plans", "pay for @bo")
+    _ = worlds.secretly_either(
+      owner: ann,
+      outsiders: [root, bo],
+      () => share(ann, "general", "@bo look", id),
+      () => ann.post("/channels/general/messages", written("@bo look")),
     )
 
     for outsider in [root, bo] { expect_hidden(outsider, "plans", id) }

@@ -68,7 +68,7 @@ fn list_unread(
     me = people.name_of(state, caller.id)
     page = badges.unread_page(state, me, place.find(state, me), wanted.from, wanted.limit)
     Page {
-      items: page.items.map(((id, message)) => MessageView.of(state, id, message)),
+      items: page.items.map(((id, message)) => MessageView.of(state, me, id, message)),
       next: page.next,
     }
   })

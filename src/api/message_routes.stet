@@ -30,7 +30,7 @@ fn list(
     me = people.name_of(state, caller.id)
     rows = state.messages.all_with_key(it => it.history, place.find(state, me)).reversed()
     Page.of(
-      rows.page(wanted.from, wanted.limit, (id, message) => MessageView.of(state, id, message))
+      rows.page(wanted.from, wanted.limit, (id, message) => MessageView.of(state, me, id, message))
     )
   })
 }
@@ -51,7 +51,7 @@ fn post(caller: SignedIn<Text>, request: Request, place: Address, new: NewMessag
     found = place.find(state, me)
     left_out = mentions.count_left_out(state, found.channel, new.text)
     id = messages.post(edit state, me, found, new.text, tx.now, new.shares)
-    view = MessageView.of(state, id, messages.find(state, me, id))
+    view = MessageView.of(state, me, id, messages.find(state, me, id))
     Created(Receipt { message: Flat(view), left_out }).respond()
   })
 }
@@ -59,7 +59,7 @@ fn post(caller: SignedIn<Text>, request: Request, place: Address, new: NewMessag
 fn show(caller: SignedIn<Text>, request: Request, id: MessageId) -> MessageView {
   database.read(request, state => {
     me = people.name_of(state, caller.id)
-    MessageView.of(state, id, messages.find(state, me, id))
+    MessageView.of(state, me, id, messages.find(state, me, id))
   })
 }
 
@@ -70,7 +70,7 @@ fn rewrite(caller: SignedIn<Text>, request: Request, id: MessageId, written: Wri
     channel = messages.find(state, me, id).place.channel
     left_out = mentions.count_left_out(state, channel, written.text)
     messages.rewrite(edit state, me, id, written.text, tx.now)
-    view = MessageView.of(state, id, messages.find(state, me, id))
+    view = MessageView.of(state, me, id, messages.find(state, me, id))
     http.json_of(200, Receipt { message: Flat(view), left_out })
   })
 }

@@ -1,11 +1,13 @@
 // Sharing a message, through all of the routes that it touches.
-import server/scenarios { Reply, TestClient }
+import server/scenarios { kill, Reply, start, TestClient }
 import /src/scene {
-  add_group, badges_of, listed, named, say, share, signed_in, signed_up, Team, with_plans,
-  with_server,
+  add_group, add_to_plans, badges_of, edit_to, listed, named, read_through, remove_from_plans, say,
+  share, sharing, signed_in, signed_up, Team, with_plans, with_server, written,
 }
 
 with scenarios
+
+const friday = `{"id":1,"place":"general","author":"ann","text":"@eng ship Friday"}`
 
 // Runs a scene in which Ann has posted in general (1), and Bo has shared that in ops (2). It's
 // passed Di, and Bo's answer.
@@ -33,11 +35,101 @@ test "only a share's comment mentions people, and nothing happens to the origina
   with_share((team, di, answer) => {
     expect answer.status() == 201 and answer.int_at("id") == 2
     expect answer.int_at("mentioned") == 1 and answer.int_at("left_out") == 0
+    expect answer.json_at("shared") == friday
     original = team.bo.get("/messages/1")
+    expect original.json_at("shared") == "null"
     expect original.int_at("replies") == 0 and original.int_at("mentioned") == 2
     expect badges_of(di) == "ops 0/1" and listed(di, "/following") == "ops:2"
     expect badges_of(team.cy) == "general 0/1" and badges_of(team.ann) == ""
     expect badges_of(team.root) == "general 1/0, ops 1/0"
+  })
+}
+
+// Message 2's `shared` by each route that shows it, to someone who follows ops and to someone whom
+// it mentions.
+fn shown_everywhere(follower: TestClient, mentioned: TestClient) -> List<Text> {
+  [
+    follower.get("/messages/2").json_at("shared"),
+    follower.get("/channels/ops/messages").json_at("items.0.shared"),
+    follower.get("/channels/ops/unread").json_at("items.0.shared"),
+    mentioned.get("/channels/ops/unread-mentions").json_at("items.0.message.shared"),
+    mentioned.get("/mentions").json_at("items.0.message.shared"),
+  ]
+}
+
+test "every route shows what a share shares, even after a kill" {
+  with_share((team, di, _) => {
+    expect shown_everywhere(team.root, di).all(shared => shared == friday)
+    kill()
+    start([])
+    expect shown_everywhere(team.root, di).all(shared => shared == friday)
+  })
+}
+
+test "an edit of the original shows at once, and changes nothing else about its share" {
+  with_share((team, di, _) => {
+    _ = read_through(di, "ops", 2)
+    expect edit_to(team.ann, 1, "@eng @root ship Monday") == 200
+    shown = di.get("/messages/2")
+    expect shown.text_at("shared.text") == "@eng @root ship Monday"
+    expect shown.json_at("edited_at") == "null" and shown.int_at("mentioned") == 1
+    expect badges_of(team.root) == "general 1/1, ops 1/0" and badges_of(di) == ""
+  })
+}
+
+test "editing a share keeps what it shares, and deleting it spares the original" {
+  with_share((team, _, _) => {
+    original = team.bo.get("/messages/1").body
+    edited = team.bo.patch("/messages/2", written("look"))
+    expect edited.int_at("mentioned") == 0 and edited.json_at("shared") == friday
+    expect team.bo.patch("/messages/2", sharing("x", 1)).status() == 400
+
+    expect team.bo.delete("/messages/2").status() == 204
+    shown = team.bo.get("/messages/2")
+    expect shown.json_at("text") == "null" and shown.json_at("shared") == "null"
+    expect team.bo.get("/messages/1").body == original
+  })
+}
+
+test "a share outlasts its original, and shows nothing of it" {
+  with_share((team, di, _) => {
+    expect team.ann.delete("/messages/1").status() == 204
+    expect di.get("/messages/2").text_at("text") == "@di see this" and badges_of(di) == "ops 0/1"
+    expect shown_everywhere(team.root, di).all(shared => shared == "null")
+    expect edit_to(team.bo, 2, "never mind") == 200
+  })
+}
+
+test "sharing goes one level deep, and either message may be a reply" {
+  with_share((team, di, _) => {
+    reply = share(team.cy, "general:1", "me too", 2)
+    expect reply.int_at("id") == 3 and reply.int_at("mentioned") == 0
+    expect reply.json_at("shared") == `{"id":2,"place":"ops","author":"bo","text":"@di see this"}`
+
+    of_reply = share(di, "ops", "a reply", 3)
+    expect of_reply.int_at("id") == 4 and of_reply.text_at("shared.place") == "general:1"
+    expect of_reply.text_at("shared.text") == "me too"
+    expect listed(di, "/following") == "ops ops:2 ops:4"
+  })
+}
+
+test "a private original is shown only to those who are in its channel now" {
+  with_plans((team, di) => {
+    expect team.root.post("/channels", named("ops")).status() == 201
+    expect add_to_plans(team.ann, "bo") == 204
+    answer = share(team.bo, "ops", "@di see this", say(team.ann, "plans", "@cy pay"))
+    secret = `{"id":1,"place":"plans","author":"ann","text":"@cy pay"}`
+    expect answer.json_at("shared") == secret and answer.int_at("left_out") == 0
+    expect shown_everywhere(team.root, di).all(shared => shared == "null")
+
+    for who in ["root", "di"] { expect add_to_plans(team.ann, who) == 204 }
+    expect shown_everywhere(team.root, di).all(shared => shared == secret)
+
+    for who in ["root", "di", "bo"] { expect remove_from_plans(team.ann, who) == 204 }
+    expect shown_everywhere(team.root, di).all(shared => shared == "null")
+    expect team.bo.patch("/messages/2", written("look")).json_at("shared") == "null"
+    expect share(team.cy, "general", "and this", 2).text_at("shared.text") == "look"
+    expect team.ann.get("/messages/2").json_at("shared") == secret
   })
 }
 
