@@ -5,8 +5,9 @@ import server/request_search
 import server/scenarios { anonymous, Reply, stored_rows, TestClient, wait }
 import server/two_worlds
 import ./scene {
-  add_to_plans, badges_of, create_private, expect_hidden, listed, named, remove_from_plans,
-  with_plans, read_through, say, share, signed_in, signed_up, with_server, with_team, written,
+  add_to_plans, badges_of, create_private, edit_to, expect_hidden, listed, named, remove_from_plans,
+  with_plans, read_through, say, share, sharing, signed_in, signed_up, with_server, with_team,
+  written,
 }
 
 // If one of these tests can't make a route's request work, send that route one here.
@@ -132,6 +133,24 @@ test "an edit that races a deletion leaves no mention behind" with scenarios {
 
     expect statuses == [200, 204] or statuses == [409, 204]
     expect badges_of(team.cy) == "" and badges_of(team.ann) == ""
+  })
+}
+
+test "a share that races its twin and its original's edit and deletion is made once or not at all"
+    with scenarios {
+  with_team(team => {
+    id = say(team.cy, "general", "one")
+    sharer = team.bo.with_header("idempotency-key", "once")
+    statuses = simulate(only: [], () => tasks.map_index(4, i => match i {
+      0 => edit_to(team.cy, id, "two")
+      1 => team.cy.delete("/messages/{id}").status()
+      else => sharer.post("/channels/general/messages", sharing("@ann", id)).status()
+    }))
+
+    expect statuses[0] is 200 | 409 and statuses[1] == 204
+    expect statuses[2..] == [201, 201] or statuses[2..] == [409, 409]
+    expect badges_of(team.ann) == if statuses[2] == 201 { "general 1/1" } else { "" }
+    expect team.ann.get("/channels/general/messages").json_at("items.0.shared") == "null"
   })
 }
 

@@ -46,7 +46,7 @@ data Receipt is Json { message: Flat<MessageView>, left_out: Int }
 
 fn post(caller: SignedIn<Text>, request: Request, place: Address, new: NewMessage) -> Response {
   retries.check_channel(caller, place.channel)
-  database.write(request, caller, (state, tx) => {
+  answer = database.write(request, caller, (state, tx) => {
     me = people.name_of(state, tx.user_id)
     found = place.find(state, me)
     left_out = mentions.count_left_out(state, found.channel, new.text)
@@ -54,6 +54,8 @@ fn post(caller: SignedIn<Text>, request: Request, place: Address, new: NewMessag
     view = MessageView.of(state, me, id, messages.find(state, me, id))
     Created(Receipt { message: Flat(view), left_out }).respond()
   })
+
+  retries.refresh_shared(caller, answer)
 }
 
 fn show(caller: SignedIn<Text>, request: Request, id: MessageId) -> MessageView {
@@ -65,7 +67,7 @@ fn show(caller: SignedIn<Text>, request: Request, id: MessageId) -> MessageView 
 
 fn rewrite(caller: SignedIn<Text>, request: Request, id: MessageId, written: Written) -> Response {
   retries.check_message(caller, id)
-  database.write(request, caller, (state, tx) => {
+  answer = database.write(request, caller, (state, tx) => {
     me = people.name_of(state, tx.user_id)
     channel = messages.find(state, me, id).place.channel
     left_out = mentions.count_left_out(state, channel, written.text)
@@ -73,6 +75,8 @@ fn rewrite(caller: SignedIn<Text>, request: Request, id: MessageId, written: Wri
     view = MessageView.of(state, me, id, messages.find(state, me, id))
     http.json_of(200, Receipt { message: Flat(view), left_out })
   })
+
+  retries.refresh_shared(caller, answer)
 }
 
 fn delete(caller: SignedIn<Text>, request: Request, id: MessageId) -> Response {

@@ -133,6 +133,40 @@ test "a private original is shown only to those who are in its channel now" {
   })
 }
 
+test "a retry gets its first answer, but with what's shared as it is now" {
+  is_edit = each(false, true)
+  with_plans((team, _) => {
+    expect add_to_plans(team.ann, "bo") == 204
+    original = say(team.ann, "plans", "Friday")
+    (method, path, body) = if is_edit {
+      ("PATCH", "/messages/{share(team.bo, "general", "x", original).int_at("id")}", written("é"))
+    } else {
+      ("POST", "/channels/general/messages", sharing("é", original))
+    }
+
+    retrier = team.bo.with_header("idempotency-key", "once")
+    first = retrier.call(method, path, body)
+    again = retrier.call(method, path, body)
+    expect first.text_at("shared.text") == "Friday" and again.body == first.body
+    expect again.status() == first.status() and again.header("x-already-done") == "1"
+    expect retrier.call(method, path, written("other")).text_at("error") == "key_reused"
+
+    expect edit_to(team.ann, original, "Monday") == 200 and edit_to(team.bo, 2, "later") == 200
+    monday = first.body.replace("Friday", "Monday")
+    expect retrier.call(method, path, body).body == monday
+
+    nothing = first.body.replace(first.json_at("shared"), "null")
+    expect remove_from_plans(team.ann, "bo") == 204
+    expect retrier.call(method, path, body).body == nothing
+    expect add_to_plans(team.ann, "bo") == 204
+    expect retrier.call(method, path, body).body == monday
+
+    expect team.ann.delete("/messages/{original}").status() == 204
+    expect retrier.call(method, path, body).body == nothing
+    expect team.bo.get("/channels/general/messages").int_at("items.size") == 1
+  })
+}
+
 test "a refused share saves nothing and takes no tick" {
   with_share((team, _, _) => {
     expect team.ann.delete("/messages/1").status() == 204
