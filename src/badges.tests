@@ -19,12 +19,13 @@ const now = Moment.epoch()
 fn place_of(spot: Spot) -> Place { Place { channel: spot.0, root: spot.1 } }
 
 fn take_step(edit state: State, me: Text, step: Step) {
-  if step is :post(spot, _) | :follow(spot) | :unfollow(spot) | :read(spot, _) {
+  if step is :post(spot, _, _) | :follow(spot) | :unfollow(spot) | :read(spot, _) {
     _ = channels.find(state, me, spot.0)
   }
 
   match step {
-    :post(spot, written) => _ = messages.post(edit state, me, place_of(spot), written.text, now)
+    :post(spot, written, shares) =>
+      _ = messages.post(edit state, me, place_of(spot), written.text, now, shares)
     :rewrite(id, written) => messages.rewrite(edit state, me, id, written.text, now)
     :delete(id) => messages.delete(edit state, me, id)
     :follow(spot) => follows.choose(edit state, me, place_of(spot))
@@ -170,6 +171,37 @@ test "after any history, an edit that keeps its names moves no badge and no foll
   }
 
   expect swept(state).follows.all().to_list() == swept(before).follows.all().to_list()
+}
+
+// Whatever then happens to the originals, too. This doesn't rely on the model's rules for a post.
+test "a history gives the same badges and following with plain posts in place of its shares" (
+  seed: u64,
+) {
+  set_time_limit(120s)
+  var rng = random.new(seed), (state, model) = new_team(each([], some_channels(seed)))
+  var plain = copy state
+  for _ in 0..80 {
+    me = pick(edit rng, team)
+    step = next_step(edit rng, model, me)
+    refusal = refusal_of(edit state, me, step)
+    expect refusal == model.take_step(me, step)
+    if refusal is not none { continue }
+
+    take_step(
+      edit plain,
+      me,
+      if step is :post(spot, text, _) { :post(spot, text, none) } else { step },
+    )
+    for person in team {
+      expect all_badges(state, person) == all_badges(plain, person)
+    }
+
+    expect state.follows.all().to_list() == plain.follows.all().to_list()
+    expect state.mentions.all().to_list() == plain.mentions.all().to_list()
+  }
+
+  expect state.messages.all().values().map(message => Message { ..message, shares: none })
+    == plain.messages.all().values()
 }
 
 test "a deleted thread leaves nothing for /badges to look through" {

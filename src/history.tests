@@ -34,8 +34,9 @@ pub fn next_step(edit rng: random.Rng, model: Model, me: Text) -> Step {
     }
   }
 
-  match rng.below(26) {
-    0..=4 => :post(spot, compose(edit rng))
+  match rng.below(28) {
+    0..=4 => :post(spot, compose(edit rng), none)
+    26 | 27 => :post(spot, compose(edit rng), pick_original(edit rng, model))
     5..=7 => :rewrite(pick_message(edit rng, model, me), compose(edit rng))
     8..=10 => retouch(edit rng, model, pick_message(edit rng, model, me))
     11 | 12 => :delete(pick_message(edit rng, model, me))
@@ -67,6 +68,12 @@ fn pick_message(edit rng: random.Rng, model: Model, me: Text) -> Int {
   } else {
     pick(edit rng, mine)
   }
+}
+
+// It's usually a message, which may be deleted or hidden from the sharer, and otherwise any tick.
+fn pick_original(edit rng: random.Rng, model: Model) -> Int {
+  if model.posts.is_empty() or rng.below(6) == 0 { return rng.below(model.tick + 2) }
+  pick(edit rng, model.posts).id
 }
 
 fn compose(edit rng: random.Rng) -> Written {

@@ -11,7 +11,7 @@ pub type Spot = (Text, Int)
 pub data Written { text: Text, names: List<Text> }
 
 pub type Step =
-  | post(Spot, Written)
+  | post(Spot, Written, Int?)  // with the id of what it shares
   | rewrite(Int, Written)
   | delete(Int)
   | follow(Spot)
@@ -29,6 +29,7 @@ pub data Post {
   spot: Spot,
   thread: Spot,
   author: Text,
+  shares: Int?,
   text: Text = "",
   names: List<Text> = [],
   is_deleted: Bool = false,
@@ -64,11 +65,17 @@ pub fn Model.left_out(self, channel: Text, names: [Text]) -> Int {
   team.count(person => @is_outsider(person, channel) and @reason(names, person) is not none)
 }
 
+// The original that someone is shown along with a post.
+pub fn Model.shared(self, reader: Text, post: Post) -> Post? {
+  visible = @posts.filter(other => not other.is_deleted and not @is_outsider(reader, other.spot.0))
+  if post.is_deleted { none } else { visible.first_where(other => other.id == post.shares) }
+}
+
 // Takes a step, unless it has to be refused, and returns the status that it's refused with.
 pub fn Model.take_step(edit self, me: Text, step: Step) -> Int? {
   if @refusal(me, step) is some(status) { return status }
   match step {
-    :post(spot, written) => @post(me, spot, written)
+    :post(spot, written, shares) => @post(me, spot, written, shares)
     :rewrite(id, written) => @rewrite(@index_of(id), written)
     :delete(id) => if not @posts[@index_of(id)].is_deleted { @delete(@index_of(id)) }
     :follow(spot) => @follow(me, spot)
@@ -93,9 +100,14 @@ fn Model.refusal(self, me: Text, step: Step) -> Int? {
       if post.author != me { return 403 }
       if post.is_deleted and step is :rewrite(_, _) { return 409 }
     }
-    :post(spot, _) | :follow(spot) | :unfollow(spot) | :read(spot, _) => {
+    :post(spot, _, _) | :follow(spot) | :unfollow(spot) | :read(spot, _) => {
       if @is_outsider(me, spot.0) { return 404 }
       if step is :read(_, through) and through > @tick { return 400 }
+      if step is :post(_, _, some(id)) {
+        original = @posts.first_where(post => post.id == id) else return 404
+        if @is_outsider(me, original.spot.0) { return 404 }
+        if original.is_deleted { return 409 }
+      }
     }
     :add_to_channel(channel, who) | :remove_from_channel(channel, who) => {
       members = @members.get(channel) else return 409
@@ -179,10 +191,10 @@ fn Model.read(edit self, person: Text, spot: Spot, through: Int) {
   @unread_mentions.retain(item => (item.person, item.spot) != (person, spot) or item.tick > through)
 }
 
-fn Model.post(edit self, author: Text, spot: Spot, written: Written) {
+fn Model.post(edit self, author: Text, spot: Spot, written: Written, shares: Int?) {
   id = @tick + 1
   thread = if spot.1 == 0 { (spot.0, id) } else { spot }
-  @posts.push(Post { id, spot, thread, author })
+  @posts.push(Post { id, spot, thread, author, shares })
   if spot.1 == 0 { @follow(author, spot) }
   @hold(author, thread, id)
   @rewrite(@posts.size - 1, written)

@@ -6,7 +6,7 @@ import server/scenarios { kill, Reply, start, TestClient }
 import /src/history { channel_names, group_names, next_step, pick, some_channels, spots }
 import /src/model { ids_of, Model, Post, Spot, Step, team }
 import /src/scene {
-  create_private, named, read_through, signed_in, signed_up, with_server, written,
+  create_private, named, read_through, share, signed_in, signed_up, with_server, written,
 }
 
 // These are written out again, so that a change to what the server sends is noticed.
@@ -20,8 +20,10 @@ data Message is Json {
   text: Text?,
   replies: Int,
   mentioned: Int,
+  shared: Shared?,
 }
 
+data Shared is Json { id: Int, place: Text, author: Text, text: Text }
 data Reason is Json { kind: Text, via: List<Text> }
 data Addressee is Json { name: Text, reason: Reason }
 data Mention is Json { tick: Int, is_read: Bool, reason: Reason, message: Message }
@@ -34,7 +36,8 @@ fn address(spot: Spot) -> Text {
 
 fn send(client: TestClient, admin: TestClient, step: Step) -> Reply {
   match step {
-    :post(spot, body) => client.post("/channels/{address(spot)}/messages", written(body.text))
+    :post(spot, body, some(original)) => share(client, address(spot), body.text, original)
+    :post(spot, body, none) => client.post("/channels/{address(spot)}/messages", written(body.text))
     :rewrite(id, body) => client.patch("/messages/{id}", written(body.text))
     :delete(id) => client.delete("/messages/{id}")
     :follow(spot) => client.put("/channels/{address(spot)}/follow", "")
@@ -51,7 +54,7 @@ fn send(client: TestClient, admin: TestClient, step: Step) -> Reply {
 
 fn accepted_status(step: Step) -> Int {
   match step {
-    :post(_, _) | :create_group(_) => 201
+    :post(_, _, _) | :create_group(_) => 201
     :rewrite(_, _) | :read(_, _) => 200
     else => 204
   }
@@ -71,7 +74,7 @@ fn Reader.list<Item: Json + Owned>(self, path: Str) -> List<Item> {
   }
 }
 
-fn message_of(model: Model, post: Post) -> Message {
+fn message_of(model: Model, reader: Text, post: Post) -> Message {
   Message {
     id: post.id,
     place: address(post.spot),
@@ -79,6 +82,12 @@ fn message_of(model: Model, post: Post) -> Message {
     text: if post.is_deleted { none } else { post.text },
     replies: model.posts.count(reply => reply.spot.1 == post.id and not reply.is_deleted),
     mentioned: post.mentioned.size,
+    shared: model.shared(reader, post).map(original => Shared {
+      id: original.id,
+      place: address(original.spot),
+      author: original.author,
+      text: original.text,
+    }),
   }
 }
 
@@ -94,7 +103,7 @@ fn mentions_of(model: Model, person: Text) -> List<Mention> {
       tick: post.mentioned_at[person],
       is_read: not ids_of(model.unread_mentions, person, post.spot).has(post.id),
       reason: reason_of(post.mentioned[person]),
-      message: message_of(model, post),
+      message: message_of(model, person, post),
     })
     .sorted_by(mention => mention.tick)
 }
@@ -133,7 +142,8 @@ fn Reader.compare_place(self, model: Model, spot: Spot) {
     expect @list<Text>("{path}/members") == members.sorted()
   }
 
-  messages = model.posts.filter(post => post.spot == spot).map(post => message_of(model, post))
+  messages =
+    model.posts.filter(post => post.spot == spot).map(post => message_of(model, @name, post))
   expect @list<Message>("{path}/messages") == messages.reversed()
 
   unread = ids_of(model.unread, @name, spot)
@@ -200,9 +210,12 @@ fn compare_history(seed: u64, private: [Text]) {
         expect json.decode<Badge>(reply.body) == badge_of(model, me.name, spot)
       }
 
-      if step is :post(_, body) | :rewrite(_, body) and reply.status() < 300 {
+      if step is :post(_, body, _) | :rewrite(_, body) and reply.status() < 300 {
         channel = reply.text_at("place").cut(':').0
         expect reply.int_at("left_out") == model.left_out(channel, body.names)
+        post =
+          model.posts.first_where(post => post.id == reply.int_at("id")) else panic("no such post")
+        expect json.decode<Message>(reply.body) == message_of(model, me.name, post)
       }
 
       if step is :remove_from_channel(_, _) {
