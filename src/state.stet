@@ -302,6 +302,23 @@ pub State is saved_state.Stored {
     kept_stays_put = tx.keeps_rule("a message stays in its place, and stays deleted", stays_put)
     proved require kept_stays_put
 
+    shares_stay = messages.all_changes(before.messages, (_, was, now) => {
+      was is none or was?.shares == now?.shares
+    })
+
+    kept_shares_stay = tx.keeps_rule("a message keeps what it shares", shares_stay)
+    proved require kept_shares_stay
+
+    shares_are_seen = messages.all_changes(before.messages, (_, was, now) => {
+      if was is not none { return true }
+      share = now else return true
+      original = before.messages.get(share.shares else return true) else return false
+      original.text is not none and is_open_to(before, original.place.channel, share.author)
+    })
+
+    kept_shares_are_seen = tx.keeps_rule("people share only what they can read", shares_are_seen)
+    proved require kept_shares_are_seen
+
     // Any change may sweep away the mentions of someone who has left the channel.
     mentions_fit = mentions.all_changes(before.mentions, ((id, person), _, now) => {
       message = messages.get(id) else return false

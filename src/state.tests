@@ -192,6 +192,26 @@ test "a message stays in its place, and stays deleted" {
   expect broken_rule("ann", state => state.messages.put(2, message_by("ann"))) == rule
 }
 
+test "a message keeps what it shares" {
+  var before = sample()
+  before.messages.insert(before.tick(), Message { ..message_by("ann"), shares: 1 })
+  shares: MessageId? = each(some(1), some(2), none)
+  edited = Message { ..message_by("ann"), text: "edited", shares }
+  expect broken_rule_from(before, "ann", state => state.messages.put(3, edited))
+    == if shares == 1 { "" } else { "a message keeps what it shares" }
+}
+
+test "people share only what they can read" {
+  var before = sample()
+  before.messages.insert(before.tick(), Message { ..message_by("ann"), place: plans })
+  (by, original) = (each("bo", "root"), each(1, 2, 3, 4))  // public, deleted, private and unknown
+  is_allowed = original == 1 or (original == 3 and by == "bo")
+  expect broken_rule_from(before, by, state => {
+    state.messages.insert(state.tick(), Message { ..message_by(by), shares: original })
+    state.news.insert(("ann", general), ())
+  }) == if is_allowed { "" } else { "people share only what they can read" }
+}
+
 test "a deleted message mentions nobody" {
   rule = "a deleted message mentions nobody"
   mention = Mention { place: general, tick: 2, via: [] }
