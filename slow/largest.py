@@ -15,18 +15,20 @@ from concurrent.futures import ThreadPoolExecutor
 
 PROGRAM = os.path.abspath(sys.argv[1])
 PORT = int(sys.argv[2]) if len(sys.argv) > 2 else 8471
-PEOPLE, GROUPS, LISTINGS, DEPTH, BACKLOG = 5_000, 2_000, 100_000, 32, 200_000
+PEOPLE, GROUPS, LISTINGS, DEPTH, BACKLOG, SHARES = 5_000, 2_000, 100_000, 32, 200_000, 50_000
 PASSWORD = "a long password"
 connections = threading.local()
 
 
-def call(token, method, path, body=None, source=None):
+def call(token, method, path, body=None, source=None, key=None):
     if source or not hasattr(connections, "open"):
         address = (source or "127.0.0.1", 0)
         connections.open = http.client.HTTPConnection("127.0.0.1", PORT, 60, address)
     headers = {"content-type": "application/json"}
     if token:
         headers["authorization"] = f"Bearer {token}"
+    if key:
+        headers["idempotency-key"] = key
     connections.open.request(method, path, body and json.dumps(body).encode(), headers)
     response = connections.open.getresponse()
     reply = response.read()
@@ -120,6 +122,42 @@ def build_backlog(root, reader, name):
     timed("read all but one", lambda: call(reader, "POST", "/channels/all/read", through))
 
 
+def first_200(token, path):
+    """A page of long messages may end early."""
+    page = call(token, "GET", f"{path}?limit=200")
+    items = page["items"]
+    while len(items) < 200:
+        page = call(token, "GET", f"{path}?limit={200 - len(items)}&from={page['next']}")
+        items += page["items"]
+    return items
+
+
+def share_the_longest(root, reader, name, groups):
+    """Uses texts that take the most room in JSON, and leaves no badge behind."""
+    call(root, "POST", "/channels", {"name": "shares"})
+    path, longest = "/channels/shares/messages", lambda start: start.ljust(8_000, "\x01")
+    first = call(root, "POST", path, {"text": longest("a")})["id"]
+    original = f"/messages/{first}"
+    to_all = {"text": longest(f"@{groups[0]} "), "shares": first}
+    share = lambda: call(root, "POST", path, to_all, key="share")
+    posted = timed("share with a comment to everyone", share)
+    assert posted["mentioned"] == PEOPLE - 1 and posted["shared"]["text"] == longest("a")
+
+    post = lambda text: call(root, "POST", path, {"text": text, "shares": first})
+    in_parallel(f"share it {SHARES} times", post, ["look"] * SHARES)
+    call(reader, "PUT", "/channels/shares/follow")
+    last = [post(longest(f"@{name} ")) for _ in range(200)][-1]
+    timed("edit the original", lambda: call(root, "PATCH", original, {"text": longest("b")}))
+    for listing in [path, "/channels/shares/unread", "/channels/shares/unread-mentions", "/mentions"]:
+        items = timed(f"GET {listing}", lambda: first_200(reader, listing))
+        assert all(item.get("message", item)["shared"]["text"] == longest("b") for item in items)
+    assert timed("retry the first share", share)["shared"]["text"] == longest("b")
+    timed("delete the original", lambda: call(root, "DELETE", original))
+    assert share() == {**posted, "shared": None}
+    call(root, "DELETE", f"/messages/{posted['id']}")
+    call(reader, "POST", "/channels/shares/read", {"through": last["id"]})
+
+
 def fill_private_channel(root, groups, people):
     """Leaves just the last two people with root in "plans"."""
     call(root, "POST", "/channels", {"name": "plans", "private": True})
@@ -194,6 +232,7 @@ def main(folder):
         call(reader, "PUT", "/channels/all/follow")
         groups = fill_groups(root, people)
         mention_everyone(root, reader, groups)
+        share_the_longest(root, reader, people[0], groups)
         fill_private_channel(root, groups, people)
         edit_without_the_group(root, groups)
         fill_channel(root, tokens)

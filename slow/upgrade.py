@@ -1,5 +1,5 @@
 #!/usr/bin/env python3
-"""Checks that data from before there were private channels opens with the same badges.
+"""Checks that data from before there were shares, or private channels, opens with the same badges.
 
 Usage: slow/upgrade.py OLD NEW [PORT], where OLD is a build from before them, and NEW is today's.
 """
@@ -17,10 +17,12 @@ PASSWORD = "a long password"
 PATHS = ["/badges", "/mentions", "/following", "/channels", "/channels/general/messages"]
 
 
-def call(token, method, path, body=None):
+def call(token, method, path, body=None, key=None):
     headers = {"content-type": "application/json"}
     if token:
         headers["authorization"] = f"Bearer {token}"
+    if key:
+        headers["idempotency-key"] = key
     data = body and json.dumps(body).encode()
     request = urllib.request.Request(f"http://127.0.0.1:{PORT}{path}", data, headers, method=method)
     return json.loads(urllib.request.urlopen(request).read() or "null")
@@ -42,6 +44,16 @@ def everything_of(tokens):
     return [call(token, "GET", path) for token in tokens for path in PATHS]
 
 
+def sharing_nothing(answer):
+    """Returns an old build's answer, with a null `shared` in each of its messages."""
+    if isinstance(answer, list):
+        return [sharing_nothing(item) for item in answer]
+    if not isinstance(answer, dict):
+        return answer
+    fields = {name: sharing_nothing(value) for name, value in answer.items()}
+    return {**fields, "shared": None} if "author" in answer else fields
+
+
 with tempfile.TemporaryDirectory() as data:
     with running(OLD, data):
         join = lambda name: call(None, "POST", "/join", {"name": name, "password": PASSWORD})["token"]
@@ -50,14 +62,18 @@ with tempfile.TemporaryDirectory() as data:
             call(bo, "POST", "/channels", {"name": name})
         for place in ["general", "general:1", "other", "general"]:
             call(ann, "POST", f"/channels/{place}/messages", {"text": "@bo hi"})
-        call(bo, "POST", "/channels/general:1/messages", {"text": "@ann hello"})
+        reply = lambda: call(bo, "POST", "/channels/general:1/messages", {"text": "@ann hello"}, "once")
+        replied = reply()
         call(bo, "POST", "/channels/general/read", {"through": 1})
         before = everything_of([ann, bo])
         assert call(bo, "GET", "/badges")["mentions"] == 3
 
     with running(NEW, data):
-        assert everything_of([ann, bo]) == before
+        assert reply() == sharing_nothing(replied)
+        assert everything_of([ann, bo]) == sharing_nothing(before)
         for name in ["general", "other"]:
             assert call(ann, "GET", f"/channels/{name}") == {"name": name, "private": False}
+        share = call(bo, "POST", "/channels/other/messages", {"text": "look", "shares": 1})
+        assert share["shared"] == {"id": 1, "place": "general", "author": "ann", "text": "@bo hi"}
 
 print("The old data opens as it was.")
