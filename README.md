@@ -82,6 +82,20 @@ never existed, and are in no list.
 
 Adding and removing take no tick. A public channel has no members to list or change (409 `public`).
 
+## Sharing
+
+A post with `"shares": ID` passes on an earlier message from any place, and its `text` is the
+sharer's comment. Every message has `shared`, which is the original's `id`, `place`, `author` and
+`text` as they are now. If the original is itself a share, that text is just its comment.
+
+`shared` is null if the message shares nothing, if either of the two has been deleted, or if the
+reader is outside the original's private channel. So sharing a private message in a public channel
+shows outsiders only the comment.
+
+Otherwise a share is an ordinary post. Only its comment mentions people, an edit changes only the
+comment, and nothing happens to the original. An unknown original gets 404, and a deleted one gets
+409 `deleted`.
+
 ## Routes
 
 Bodies are JSON. All but the first and the last row need `Authorization: Bearer TOKEN`.
@@ -99,7 +113,7 @@ Bodies are JSON. All but the first and the last row need `Authorization: Bearer 
 | `GET /channels/NAME` | Shows its `name`, and whether it's `private` |
 | `GET /channels/NAME/members` | Lists a private channel's members |
 | `PUT`, `DELETE /channels/NAME/members/NAME` | Add a person or a group's people, or remove a person |
-| `POST /channels/PLACE/messages` | Posts a `text` |
+| `POST /channels/PLACE/messages` | Posts a `text`, and `shares` a message if that's given |
 | `GET /channels/PLACE/messages` | Lists its messages, newest first |
 | `GET`, `PATCH`, `DELETE /messages/ID` | Show a message, or replace the `text` of your own, or delete it |
 | `GET /messages/ID/mentions` | Lists whom it addresses, and why |
@@ -159,8 +173,9 @@ Proved:
   an edit keeps true. It may be false of a message that an older build read differently (NOTES.md).
 - A new message is unread for everyone else who follows its place, and so is each of its mentions.
   An edit alerts just those whom it adds, and neither it nor a deletion makes a message unread.
-- Inside a channel, the code that posts refuses only someone over their quota, and lets an author
-  delete their message, and edit it until then. That the store then accepts the change is only tested.
+- Inside a channel, the code that posts refuses only someone over their quota, or a share of a
+  message that they can't read, and then changes nothing. An author may delete their message, and
+  edit it until then. That the store then accepts the change is only tested.
 
 A mention is stored under its message and its person, so there can't be two.
 
@@ -221,6 +236,19 @@ Apart from what's said of finding, removing and `left_out`, that relies on `is_v
 tested that a message's `mentioned` leaves out those who were removed, that `/channels` and its
 cursors hide a channel, that a retry shows an outsider nothing, and that a sweep finishes.
 
+### Sharing
+Proved:
+
+- A share is saved with its original's id, and takes one tick. All that's proved above of a post's
+  mentions, unread items and following holds of a share, with its comment as the text.
+- Editing or deleting an original changes no other message or its mentions, and makes no message
+  unread.
+- The code that works out `shared` gives the original's id, place, author and present text, just
+  when neither message is deleted and the reader is inside the original's channel.
+
+It's only tested that each route asks that for the right reader, and that a retry's answer is
+brought up to date.
+
 ### Joining
 Proved: `POST /join` signs nobody up until the check of the join code has passed, which it does just
 when no code is set, or the one offered has the same bytes. No other route calls the functions that
@@ -236,7 +264,8 @@ A change that breaks one of these is refused.
   group, a person keeps their name, a message stays in its place and stays deleted, a deleted
   message mentions nobody, and a read mark isn't set by someone else, ahead of time or backwards.
   A channel stays public or private, only a member changes its members, only someone who is removed
-  is marked to be swept, and an outsider changes no message or read mark there.
+  is marked to be swept, and an outsider changes no message or read mark there. A message keeps
+  what it shares, which its author could read when they posted it.
 - Checked at run time: no name is both a person's and a group's, a mention comes from its message's
   author and is for someone else, nobody changes what another chose to follow, and a badge that a
   change leaves above zero is listed. The exceptions are that someone who is added starts to follow
@@ -246,15 +275,17 @@ A change that breaks one of these is refused.
 That groups have no cycles, the other limits, signing in, that nobody else can tell what you've
 read, and that an emptied badge leaves nothing behind to slow `/badges`.
 
-Random histories of posts, edits, deletions, group changes, adding and removing, reading and refused
-requests are compared with a plain model, reasons included. That's done on the data after every
-step, with sweeps half done, and through the routes, with one to three items to a page. Simulations
-cover overlapping requests, crashes, disk faults and retries.
+Random histories of posts, shares, edits, deletions, group changes, adding and removing, reading and
+refused requests are compared with a plain model, reasons included. That's done on the data after
+every step, with sweeps half done, and through the routes, with one to three items to a page. They're
+also compared with the same histories with plain posts in place of shares. Simulations cover
+overlapping requests, crashes, disk faults and retries.
 
 `slow/largest.py tmp/main` tries the largest team. On four cores, a message that mentions 5,000
 people through 32 groups takes about 0.2 s to post or edit and 0.3 s to delete, and a badge of
 200,000 unread mentions takes about 2 ms. So does removing someone who has that many. Their sweep
-takes about 4 s, while other writes go on, and adding them again meanwhile waits for it.
+takes about 4 s, while other writes go on, and adding them again meanwhile waits for it. Editing
+a message that has been shared 50,000 times takes about 2 ms.
 
-`slow/upgrade.py OLD tmp/main` checks that data from a build without private channels opens as it
-was.
+`slow/upgrade.py OLD tmp/main` checks that data from a build without sharing, or without private
+channels, opens as it was.
