@@ -63,7 +63,8 @@ the `as_of` that came with your badges. Whatever happened later stays unread, in
 that an edit has added to an old message.
 
 An edit alerts people only through the names that it adds. Someone who has left a group keeps their
-mention for as long as the message names that group. So mending a typo moves nobody's badges.
+mention for as long as the message names the group that begins their reason. So mending a typo moves
+nobody's badges.
 
 ## Private channels
 
@@ -144,16 +145,26 @@ a write to make it safe to retry.
 
 ## What's proved, and what's tested
 
-The proofs take the store's tables and indexes to work as documented, and are about calls that
-don't panic. They stop short of HTTP: that a route passes on the right person, place and text, and
-sends the answer as the right JSON, is only tested.
+The proofs share these gaps:
+
+- They stop short of HTTP. It's only tested that a route passes on the right person, place and text,
+  and sends the right JSON, and that a list's pages have every item once and in order.
+- They don't show that an allowed request goes through. It could still panic, be refused by the
+  store, or run out of time or memory.
+- They take the store's tables and indexes to work as documented.
+- Most of those about badges, following and private channels need the saved data to be consistent
+  (`is_valid` in src/state_spec.stet). That's proved of a new server and after every change, but
+  data that an older build saved isn't checked. They also suppose fewer than 2^50 messages, which
+  the quotas ensure.
 
 ### Names in a text
-Proved: each name that's found is spelled out after an `@` that's outside quotations and code spans,
-isn't escaped and isn't part of an address or a link, and no such name is missed. That settles every
-ASCII text, with those terms as Markup and NOTES.md define them, which isn't always as Markdown does.
-Where another character touches a mention, or is in a link before it, whether it counts as a letter
-or a space is only tested.
+Proved: an `@name` counts just when it's outside quotations and code spans, isn't escaped, and isn't
+part of a word, an email address or a link. Those terms are as Markup and NOTES.md define them, which
+isn't always as Markdown does. A link runs from `://` to the next white space, even past a bracket
+or a backtick, so `[doc](https://example.com),@ann` mentions nobody.
+
+Where a character beyond ASCII touches a mention, or is in a link before it, the result is only
+tested.
 
 ### Mentions
 Proved:
@@ -175,7 +186,7 @@ Proved:
   An edit alerts just those whom it adds, and neither it nor a deletion makes a message unread.
 - Inside a channel, the code that posts refuses only someone over their quota, or a share of a
   message that they can't read, and then changes nothing. An author may delete their message, and
-  edit it until then. That the store then accepts the change is only tested.
+  edit it until then.
 
 A mention is stored under its message and its person, so there can't be two.
 
@@ -190,29 +201,20 @@ Proved:
 - An edit or a deletion takes no other message out of anyone's `unread`, except in its own thread,
   for its author or someone whom it has stopped mentioning.
 
-Whether those people then stay in the thread is only tested, and so is following a channel by
-creating it.
+It's only tested who stops following a thread after an edit or a deletion, and that creating a
+channel follows it.
 
 ### Badges
 Proved:
 
 - A place's `unread` is the number of other people's undeleted messages that came after you followed
   it and after your read mark. Its list has nothing else.
-- Its `mentions` counts a range of an index that has all of your unread mentions there, and nothing
-  else.
+- The mentions that are picked out for its `mentions` are just your unread ones there. Counting and
+  listing them are only tested.
 - `/badges` has each place where you have something to read, once, and no others, so none in a
   channel that you're outside. Its `unread` is the number of your unread messages in all of those,
   and its `mentions` is the sum of its places'.
 - Reading clears just your own items in that place, up to the tick that you gave.
-
-The store doesn't tell a proof how it counts that range, or which rows go on which page. So it's
-only tested that `mentions` is the size of its range, that the list of them has just that range, and
-that a list's pages have every item once and in order.
-
-What's proved of `/badges`, and of what a post, an edit or a deletion makes unread, relies on the
-saved data being in order (`is_valid` in src/state_spec.stet). That's proved of a new server, and
-after every change. Data that's already saved isn't checked as the server starts. The claims about
-badges also suppose fewer than 2^50 messages, which the quotas ensure.
 
 ### Private channels
 A removal only notes that the person has left. Their saved follows and mentions count for nothing
@@ -223,18 +225,18 @@ from then on, and are swept away in the background. Proved:
 - After every change, each saved follow and mention is of someone inside its channel, or is marked
   to be swept. The lists of followers, of following, of a message's mentions and of your own show
   none that's marked.
-- Adding succeeds just for a member who names a person or a group, and makes members of exactly the
-  people whom that reaches. Those who are new follow the channel from then on. No other following
-  changes, and nobody gains or loses a mention or an item to read, even if they were a member before.
-- Removing succeeds just for a member who names a person, and isn't the last one leaving. It takes
-  away that person's membership, following and mentions there. Nobody else's following, mentions or
-  unread items change, and nor do theirs in another channel.
+- Any member, and nobody else, may add a person or a group. That adds just the people whom it
+  reaches, and those who are new follow the channel from then on. No other following changes, and
+  nobody gains or loses a mention or an item to read, even if they were a member before.
+- Any member, and nobody else, may remove a person, but the last can't leave. That takes away the
+  person's membership, following and mentions there. Nobody else's following, mentions or unread
+  items change, and nor do theirs in another channel.
 - A sweep changes nobody's following or unread items, and takes only the mentions of those who left.
 - `left_out` is the number of people outside the channel whom the text's names reach.
 
-Apart from what's said of finding, removing and `left_out`, that relies on `is_valid` too. It's only
-tested that a message's `mentioned` leaves out those who were removed, that `/channels` and its
-cursors hide a channel, that a retry shows an outsider nothing, and that a sweep finishes.
+It's only tested that a message's `mentioned` leaves out those who were removed, that `/channels`
+and its cursors hide a channel, that a retry shows an outsider nothing, and that a sweep finishes.
+Adding people again waits for their sweep, and gets 500 if that's very long (REVIEWS.md).
 
 ### Sharing
 Proved:
@@ -267,9 +269,9 @@ A change that breaks one of these is refused.
   is marked to be swept, and an outsider changes no message or read mark there. A message keeps
   what it shares, which its author could read when they posted it.
 - Checked at run time: no name is both a person's and a group's, a mention comes from its message's
-  author and is for someone else, nobody changes what another chose to follow, and a badge that a
-  change leaves above zero is listed. The exceptions are that someone who is added starts to follow
-  the channel, and that someone who was removed loses their following and mentions there.
+  author and is for someone else, nobody changes what another chose to follow, and `/badges` misses
+  no badge that a change leaves above zero. The exceptions are that someone who is added starts to
+  follow the channel, and that someone who was removed loses their following and mentions there.
 
 ### Only tested
 That groups have no cycles, the other limits, signing in, that nobody else can tell what you've
