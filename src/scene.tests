@@ -9,8 +9,20 @@ pub fn with_server(scene: fn()) {
   scenarios.run(main.main, settings: settings, scene)
 }
 
-pub fn credentials(name: Str) -> Text {
-  json.object().put("name", name).put("password", "the password of {name}").finish()
+pub fn first_password(name: Str) -> Text { "the password of {name}" }
+
+pub fn credentials(name: Str) -> Text { credentials_with(name, first_password(name)) }
+
+pub fn credentials_with(name: Str, password: Str) -> Text {
+  json.object().put("name", name).put("password", password).finish()
+}
+
+pub fn log_in_with(name: Str, password: Str) -> Reply {
+  anonymous().post("/login", credentials_with(name, password))
+}
+
+pub fn change_password(client: TestClient, from: Str, to: Str) -> Reply {
+  client.post("/password", json.object().put("old_password", from).put("new_password", to).finish())
 }
 
 pub fn signed_up(name: Str) -> TestClient {

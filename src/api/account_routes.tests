@@ -1,6 +1,11 @@
 import tasks
-import server/scenarios { anonymous, checkpoint, count_writes_containing, kill, Reply, start }
-import /src/scene { credentials, signed_in, signed_up, with_server }
+import server/scenarios {
+  anonymous, as_user, checkpoint, count_writes_containing, kill, Reply, start,
+}
+import /src/scene {
+  badges_of, change_password, credentials, credentials_with, first_password, log_in_with, named,
+  say, signed_in, signed_up, with_server, with_team,
+}
 
 with scenarios
 
@@ -26,6 +31,48 @@ test "a name has to be free, and one that can be mentioned" {
     expect join_status("ann") == 201
     expect join_status("ann") == 409
     for name in ["Bo", "bo-", "bo b", ""] { expect join_status(name) == 400 }
+  })
+}
+
+const new_phrase = "a brand new long phrase"
+
+test "changing my password ends my earlier sessions, and a refused change ends none" {
+  with_team(team => {
+    _ = say(team.ann, "general", "@bo hi")
+    sessions = [team.bo, signed_in("bo")]
+    wrong = change_password(team.bo, "not his password", new_phrase)
+    expect wrong.status() == 403 and wrong.text_at("error") == "bad_password"
+    expect change_password(team.bo, first_password("bo"), "").status() == 400
+    expect sessions.all(session => session.get("/badges").status() == 200)
+
+    changed = change_password(team.bo, first_password("bo"), new_phrase)
+    expect changed.status() == 200
+    expect sessions.all(session => session.get("/badges").status() == 401)
+    expect badges_of(as_user("bo").with_login(changed, "token")) == "general 0/1"
+    expect team.ann.get("/badges").status() == 200
+    expect change_password(anonymous(), new_phrase, "yet another phrase").status() == 401
+  })
+}
+
+test "a restart brings back no old password or session, even the owner's" {
+  with_team(team => {
+    earlier = [("root", team.root), ("bo", team.bo)]
+    for (name, session) in earlier {
+      expect change_password(session, first_password(name), new_phrase).status() == 200
+    }
+
+    kill()
+    start([])
+    for (name, session) in earlier {
+      expect session.get("/badges").status() == 401
+      expect log_in_with(name, first_password(name)).status() == 401
+      expect log_in_with(name, new_phrase).status() == 200
+    }
+
+    start(["ADMIN_PASSWORD=yet another phrase"])
+    expect log_in_with("root", "yet another phrase").status() == 401
+    root = as_user("root").with_login(log_in_with("root", new_phrase))
+    expect root.post("/groups", named("eng")).status() == 201
   })
 }
 
