@@ -2,17 +2,20 @@
 import tasks
 import server/access_test { Customer }
 import server/request_search
-import server/scenarios { anonymous, Reply, stored_rows, TestClient, wait }
+import server/scenarios {
+  anonymous, as_user, power_loss, Reply, start, stored_rows, TestClient, wait,
+}
 import server/two_worlds
 import ./scene {
-  add_to_plans, badges_of, create_private, edit_to, expect_hidden, listed, named, remove_from_plans,
-  with_plans, read_through, say, share, sharing, signed_in, signed_up, with_server, with_team,
-  written,
+  add_to_plans, badges_of, change_password, create_private, edit_to, expect_hidden, first_password,
+  listed, log_in_with, named, remove_from_plans, with_plans, read_through, say, share, sharing,
+  signed_in, signed_up, with_server, with_team, written,
 }
 
 // If one of these tests can't make a route's request work, send that route one here.
 fn set_up_member(name: Str) -> Customer {
-  (root, member) = (signed_in("root"), signed_up(name))
+  (root, joined) = (signed_in("root"), signed_up(name))
+  member = joined.with_login(change_password(joined, first_password(name), first_password(name)))
   _ = root.put("/admins/{name}", "")
   _ = root.delete("/admins/{name}")
   _ = root.post("/groups", named("{name}-team"))
@@ -249,5 +252,45 @@ test "whatever fails, an acknowledged message is kept and a retry doesn't post i
     // A client that got no reply can't tell if its message was saved, so it tries again.
     expect tasks.map_index(3, i => post_with_key(team.bo, i)).all(reply => reply.status() == 201)
     expect badges_of(team.ann) == "general 3/3"
+  })
+}
+
+test "whatever fails, a password and its sessions are replaced together, for good, or not at all"
+    with scenarios {
+  set_time_limit(5m)
+  with_server(() => {
+    sessions = [signed_up("bo"), signed_in("bo")]
+    reply = simulate(() => change_password(sessions[0], first_password("bo"), "a new phrase"))
+    power_loss()
+    start([])
+    is_changed = log_in_with("bo", "a new phrase").status() == 200
+    expect is_changed or reply.end is not :status(200)
+    earlier = if is_changed { 401 } else { 200 }
+    expect log_in_with("bo", first_password("bo")).status() == earlier
+    expect sessions.all(session => session.get("/badges").status() == earlier)
+  })
+}
+
+test "of two changes of password that race each other and a login, only one's session is left"
+    with scenarios {
+  with_server(() => {
+    sessions = [signed_up("bo"), signed_in("bo")]
+    replies = simulate(only: [], () => tasks.map_index(3, i => {
+      if i == 2 { return log_in_with("bo", first_password("bo")) }
+      change_password(sessions[i], first_password("bo"), "new phrase {i}")
+    }))
+
+    expect replies[..2].count(reply => reply.status() == 200) == 1
+    for i, reply in replies {
+      is_winner = i < 2 and reply.status() == 200
+      expected = if is_winner { 200 } else { 401 }
+      password = if i < 2 { "new phrase {i}" } else { first_password("bo") }
+      expect log_in_with("bo", password).status() == expected
+      if reply.status() == 200 {
+        expect as_user("bo").with_login(reply).get("/badges").status() == expected
+      }
+    }
+
+    expect sessions.all(session => session.get("/badges").status() == 401)
   })
 }

@@ -76,6 +76,69 @@ test "a restart brings back no old password or session, even the owner's" {
   })
 }
 
+test "a new password is refused just when joining would refuse it, and then nothing changes" {
+  password = each<Text>(
+    "seven 7",
+    "eight 88",
+    "é".repeat(7),
+    "x".repeat(4_096),
+    "x".repeat(4_097),
+    "ILoveYou",
+    "kristoss",
+    "KRISToss",
+    " kristoss\n",
+    "\u{3000}kristoss\u{a0}",
+    "\u{212a}ristoss",
+    "kri\u{17f}toss",
+    "kr\u{130}stoss",
+    "krI\u{307}stoss",
+    "kr\u{131}stoss",
+    "kri\u{fb06}oss ",
+    "\u{ff4b}ristoss",
+    "kristoss\u{200b}",
+    "kristoß ",
+    "KRISTO\u{1e9e} ",
+    "krístoss",
+    "kristoss\u{0}",
+    "kristoss!",
+    "kris toss",
+  )
+
+  with_server(() => {
+    joined = anonymous().post("/join", credentials_with("kristoss", password))
+    if joined.status() == 201 {
+      member = as_user("kristoss").with_login(joined)
+      changed = change_password(member, password, new_phrase)
+      expect change_password(member.with_login(changed), new_phrase, password).status() == 200
+      return
+    }
+
+    member = signed_up("kristoss")
+    refused = change_password(member, first_password("kristoss"), password)
+    expect refused.status() == 400 and refused.text_at("error") == joined.text_at("error")
+    expect member.get("/badges").status() == 200
+    expect log_in_with("kristoss", first_password("kristoss")).status() == 200
+  })
+}
+
+test "a stolen session gets few guesses at the password, and can't leave it out" {
+  with_server(() => {
+    thief = signed_up("bo")
+    for old in ["", `"old_password":null,`] {
+      expect thief.post("/password", "\{{old}\"new_password\":\"{new_phrase}\"}").status() == 400
+    }
+
+    statuses = List.filled_by(11, i => change_password(thief, "guess {i}", new_phrase).status())
+    expect statuses == List.filled(10, 403) + [429]
+    expect change_password(thief, first_password("bo"), new_phrase).status() == 429
+
+    // Bo still gets in, and can shut the thief out once another try is due.
+    bo = signed_in("bo")
+    scenarios.wait(30s)
+    expect change_password(bo, first_password("bo"), new_phrase).status() == 200
+  })
+}
+
 const door_code = "blue door 42"
 
 // `code` is JSON.
