@@ -30,6 +30,8 @@
 13. Editing or deleting an original leaves its shares' own texts and mentions alone, and makes none
     of them unread again.
 14. Once an original is edited or deleted, reading a share never shows its old text.
+15. Once I've changed my password, neither the old one nor any earlier session works, even after a
+    crash.
 
 ## Other rules
 Joining
@@ -39,6 +41,14 @@ Joining
   Past it even the right code gets 429. A restart resets the count.
 - The owner whom `ADMIN_NAME` names needs no code.
 - Without `JOIN_CODE`, any `code` is ignored. If it's set but empty, the server refuses to start.
+
+Passwords
+- A password has at least 8 characters and at most 4,096 bytes. It can't be a very common one, or
+  its owner's name in any case (400 `bad_password`). A new one may be the same as the old.
+- A person gets ten wrong guesses at `old_password`, from all their sessions together, and then one
+  every 30 s. Past that even the right one gets 429. Logins are counted apart, and a restart resets
+  the count.
+- The session that changes a password ends too, so a retry gets 401. Log in to see if it was done.
 
 Names and groups
 - A name is 1 to 32 of `a-z`, `0-9`, `-` and `_`, and begins and ends with a letter or a digit.

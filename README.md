@@ -10,7 +10,8 @@ and what each member hasn't read. A channel is public, or private to the people 
     ADMIN_NAME=root ADMIN_PASSWORD='a long secret phrase' tmp/main
 
 It listens on `HOST` and `PORT` (127.0.0.1:8080), and keeps its data in the folder `DATA` (data/).
-The two `ADMIN_` settings create the owner, who is the first administrator.
+The two `ADMIN_` settings create the owner, who is the first administrator. `ADMIN_PASSWORD` sets
+only their first password, and `POST /password` changes it.
 
 **Set `JOIN_CODE` before strangers can reach the server,** or anyone can join and read every public
 channel. `POST /join` then needs exactly that text as `code`. Make it hard to guess. To change it,
@@ -105,6 +106,7 @@ Bodies are JSON. All but the first and the last row need `Authorization: Bearer 
 |-|-|
 | `POST /join`, `POST /login` | Take `name` and `password`, and return a `token`. Joining also takes the `code` |
 | `POST /logout` | Ends the session |
+| `POST /password` | Takes `old_password` and `new_password`, ends all of your sessions, and returns a new `token`. A wrong old one gets 403 `bad_password` |
 | `GET /people`, `GET /groups`, `GET /channels` | List names |
 | `PUT`, `DELETE /admins/NAME` | Appoint an administrator (administrators), or dismiss one (the owner) |
 | `POST /groups`, `DELETE /groups/NAME` | Create a group from its `name`, or delete it (administrators) |
@@ -274,8 +276,8 @@ A change that breaks one of these is refused.
   follow the channel, and that someone who was removed loses their following and mentions there.
 
 ### Only tested
-That groups have no cycles, the other limits, signing in, that nobody else can tell what you've
-read, and that an emptied badge leaves nothing behind to slow `/badges`.
+That groups have no cycles, the other limits, signing in, changing a password, that nobody else can
+tell what you've read, and that an emptied badge leaves nothing behind to slow `/badges`.
 
 Random histories of posts, shares, edits, deletions, group changes, adding and removing, reading and
 refused requests are compared with a plain model, reasons included. That's done on the data after

@@ -1,7 +1,8 @@
-// Signing up, logging in, the list of people, and who is an administrator.
+// Signing up, logging in, passwords, the list of people, and who is an administrator.
 import error
 import json { Json }
 import settings
+import unicode
 import server/account
 import server/http { Anyone, NoLimit, Request, Response, SignedIn, Staff }
 import server/members
@@ -19,6 +20,7 @@ pub fn add_routes(edit router: http.Router<Text>) {
   router.with(members.slow, group => {
     group.write("POST /join", join)
     group.write("POST /login", log_in)
+    group.write("POST /password", replace_password)
   })
 
   router.write("POST /logout", log_out)
@@ -82,6 +84,28 @@ fn log_in(_: Anyone<NoLimit>, request: Request) -> Response {
 
 fn log_out(caller: SignedIn<Text>, request: Request) -> Response {
   members.log_out(request, caller, database)
+}
+
+// The new one is plain text, since it has to be compared with the caller's name.
+data PasswordChange is Json { old_password: account.Password, new_password: Text }
+
+// server/members limits guesses at the old password, and ends the caller's sessions. It holds the
+// new one to all of joining's rules but this one.
+fn replace_password(caller: SignedIn<Text>, request: Request, change: PasswordChange) -> Response {
+  if spells(change.new_password, people.name_of(database.state(), caller.id)) {
+    fail error.bad_request("The password can't be your name.", code: "bad_password")
+  }
+
+  password = account.Password(change.new_password)
+  members.new_password(request, caller, change.old_password, password, database, (_, member) => {
+    member.to_response()
+  })
+}
+
+// Like server/members, this ignores white space at either end, and case in any language.
+fn spells(password: Str, name: Name) -> Bool {
+  folded = unicode.fold_simple(unicode.trim(unicode.nfc(password)))
+  folded.replace("ß", "ss").replace("İ", "i").replace("ı", "i") == name
 }
 
 fn list_people(_: SignedIn<Text>, request: Request, wanted: Wanted) -> Page<Name> {
