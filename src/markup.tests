@@ -28,6 +28,22 @@ test "an email address mentions nobody, whatever its first part ends with" {
   expect found("@bo, <jo{sign}@{each("ann.org", "Ann.2.org", "ann-x.co.uk")}>, @cy.") == "bo cy"
 }
 
+// Links.
+test found {
+  "[doc](https://x.com/a),@bo"           => "bo"
+  "[doc](https://x.com/@cy)@bo"          => "bo"
+  "`https://x`,@bo"                      => "bo"
+  "<https://x.com/@cy>,@bo"              => "bo"
+  "见https://x.com，@bo"                 => "bo"
+  "见https://x.com。@bo 请看"            => "bo"
+  "https://x.com/a,@bo"                  => ""
+  "https://x.com/文档/@bo"               => ""
+  "https://x.com/A_(b)/@bo"              => ""
+  "[a](https://x.com),https://y.com/@bo" => ""
+  "https://x.com`@bo`"                   => ""
+  "> [doc](https://x.com/a),@bo"         => ""
+}
+
 // Quotations.
 test found {
   "> @ann"             => ""
