@@ -44,6 +44,30 @@ test found {
   "> [doc](https://x.com/a),@bo"         => ""
 }
 
+// None of these ends a link.
+table LinkPart | written: Str {
+  path         | "/a"
+  mention      | "/@cy"
+  comma        | ",@cy"
+  script       | "文、"
+  unseen       | "\u{200b}"
+  bracket      | "]<"
+  link         | "://"
+  opening      | "("
+  pair         | "(b)"
+}
+
+test "a link hides the names in it, and changes none after it" (parts: [LinkPart], rest: [Scrap]) {
+  link = "https://x" + parts.map(part => part.written).join("")
+  end = each(" ", "\t", "\n", "\u{a0}", "\u{3000}", "`", ">", "，", "。", ")")
+  after = "{end}@bo {text_of(rest)}"
+  if end == ")" and link.contains("(") {
+    expect found("({link}{after}") == found("x {text_of(rest)}")
+  } else {
+    expect found("({link}{after}") == found("x{after}")
+  }
+}
+
 // Quotations.
 test found {
   "> @ann"             => ""
@@ -140,7 +164,7 @@ test "a letter, a digit or a mark in any script joins a name, and nothing else d
   expect found("@ann{c} @bo") == if is_letter_or_digit or is_a_mark { "bo" } else { "ann bo" }
   expect found("{c}@ann @bo") == if is_letter_or_digit { "bo" } else { "ann bo" }
   expect found("a{c}@ann @bo") == if is_letter_or_digit or is_a_mark { "bo" } else { "ann bo" }
-  expect found("https://a/{c}/@ann") == if c.is_space() { "ann" } else { "" }
+  expect found("https://a/{c}/@ann") == if c.is_space() or c is '，' | '。' { "ann" } else { "" }
 }
 
 // Other scripts.

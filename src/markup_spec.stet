@@ -1,8 +1,8 @@
-// What a mention, a quotation and a code span are, in the terms that markup.stet's claims use. None
-// of this runs, and it shares no code with the parser.
+// What a mention, a quotation, a code span and a link are, in the terms that markup.stet's claims
+// use. None of this runs, and it shares no code with the parser.
 //
 // It doesn't know which characters beyond ASCII are letters. So it gives a mention two bounds,
-// which only differ if such a character touches the mention, or is in a link just before it.
+// which only differ if such a character touches the mention.
 
 // What has to be true for the `@` at this position to mention `name`.
 pub spec fn may_mention(text: [u8], at: Int, name: [u8]) -> Bool {
@@ -44,32 +44,15 @@ pub spec fn must_spell(text: [u8], start: Int, name: [u8]) -> Bool {
   may_spell(text, start, name) and (text.get(joiners_end(text, start + name.size)) else ' ') < 128
 }
 
-// An `@` that comes after this text isn't escaped, or part of an address or a link.
-pub spec fn may_begin_word(before: [u8]) -> Bool {
-  not is_attaching(last_but_underscores(before)) and every at in 0..before.size {
-    if is_link_sign(before, at) {
-      any i in at..before.size { is_blank(before[i]) or before[i] >= 128 }
-    }
-  }
-}
+// An `@` that comes after this text isn't escaped, or part of a word.
+pub spec fn may_begin_word(before: [u8]) -> Bool { not is_attaching(last_but_underscores(before)) }
 
 pub spec fn must_begin_word(before: [u8]) -> Bool {
-  not is_attaching(last_but_underscores(before))
-    and last_but_underscores(before) < 128
-    and every at in 0..before.size {
-      if is_link_sign(before, at) {
-        any i in at..before.size { is_blank(before[i]) }
-      }
-    }
-}
-
-pub spec fn is_link_sign(text: [u8], at: Int) -> Bool {
-  text.get(at) == ':' and text.get(at + 1) == '/' and text.get(at + 2) == '/'
+  may_begin_word(before) and last_but_underscores(before) < 128
 }
 
 pub spec fn is_alphanumeric(byte: u8) -> Bool { byte is 'a'..='z' | 'A'..='Z' | '0'..='9' }
 pub spec fn is_attaching(byte: u8) -> Bool { is_alphanumeric(byte) or byte is '\\' | '@' }
-pub spec fn is_blank(byte: u8) -> Bool { byte is ' ' | '\t'..='\r' }
 
 // The start of the text counts as a space.
 pub spec fn last_but_underscores(text: [u8]) -> u8 {
@@ -95,7 +78,33 @@ pub spec fn joiners_end(text: [u8], start: Int) -> Int {
 }
 
 pub spec fn is_sign_in_prose(text: [u8], at: Int) -> Bool {
-  text.get(at) == '@' and not is_quoted(text, at) and not is_code(text, 0, at)
+  text.get(at) == '@'
+    and not is_quoted(text, at)
+    and not is_code(text, 0, at)
+    and not is_linked(text, at)
+}
+
+// Whether a link has started by this position, and hasn't ended.
+pub spec fn is_linked(text: [u8], at: Int) -> Bool {
+  any start in 0..at + 1 { is_link_sign(text, start) and link_reaches(text, start, at) }
+}
+
+pub spec fn is_link_sign(text: [u8], at: Int) -> Bool {
+  text.get(at) == ':' and text.get(at + 1) == '/' and text.get(at + 2) == '/'
+}
+
+pub spec fn link_reaches(text: [u8], start: Int, at: Int) -> Bool {
+  every i in start..at + 1 {
+    not is_link_stop(text, i) and (text.get(i) != ')' or has_opening(text, start, i))
+  }
+}
+
+pub spec fn is_link_stop(text: [u8], at: Int) -> Bool {
+  text.decode_char(at) is some((c, _)) and (c.is_space() or c is '`' | '>' | '，' | '。')
+}
+
+pub spec fn has_opening(text: [u8], start: Int, end: Int) -> Bool {
+  any i in start..end { text.get(i) == '(' }
 }
 
 // A quotation goes from a `>` that begins a line to the end of that line.
