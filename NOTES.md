@@ -4,9 +4,12 @@
 - May a share show a private channel's message to people outside that channel? The ticket lets a
   message be shared anywhere and doesn't speak of private channels, so rule 10 decides: the share is
   posted, and its `shared` is null for each reader who is outside the original's channel.
+- Should a link's parentheses pair up? The ticket ends a link at a `)` "that has no `(` before it in
+  that link", and that's taken at its word: after one `(`, no `)` ends the link. So
+  `[doc](https://x.com/A_(b)),@bo` mentions nobody, until there's a space before the `@`.
 
 ## Rules that must always hold
-1. A name inside a quotation or a code span never mentions anyone.
+1. A name inside a quotation, a code span or a link never mentions anyone.
 2. A new message mentions everyone but its author whom its names reach, through any nesting of
    groups. After an edit it mentions those, but its author, whom an added name reaches, and those
    whom it did mention if a name reaches them or the group that begins their reason is still named.

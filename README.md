@@ -45,7 +45,9 @@ To try it out, in another shell, with curl and Python:
 - A line that begins with `>` is a quotation.
 - A code span runs from some backticks to the next run of just as many, on any line. Three or more
   are a fence, and one or two don't reach past a blank line, or a fence that begins a line.
-- `\@name`, an email address and a link such as `https://example.com/@name` mention nobody.
+- A link runs from `://` to the first white space, backtick, `>`, `，`, `。`, or `)` that has no `(`
+  before it in that link. So `[doc](https://example.com/@ann),@bo` mentions just Bo.
+- `\@name`, an email address and a name in a quotation, a code span or a link mention nobody.
 
 ## Badges
 
@@ -160,13 +162,11 @@ The proofs share these gaps:
   the quotas ensure.
 
 ### Names in a text
-Proved: an `@name` counts just when it's outside quotations and code spans, isn't escaped, and isn't
-part of a word, an email address or a link. Those terms are as Markup and NOTES.md define them, which
-isn't always as Markdown does. A link runs from `://` to the next white space, even past a bracket
-or a backtick, so `[doc](https://example.com),@ann` mentions nobody.
+Proved: an `@name` counts just when it's outside quotations, code spans and links, isn't escaped,
+and isn't part of a word or an email address. Those terms are as Markup and NOTES.md define them,
+which isn't always as Markdown does.
 
-Where a character beyond ASCII touches a mention, or is in a link before it, the result is only
-tested.
+Where a character beyond ASCII touches a mention, whether it makes a longer word is only tested.
 
 ### Mentions
 Proved:

@@ -4,13 +4,15 @@
 // - A code span runs from some backticks to the next run of just as many, even on a later line.
 //   If nothing closes them, one or two backticks are plain text, and more run to the end.
 //   One or two don't reach past a blank line, or a fence that begins a line.
-// - A mention is `@name` anywhere else, unless it's escaped or part of a longer word, an email
-//   address or a link.
+// - A link runs from `://` to the first white space, backtick, `>`, `，` or `。`, or to a `)` if it
+//   has had no `(`.
+// - A mention is `@name` anywhere else, unless it's escaped or part of a longer word or an email
+//   address.
 import unicode
 import ./markup_spec {
-  begins_line, closing, code_end, is_alphanumeric, is_attaching, is_code, is_link_sign, is_quoted,
-  is_sign_in_prose, may_begin_word, may_mention, may_spell, must_begin_word, must_mention,
-  must_spell, run_end,
+  begins_line, closing, code_end, is_alphanumeric, is_attaching, is_code, is_link_sign,
+  is_link_stop, is_linked, has_opening, link_reaches, is_quoted, is_sign_in_prose, may_begin_word,
+  may_mention, may_spell, must_begin_word, must_mention, must_spell, run_end,
 }
 import ./name { Name }
 
@@ -19,7 +21,7 @@ const fence_size = 3
 
 // Returns each name that's mentioned, once, in the order that they first appear.
 pub fn names_in(text: Str) -> List<Name> {
-  // Every name comes from an `@` that's in neither a quotation nor a code span.
+  // Every name comes from an `@` that's outside quotations, code spans and links.
   claim every name in result {
     any at in 0..text.size {
       is_sign_in_prose(text.bytes, at) and name_at(text, at) == name
@@ -63,14 +65,14 @@ pub fn names_in(text: Str) -> List<Name> {
   names.keys()
 }
 
-// Returns the position of each `@` that's in neither a quotation nor a code span.
+// Returns the position of each `@` that's outside quotations, code spans and links.
 fn signs_in_prose(text: [u8]) -> List<Int> {
   claim every at in result { is_sign_in_prose(text, at) }
   claim every at in 0..text.size {
     if is_sign_in_prose(text, at) { result.has(at) }
   }
 
-  quoted = quoted_bytes(text)
+  (quoted, linked) = (quoted_bytes(text), linked_bytes(text))
   var signs = List<Int>(), at = 0
   while at < text.size {
     invariant every i in at..text.size { is_code(text, 0, i) == is_code(text, at, i) }
@@ -79,7 +81,7 @@ fn signs_in_prose(text: [u8]) -> List<Int> {
     if text[at] == '`' and not quoted[at] {
       at = skip_code(text, at)
     } else {
-      if text[at] == '@' and not quoted[at] { signs.push(at) }
+      if text[at] == '@' and not quoted[at] and not linked[at] { signs.push(at) }
       at += 1
     }
   }
@@ -111,6 +113,43 @@ fn quoted_bytes(text: [u8]) -> List<Bool> {
   }
 
   quoted
+}
+
+// Returns, for each byte, whether it's in a link.
+fn linked_bytes(text: [u8]) -> List<Bool> {
+  claim result.size == text.size and every at in 0..text.size { result[at] == is_linked(text, at) }
+
+  var linked = List<Bool>(), is_linking = false, has_parenthesis = false
+  spec var start = 0
+  for at, byte in text {
+    invariant if is_linking {
+      0 <= start < at
+        and is_link_sign(text, start)
+        and link_reaches(text, start, at - 1)
+        and has_parenthesis == has_opening(text, start, at)
+    }
+
+    invariant every other in 0..if is_linking { start } else { at } {
+      not (is_link_sign(text, other) and link_reaches(text, other, at - 1))
+    }
+
+    if is_linking {
+      if byte == '(' { has_parenthesis = true }
+      is_linking = not (stops_link(text, at) or (byte == ')' and not has_parenthesis))
+    } else if text[at..] is [':', '/', '/', ..] {
+      is_linking = true
+      has_parenthesis = false
+      spec start = at
+    }
+
+    linked.push(is_linking)
+  }
+
+  linked
+}
+
+fn stops_link(text: [u8], at: Int) -> Bool {
+  text.decode_char(at) is some((c, _)) and (c.is_space() or c is '`' | '>' | '，' | '。')
 }
 
 // Returns where plain text resumes, after the backticks at `start` and whatever they enclose.
@@ -160,8 +199,6 @@ fn name_at(text: Str, sign: Int) -> Name? {
 
   name = try name_from(text, sign + 1)
   if looks_like_email(text.bytes, sign, sign + 1 + name.size) { return none }
-
-  // This comes last because it may look a long way back, and a text can be nothing but `@`.
   if may_precede_mention(text[..sign]) { name } else { none }
 }
 
@@ -209,38 +246,11 @@ fn may_precede_mention(before: Str) -> Bool {
   claim if result { may_begin_word(before.bytes) }
   claim if must_begin_word(before.bytes) { result }
 
-  token = last_token(before)
-  spec start = before.size - token.size
-  if token.contains("://") { return false }
-
-  prove every at in start..before.size { not is_link_sign(before.bytes, at) } by {
-    prove not appears_at(token.bytes, "://".bytes, at - start)
-  }
-
   // An underscore may be emphasis, as in `_@ann_`, or part of an address, as in `jo_@example.com`,
   // and a mark may be on a letter or an emoji. So it's what comes before those that counts.
-  (rest, _) = unicode.split_suffix_where(token, c => c == '_' or is_mark(c))
-  spec end = start + rest.size
-  prove every i in end..before.size { before[i] == '_' or before[i] >= 128 }
+  (rest, _) = unicode.split_suffix_where(before, c => c == '_' or is_mark(c))
+  prove every i in rest.size..before.size { before[i] == '_' or before[i] >= 128 }
   not ends_attached(rest)
-}
-
-// Returns what follows the last space of any kind.
-fn last_token(text: Str) -> Str {
-  claim result.size <= text.size and result.bytes == text.bytes[text.size - result.size..]
-  claim every byte in result.bytes { byte is not ' ' | '\t'..='\r' }
-  claim result.size == text.size
-    or text[text.size - result.size - 1] is ' ' | '\t'..='\r' | 128..=255
-
-  var rest = text
-  loop {
-    invariant rest.size <= text.size and rest.bytes == text.bytes[..rest.size]
-    invariant every i in rest.size..text.size { text[i] is not ' ' | '\t'..='\r' }
-
-    start = rest.size
-    last = rest.next_back() else return text
-    if last.is_space() { return text[start..] }
-  }
 }
 
 // Whether an `@` after this text would be escaped, or part of a word.
