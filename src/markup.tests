@@ -108,6 +108,20 @@ test found {
   "``a\n\n@ann``"                      => "ann"
 }
 
+const pasted_spaces = ["\u{a0}", "\u{3000}", "\u{200b}", "\u{200e}", "\u{200f}", "\u{feff}"]
+
+test "a quotation may come after a space that pasted text has" {
+  expect found("{each(pasted_spaces)}> @cy\n@bo") == "bo"
+}
+
+// Pasted spaces.
+test found {
+  "@bo\n \u{200f}\u{a0}> @cy" => "bo"
+  "x\u{a0}> @cy"              => "cy"
+  "\u{a0}@cy"                 => "cy"
+  "it`s\n\u{a0}\n@bo it`s"    => "bo"
+}
+
 // No run of these makes a fence.
 table Scrap | written: Str {
   backtick  | "` "

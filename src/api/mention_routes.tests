@@ -38,6 +38,16 @@ test "quoted names, code, strangers and the author aren't mentioned" {
   })
 }
 
+test "a pasted quotation alerts nobody, and an edit to a mention after a link does" {
+  with_team(team => {
+    id = say(team.ann, "general", "\u{a0}> @cy")
+    expect badges_of(team.cy) == ""
+    expect edit_to(team.ann, id, "[doc](https://x.com/a),@cy") == 200
+    expect badges_of(team.cy) == "general 0/1"
+    expect edit_to(team.ann, id, "\u{a0}> @cy") == 200 and badges_of(team.cy) == ""
+  })
+}
+
 test "a change to a group leaves earlier mentions as they were" {
   with_team(team => {
     add_group(team, "eng", ["bo"])
