@@ -122,6 +122,17 @@ test found {
   "it`s\n\u{a0}\n@bo it`s"    => "bo"
 }
 
+test "no other character counts as a space before a quotation" (c: Char) {
+  is_skipped = c is ' ' | '\t' | '\n' | '\r' | '>' or pasted_spaces.has("{c}")
+  expect found("{c}> @cy") == if is_skipped { "" } else { "cy" }
+}
+
+test "later in a line, a pasted space is what it was" {
+  space = each(pasted_spaces)
+  expect found("a{space}> @ann `b{space}```\n@bo` @cy") == "ann cy"
+  expect found("https://a{space}@ann") == if space is "\u{a0}" | "\u{3000}" { "ann" } else { "" }
+}
+
 // No run of these makes a fence.
 table Scrap | written: Str {
   backtick  | "` "
@@ -139,7 +150,7 @@ test "a fenced block adds no names, and changes none around it" (
   code: [Scrap],
   below: [Scrap],
 ) {
-  fence = each("```", " \t````")
+  fence = each("```", " \t````", "\u{feff}\u{a0}```")
   (top, bottom) = (text_of(above).replace("ann", "bo"), text_of(below).replace("ann", "cy"))
   expect names_in("{top}\n{fence}\n{text_of(code)}\n{fence}\n{bottom}")
     == names_in(top) + names_in(bottom)
@@ -155,10 +166,23 @@ test "a paragraph changes no name in another, whatever blank line parts them" (
   expect names_in("{top}{gap}{bottom}") == names_in(top) + names_in(bottom)
 }
 
+test "pasted spaces at the start of its lines change no name in a text" (
+  lines: [([u8], Bool, [Scrap])],
+) {
+  var typed = "", pasted = ""
+  for i, (indent, is_fence, scraps) in lines {
+    line = (if is_fence { "```" } else { "" }) + text_of(scraps).replace("ann", "p{i}") + "\n"
+    typed.add(line)
+    pasted.add(indent.map(n => pasted_spaces.get(n % 7) else " ").join("") + line)
+  }
+
+  expect names_in(pasted) == names_in(typed)
+}
+
 test "code goes on over lines that aren't blank, and a fence over those that are" {
   (ticks, end) = ("`".repeat(each(1..=4)), each("\n", "\r", "\r\n"))
   line = each("", " \t", " a ", ">", "\u{c}", "\u{a0}")
-  is_cut = ticks.size < 3 and line is "" | " \t"
+  is_cut = ticks.size < 3 and line is "" | " \t" | "\u{a0}"
   expect found("{ticks}{end}{line}{end}@ann{ticks} @bo") == if is_cut { "ann bo" } else { "bo" }
 }
 

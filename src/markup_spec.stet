@@ -114,13 +114,25 @@ pub spec fn is_quoted(text: [u8], at: Int) -> Bool {
   (byte == '>' and begins_line(text, at)) or is_quoted(text, at - 1)
 }
 
-// Whether only spaces and tabs come before this position on its line.
+// Whether only spaces come before this position on its line.
 pub spec fn begins_line(text: [u8], at: Int) -> Bool {
+  decreases max(at, 0)
+
   byte = text.get(at - 1) else return true
-  byte is '\n' | '\r' or (byte is ' ' | '\t' and begins_line(text, at - 1))
+  byte is '\n' | '\r'
+    or (is_space(text, at - 1, 1) and begins_line(text, at - 1))
+    or (is_space(text, at - 2, 2) and begins_line(text, at - 2))
+    or (is_space(text, at - 3, 3) and begins_line(text, at - 3))
 }
 
-// Whether a line's ending starts here, and the line has nothing but spaces and tabs.
+// Whether these bytes are one character, which counts as a space at the start of a line.
+spec fn is_space(text: [u8], start: Int, size: Int) -> Bool {
+  text.decode_char(start) is some((c, width))
+    and width == size
+    and c is ' ' | '\t' | '\u{a0}' | '\u{3000}' | '\u{200b}' | '\u{200e}' | '\u{200f}' | '\u{feff}'
+}
+
+// Whether a line's ending starts here, and the line has nothing but spaces.
 pub spec fn ends_blank_line(text: [u8], at: Int) -> Bool {
   (text.get(at) == '\r' or (text.get(at) == '\n' and text.get(at - 1) != '\r'))
     and begins_line(text, at)
