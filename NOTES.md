@@ -61,9 +61,9 @@ Names and groups
 - Deleting a group takes it out of the groups that listed it. Old reasons still name it.
 
 Markup
-- A `>` may have spaces or tabs before it, and quotes just its own line. A backtick on that line
-  can close a code span, but can't open one.
-- A line ends at `\n`, `\r` or `\r\n`, and is blank if it has nothing but spaces or tabs.
+- A `>` may have spaces before it, and quotes just its own line. A backtick on that line can close a
+  code span, but can't open one.
+- A line ends at `\n`, `\r` or `\r\n`, and is blank if it has nothing but spaces.
 - One or two backticks that nothing closes are plain text. Three or more hide the rest of the text.
 - The whole word after `@` has to be the name, less any `-` or `_` at its end, so `@josé` doesn't
   mention `jos`. An `@` straight after a letter or a digit, in any script, mentions nobody.
@@ -77,8 +77,9 @@ Mentions
 - An edit adds a name if it counts as a mention in the new text and not in the text just before,
   whatever its case or position, and whether or not it then belonged to anyone.
 - An edit reads both texts by today's markup. So in a message that an older build read differently,
-  someone whose name is now in code loses their mention even if no name changes, since rule 1
-  outranks rule 9. Someone whose name that build missed isn't alerted.
+  someone whose name is now in code or a quotation loses their mention even if no name changes,
+  since rule 1 outranks rule 9. Someone whose name that build missed isn't alerted. Until it's
+  edited, a saved message keeps its mentions.
 - An edit alerts only those who had no mention. Those who stay keep their mention and its tick, read
   or unread. It never makes a message unread.
 - After an edit, a reason is the best among all of the text's names, through today's groups. Someone

@@ -45,6 +45,8 @@ To try it out, in another shell, with curl and Python:
 - A line that begins with `>` is a quotation.
 - A code span runs from some backticks to the next run of just as many, on any line. Three or more
   are a fence, and one or two don't reach past a blank line, or a fence that begins a line.
+- At the start of a line, a tab, U+00A0, U+3000, U+200B, U+200E, U+200F and U+FEFF count as spaces,
+  which may come before a `>` or a fence, or fill a blank line.
 - A link runs from `://` to the first white space, backtick, `>`, `，`, `。`, or `)` that has no `(`
   before it in that link. So `[doc](https://example.com/@ann),@bo` mentions just Bo.
 - `\@name`, an email address and a name in a quotation, a code span or a link mention nobody.

@@ -1,6 +1,6 @@
 // Finds the names that a message's text mentions.
 //
-// - A quotation is a line that begins with `>`, after any spaces or tabs.
+// - A quotation is a line that begins with `>`, after any `spaces`.
 // - A code span runs from some backticks to the next run of just as many, even on a later line.
 //   If nothing closes them, one or two backticks are plain text, and more run to the end.
 //   One or two don't reach past a blank line, or a fence that begins a line.
@@ -18,6 +18,18 @@ import ./name { Name }
 
 // The fewest backticks that make a fence, which needn't be closed.
 const fence_size = 3
+
+// What counts as a space at the start of a line. Pasted text may have those beyond ASCII.
+const spaces: List<Text> = [
+  " ",
+  "\t",
+  "\u{a0}",
+  "\u{3000}",
+  "\u{200b}",
+  "\u{200e}",
+  "\u{200f}",
+  "\u{feff}",
+]
 
 // Returns each name that's mentioned, once, in the order that they first appear.
 pub fn names_in(text: Str) -> List<Name> {
@@ -93,26 +105,32 @@ fn signs_in_prose(text: [u8]) -> List<Int> {
 fn quoted_bytes(text: [u8]) -> List<Bool> {
   claim result.size == text.size and every at in 0..text.size { result[at] == is_quoted(text, at) }
 
-  var quoted = List<Bool>(), is_quoting = false, is_line_blank = true
+  var quoted = List<Bool>(), is_quoting = false
   for at, byte in text {
-    invariant is_quoting == is_quoted(text, at - 1) and is_line_blank == begins_line(text, at)
+    invariant is_quoting == is_quoted(text, at - 1)
 
-    match byte {
-      '\n' | '\r' => {
-        is_quoting = false
-        is_line_blank = true
-      }
-      ' ' | '\t' => {}
-      else => {
-        if byte == '>' and is_line_blank { is_quoting = true }
-        is_line_blank = false
-      }
-    }
-
+    if byte is '\n' | '\r' { is_quoting = false }
+    if byte == '>' and is_first_on_line(text, at) { is_quoting = true }
     quoted.push(is_quoting)
   }
 
   quoted
+}
+
+// Whether only spaces come before this position on its line. It looks back over all of those, so
+// don't ask it of every byte.
+fn is_first_on_line(text: [u8], at: Int) -> Bool {
+  require 0 <= at <= text.size
+  claim result == begins_line(text, at)
+
+  var start = at
+  while spaces.first_where(space => text[..start].ends_with(space)) is some(space) {
+    invariant 0 <= start <= at and begins_line(text, start) == begins_line(text, at)
+
+    start -= space.size
+  }
+
+  start == 0 or text[start - 1] is '\n' | '\r'
 }
 
 // Returns, for each byte, whether it's in a link.
@@ -159,16 +177,15 @@ fn skip_code(text: [u8], start: Int) -> Int {
 
   opened = skip_backticks(text, start)
   size = opened - start
-  var at = opened, is_line_blank = false
+  var at = opened
   while at < text.size {
     invariant opened <= at <= text.size and closing(text, opened, size) == closing(text, at, size)
-    invariant is_line_blank == begins_line(text, at)
 
     end = skip_backticks(text, at)
     if end - at == size { return end }
-    ends_paragraph = is_line_blank and (starts_line_ending(text, at) or end - at >= fence_size)
+    ends_paragraph =
+      (starts_line_ending(text, at) or end - at >= fence_size) and is_first_on_line(text, at)
     if ends_paragraph and size < fence_size { return opened }
-    is_line_blank = text[at] is '\n' | '\r' or (is_line_blank and text[at] is ' ' | '\t')
     at = max(end, at + 1)
   }
 

@@ -67,7 +67,7 @@ fn main() {
   _ = ann.post_json<Named>("/channels", `{"name":"general"}`)
 
   // Each of these makes the parser look far ahead or far back, or takes much room in JSON.
-  fillers = ["a", "@", "(@a", "_@", "@é", "` ``", "\n>", "\u{1}"]
+  fillers = ["a", "@", "(@a", "_@", "@é", "` ``", "\n>", "\u{1}", "://(@a", "\n\u{feff}"]
   for filler in fillers {
     text = "@ann " + filler.repeat((longest_message - 5) / filler.size)
     posted =
