@@ -3,57 +3,12 @@
 
 Usage: slow/largest.py PROGRAM [PORT]. It needs Linux, and takes a few minutes.
 """
-import http.client
-import json
-import os
-import subprocess
-import sys
 import tempfile
-import threading
 import time
-from concurrent.futures import ThreadPoolExecutor
 
-PROGRAM = os.path.abspath(sys.argv[1])
-PORT = int(sys.argv[2]) if len(sys.argv) > 2 else 8471
+from harness import call, in_parallel, log_in, sign_up, start, timed
+
 PEOPLE, GROUPS, LISTINGS, DEPTH, BACKLOG, SHARES = 5_000, 2_000, 100_000, 32, 200_000, 50_000
-PASSWORD = "a long password"
-connections = threading.local()
-
-
-def call(token, method, path, body=None, source=None, key=None):
-    if source or not hasattr(connections, "open"):
-        address = (source or "127.0.0.1", 0)
-        connections.open = http.client.HTTPConnection("127.0.0.1", PORT, 60, address)
-    headers = {"content-type": "application/json"}
-    if token:
-        headers["authorization"] = f"Bearer {token}"
-    if key:
-        headers["idempotency-key"] = key
-    connections.open.request(method, path, body and json.dumps(body).encode(), headers)
-    response = connections.open.getresponse()
-    reply = response.read()
-    assert response.status < 300, (method, path, response.status, reply)
-    return json.loads(reply) if reply else None
-
-
-def timed(label, work):
-    began = time.monotonic()
-    result = work()
-    print(f"{(time.monotonic() - began) * 1000:9.0f} ms  {label}", flush=True)
-    return result
-
-
-def in_parallel(label, work, items, workers=16):
-    with ThreadPoolExecutor(workers) as pool:
-        return timed(label, lambda: list(pool.map(work, items)))
-
-
-def start(folder):
-    vars(connections).clear()
-    settings = {"PORT": str(PORT), "DATA": folder, "ADMIN_NAME": "root", "ADMIN_PASSWORD": PASSWORD}
-    server = subprocess.Popen(PROGRAM, env=settings, stdout=subprocess.PIPE, stderr=subprocess.DEVNULL)
-    assert server.stdout.readline(), "the server didn't start"
-    return server
 
 
 def fill_groups(root, people):
@@ -217,17 +172,10 @@ def main(folder):
         server = timed("start again after a kill", lambda: start(folder))
 
     try:
-        root = call(None, "POST", "/login", {"name": "root", "password": PASSWORD})["token"]
+        root = log_in("root")
         people = [f"p{i:031}" for i in range(PEOPLE - 1)]
-
-        # One address may only sign up so many people in an hour.
-        def join(i):
-            login = {"name": people[i], "password": PASSWORD}
-            return call(None, "POST", "/join", login, f"127.0.1.{1 + i % 200}")["token"]
-
-        tokens = in_parallel("sign everyone up", join, range(len(people)), workers=4)
+        tokens = sign_up(people)
         reader = tokens[0]
-        vars(connections).clear()
         call(root, "POST", "/channels", {"name": "all"})
         call(reader, "PUT", "/channels/all/follow")
         groups = fill_groups(root, people)
