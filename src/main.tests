@@ -207,6 +207,29 @@ test "adding someone as they're removed or swept brings nothing back" with scena
   })
 }
 
+test "a group is added back, once, while its twin request runs and more of its people are removed"
+    with scenarios {
+  with_plans((team, _) => {
+    _ = add_to_plans(team.ann, "eng")
+    _ = say(team.ann, "plans", "@eng one")
+    _ = remove_from_plans(team.ann, "bo")
+    adder = team.ann.with_header("idempotency-key", "once")
+    statuses = simulate(only: [], () => tasks.map_index(3, i => {
+      if i == 2 { remove_from_plans(team.ann, "cy") } else { add_to_plans(adder, "eng") }
+    }))
+
+    expect statuses == [204, 204, 204]
+    _ = say(team.ann, "plans", "@eng two")
+    expect badges_of(team.bo) == "plans 1/1" and listed(team.bo, "/following") == "plans plans:2"
+    is_back = listed(team.ann, "/channels/plans/members") == "ann bo cy"
+    expect badges_of(team.cy) == if is_back { "plans 1/1" } else { "" }
+
+    // A retry adds nobody, even if there's more to sweep.
+    expect remove_from_plans(team.ann, "bo") == 204 and add_to_plans(adder, "eng") == 204
+    expect team.bo.get("/channels/plans").status() == 404
+  })
+}
+
 test "whatever fails, a removal happens in full or not at all, and its sweep is finished"
     with scenarios {
   set_time_limit(5m)

@@ -34,7 +34,10 @@ pub fn add(edit state: State, adder: Name, channel: Name, who: Name) {
     }
   }
 
-  claim only_removes(state, old state)
+  // It sweeps nothing, so it's a small change however busy the channel has been.
+  claim identical(state.mentions, old state.mentions)
+    and identical(state.departures, old state.departures)
+
   claim if is_countable(state) and is_valid(old state) {
     is_valid(state) and only_welcomes(state, old state, channel)
   }
