@@ -35,6 +35,7 @@
 14. Once an original is edited or deleted, reading a share never shows its old text.
 15. Once I've changed my password, neither the old one nor any earlier session works, even after a
     crash.
+16. Someone who is added back to a private channel gets nothing of their earlier membership.
 
 ## Other rules
 Joining
@@ -105,7 +106,7 @@ Private channels
 - An outsider gets 404 even for a retry, under its `Idempotency-Key`, of a write that they made as a
   member. That includes leaving. The write isn't done again, even once they're added back.
 - A removal shows at once, and the person's rows are cleared in the background. Adding them again
-  before that's over waits for it.
+  before that's over waits for it, with no time limit, and then adds all of a group at once.
 - `left_out` counts people and not groups, and counts all of an edit's names, added or not.
 
 Sharing

@@ -229,9 +229,10 @@ from then on, and are swept away in the background. Proved:
 - After every change, each saved follow and mention is of someone inside its channel, or is marked
   to be swept. The lists of followers, of following, of a message's mentions and of your own show
   none that's marked.
-- Any member, and nobody else, may add a person or a group. That adds just the people whom it
-  reaches, and those who are new follow the channel from then on. No other following changes, and
-  nobody gains or loses a mention or an item to read, even if they were a member before.
+- Any member, and nobody else, may add a person or a group, once none of them is left to be swept.
+  That adds just the people whom it reaches, and those who are new follow the channel from then on.
+  No other following changes, and nobody gains or loses a mention or an item to read, even if they
+  were a member before.
 - Any member, and nobody else, may remove a person, but the last can't leave. That takes away the
   person's membership, following and mentions there. Nobody else's following, mentions or unread
   items change, and nor do theirs in another channel.
@@ -239,8 +240,8 @@ from then on, and are swept away in the background. Proved:
 - `left_out` is the number of people outside the channel whom the text's names reach.
 
 It's only tested that a message's `mentioned` leaves out those who were removed, that `/channels`
-and its cursors hide a channel, that a retry shows an outsider nothing, and that a sweep finishes.
-Adding people again waits for their sweep, and gets 500 if that's very long (REVIEWS.md).
+and its cursors hide a channel, that a retry shows an outsider nothing, that a sweep finishes, and
+that adding people again waits for their sweeps and then goes through.
 
 ### Sharing
 Proved:
@@ -292,6 +293,9 @@ people through 32 groups takes about 0.2 s to post or edit and 0.3 s to delete, 
 200,000 unread mentions takes about 2 ms. So does removing someone who has that many. Their sweep
 takes about 4 s, while other writes go on, and adding them again meanwhile waits for it. Editing
 a message that has been shared 50,000 times takes about 2 ms.
+
+`slow/add_back.py tmp/main` adds back a group whose people had 2,000,000 mentions in the channel.
+That takes 30 to 40 s, and other posts meanwhile take under 0.1 s.
 
 `slow/upgrade.py OLD tmp/main` checks that data from a build without sharing, or without private
 channels, opens as it was.

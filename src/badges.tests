@@ -35,8 +35,19 @@ fn take_step(edit state: State, me: Text, step: Step) {
     :delete_group(group) => groups.delete(edit state, group)
     :add_member(group, member) => groups.add_member(edit state, group, member)
     :remove_member(group, member) => groups.remove_member(edit state, group, member)
-    :add_to_channel(channel, who) => memberships.add(edit state, me, channel, who)
+    :add_to_channel(channel, who) => add_to_channel(edit state, me, channel, who)
     :remove_from_channel(channel, who) => memberships.remove(edit state, me, channel, who, now)
+  }
+}
+
+// As in the route, an addition that has to wait for some sweeps finishes them, and tries again.
+fn add_to_channel(edit state: State, me: Name, channel: Name, who: Name) {
+  memberships.add(edit state, me, channel, who) catch memberships.Unswept {} {
+    for person in memberships.returning(state, channel, who) {
+      while state.has_left(channel, person) { departures.sweep(edit state, channel, person) }
+    }
+
+    add_to_channel(edit state, me, channel, who)
   }
 }
 

@@ -29,19 +29,6 @@ pub fn sweep(edit state: State, channel: Name, person: Name, limit: Size = batch
   }
 }
 
-// Sweeps away all that's left of this person in this channel.
-pub fn finish(edit state: State, channel: Name, person: Name) {
-  claim not is_departed(state, channel, person)
-  claim keeps_follows(state, old state) and only_removes(state, old state)
-  claim if is_countable(state) and is_valid(old state) { is_valid(state) }
-
-  while state.has_left(channel, person) {
-    invariant keeps_follows(state, old state) and only_removes(state, old state)
-
-    sweep(edit state, channel, person)
-  }
-}
-
 // This, `sweep_mentions` and `sweep_news` return true if they've left none.
 fn sweep_follows(edit follows: Follows, channel: Name, person: Name, limit: Size) -> Bool {
   claim every key: (Place, Name) {
@@ -127,7 +114,7 @@ fn sweep_news(edit state: State, channel: Name, person: Name, limit: Size) -> Bo
 }
 
 // Whether the only follows that have changed are those of people who had left, and they've gone.
-pub spec fn keeps_follows(state: State, before: State) -> Bool {
+spec fn keeps_follows(state: State, before: State) -> Bool {
   every key: (Place, Name) {
     state.follows.row(key) == before.follows.row(key)
       or (state.follows.row(key) is none and is_departed(before, key.0.channel, key.1))
@@ -136,7 +123,7 @@ pub spec fn keeps_follows(state: State, before: State) -> Bool {
 
 // Whether no mention or departure is new, and the only mentions that have gone are of people who
 // had left.
-pub spec fn only_removes(state: State, before: State) -> Bool {
+spec fn only_removes(state: State, before: State) -> Bool {
   (every key: MentionKey {
     identical(state.mentions.row(key), before.mentions.row(key))
       or (state.mentions.row(key) is none

@@ -29,7 +29,8 @@ claim before members.sign_up_and_log_in(_, _, _, _) inside account_routes.join {
 
 claim never uses people.add except [account_routes.join, account_routes.add_owner]
 
-// There's no limit to what someone leaves behind in a channel, so a change sweeps one batch at most.
+// There's no limit to what someone leaves behind in a channel, so a change sweeps one batch at
+// most.
 claim never uses departures.sweep except [membership_routes.sweep]
 
 // One message may mention the whole team, and that has to fit in one change to the store.

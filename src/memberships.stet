@@ -2,12 +2,11 @@
 import error
 import ./badges_spec { has_same_items, is_countable }
 import ./channels
-import ./departures { only_removes }
 import ./follows
 import ./name { Name }
 import ./reach { reach }
 import ./state { Follow, MentionKey, Place, State }
-import ./state_spec { follow_of, is_inside, is_member, is_valid, mention_of }
+import ./state_spec { follow_of, is_departed, is_inside, is_member, is_valid, mention_of }
 
 // Fails unless this is a private channel, and the viewer is in it.
 pub fn check_member(state: State, viewer: Name, channel: Name) {
@@ -18,11 +17,18 @@ pub fn check_member(state: State, viewer: Name, channel: Name) {
   }
 }
 
-// Adds a person, or everyone whom a group reaches today.
+// Some of the people to be added still have rows from an earlier membership.
+pub data Unswept {}
+
+// Adds a person, or everyone whom a group reaches today. Sweep those who are `returning` first.
 pub fn add(edit state: State, adder: Name, channel: Name, who: Name) {
   claim succeeds
     == (is_member(old state, channel, adder)
-      and ((old state).people.row(who) is not none or (old state).groups.row(who) is not none))
+      and ((old state).people.row(who) is not none or (old state).groups.row(who) is not none)
+      and every person: Name {
+        not (reach(state.listings, [who]).has(person) and is_departed(old state, channel, person))
+      })
+
   claim if fails { identical(state, old state) }
 
   // The people whom the name reaches are members, and nobody else has come or gone.
@@ -46,6 +52,7 @@ pub fn add(edit state: State, adder: Name, channel: Name, who: Name) {
 
   check_member(state, adder, channel)
   if not state.people.has(who) and not state.groups.has(who) { fail error.not_found() }
+  if not returning(state, channel, who).is_empty() { fail Unswept {} }
   reached = reach(state.listings, [who]).keys()
   for done, person in reached {
     invariant every key: (Name, Name) {
@@ -67,20 +74,24 @@ pub fn add(edit state: State, adder: Name, channel: Name, who: Name) {
 fn welcome(edit state: State, channel: Name, person: Name) {
   proved require state.channels.row(channel)?.is_private == true
   proved require state.memberships.row((channel, person)) is none
+  proved require not is_departed(state, channel, person)
   claim state.memberships.row((channel, person)) is not none
   claim state.memberships.differs_only_at(old state.memberships, (channel, person))
-  claim only_removes(state, old state)
   claim if is_countable(state) and is_valid(old state) {
     is_valid(state) and only_welcomes(state, old state, channel)
   }
 
-  departures.finish(edit state, channel, person)
   state.memberships.insert((channel, person), ())
   follows.choose(edit state, person, Place.of_channel(channel))
 }
 
-// Those whom `add` would bring back before they've been swept.
+// Those whom this name reaches, who have left the channel and haven't been swept yet.
 pub fn returning(state: State, channel: Name, who: Name) -> List<Name> {
+  claim every person: Name {
+    result.has(person)
+      == (reach(state.listings, [who]).has(person) and is_departed(state, channel, person))
+  }
+
   if state.departures.count_under(channel) == 0 { return [] }
   reach(state.listings, [who]).keys().filter(person => state.has_left(channel, person))
 }
