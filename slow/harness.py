@@ -1,4 +1,4 @@
-"""Starts a built server and calls it, for the scripts here whose arguments are PROGRAM [PORT]."""
+"""Starts a built server and calls it. PROGRAM and PORT are the script's arguments, or variables."""
 import http.client
 import json
 import os
@@ -8,8 +8,8 @@ import threading
 import time
 from concurrent.futures import ThreadPoolExecutor
 
-PROGRAM = os.path.abspath(sys.argv[1])
-PORT = int(sys.argv[2]) if len(sys.argv) > 2 else 8471
+PROGRAM = os.path.abspath(sys.argv[1] if len(sys.argv) > 1 else os.environ["PROGRAM"])
+PORT = int(sys.argv[2] if len(sys.argv) > 2 else os.environ.get("PORT", 8471))
 PASSWORD = "a long password"
 connections = threading.local()
 
