@@ -150,6 +150,13 @@ pub fn mark_read(edit state: State, person: Name, place: Place, through: Tick) {
       == (is_unread_mention(old state, reader, spot, key) and not is_cleared)
   }
 
+  // Where they have a badge it takes no more rows, so a full store needn't refuse it.
+  claim if is_valid(old state) and has_items(old state, person, place) {
+    (identical(state.read_marks, old state.read_marks) or state.news.row((person, place)) is none)
+      and state.read_marks.differs_only_at(old state.read_marks, (person, place))
+      and keeps_news(old state.news, state.news)
+  }
+
   claim if succeeds and is_countable(state) and is_valid(old state) { is_valid(state) }
 
   if not 0 <= through <= state.last_tick {
