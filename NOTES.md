@@ -96,6 +96,8 @@ Threads and following
 - Someone who leaves a thread stays out until they ask, write in it or are newly mentioned in it.
 - Leaving a place clears its `unread` for good, and keeps its `mentions`.
 - Writing marks nothing as read, and a read mark never moves back.
+- With memory full, marking a place read works wherever I have a badge, and may get 507 elsewhere.
+  Its `Idempotency-Key` may not be saved then, so a retry can get the badge as it is now.
 
 Private channels
 - `private` has to be true or false, so null gets 400. The answer to creating a channel has it only

@@ -65,7 +65,7 @@ thread by asking to, or by writing or being mentioned in it or in its first mess
 Each post, edit and deletion takes the next *tick*, and a message's id is the tick of its posting.
 To mark a place read, say through which tick. That can be a message's `id`, a mention's `tick`, or
 the `as_of` that came with your badges. Whatever happened later stays unread, including a mention
-that an edit has added to an old message.
+that an edit has added to an old message. You can lower a badge this way even when memory is full.
 
 An edit alerts people only through the names that it adds. Someone who has left a group keeps their
 mention for as long as the message names the group that begins their reason. So mending a typo moves
@@ -219,6 +219,8 @@ Proved:
   channel that you're outside. Its `unread` is the number of your unread messages in all of those,
   and its `mentions` is the sum of its places'.
 - Reading clears just your own items in that place, up to the tick that you gave.
+- The way of reading that's used when memory is full adds no row where you have a badge. That the
+  route turns to it, and that a full store accepts it, are only tested, by test/full_memory.py.
 
 ### Private channels
 A removal only notes that the person has left. Their saved follows and mentions count for nothing
@@ -280,7 +282,8 @@ A change that breaks one of these is refused.
 
 ### Only tested
 That groups have no cycles, the other limits, signing in, changing a password, that nobody else can
-tell what you've read, and that an emptied badge leaves nothing behind to slow `/badges`.
+tell what you've read, and that an emptied badge leaves nothing behind to slow `/badges`, unless
+it was read with memory full.
 
 Random histories of posts, shares, edits, deletions, group changes, adding and removing, reading and
 refused requests are compared with a plain model, reasons included. That's done on the data after

@@ -6,8 +6,9 @@ import error
 import server/store
 import ./badges_spec {
   all_unread, all_unread_mentions, has_items, is_countable, is_news_complete, is_unread,
-  is_unread_mention, mark, unread_anywhere, unread_in,
+  is_unread_mention, keeps_marks, mark, unread_anywhere, unread_in,
 }
+import ./bookmark { Bookmark }
 import ./name { Name }
 import ./state {
   Inbox, inbox, inboxes_differ, Mention, MentionKey, Message, MessageId, Place, State, Tick,
@@ -116,22 +117,34 @@ fn places_with_news(state: State, person: Name) -> List<Place> {
 // Call this whenever someone gets an item to read, or `all_badges` won't look in that place.
 pub fn note_news(edit state: State, person: Name, place: Place) {
   claim state.news.row((person, place)) is not none and keeps_news(state.news, old state.news)
+  claim keeps_marks(state, old state)
 
-  if not state.news.has((person, place)) { state.news.insert((person, place), ()) }
+  if not state.news.has((person, place)) { state.news.insert((person, place), Bookmark.at(0)) }
 }
 
 // Call this whenever someone loses an item to read, or `all_badges` will go on looking there.
 pub fn tidy_news(edit state: State, person: Name, place: Place) {
   claim if is_countable(state) and is_news_complete(old state) { is_news_complete(state) }
+  claim keeps_marks(state, old state)
 
-  if not state.news.has((person, place)) { return }
-  unread = count_unread(state, person, place)
-  if not has_news(state, person, place, unread) { state.news.remove((person, place)) }
+  bookmark = state.news.get((person, place)) else return
+  if has_news(state, person, place, count_unread(state, person, place)) { return }
+  state.news.remove((person, place))
+  save_mark(edit state, person, place, bookmark.tick())
 }
 
 // Marks what had happened in this place by `through` as read. A mark never moves back, so a slow
 // device can't undo what another has read.
-pub fn mark_read(edit state: State, person: Name, place: Place, through: Tick) {
+//
+// A full store refuses a new row even in exchange for an old one. So with `is_full`, the mark goes
+// in the place's row of `news`, which stays even if the badge is now zero.
+pub fn mark_read(
+  edit state: State,
+  person: Name,
+  place: Place,
+  through: Tick,
+  is_full: Bool = false,
+) {
   claim succeeds == (0 <= through <= old state.last_tick)
 
   // It clears just this person's items in this place, up to that tick.
@@ -150,10 +163,9 @@ pub fn mark_read(edit state: State, person: Name, place: Place, through: Tick) {
       == (is_unread_mention(old state, reader, spot, key) and not is_cleared)
   }
 
-  // Where they have a badge it takes no more rows, so a full store needn't refuse it.
-  claim if is_valid(old state) and has_items(old state, person, place) {
-    (identical(state.read_marks, old state.read_marks) or state.news.row((person, place)) is none)
-      and state.read_marks.differs_only_at(old state.read_marks, (person, place))
+  // Wherever they have a badge, that adds no row, and changes at most a bookmark.
+  claim if is_full and is_valid(old state) and has_items(old state, person, place) {
+    identical(state, State { ..old state, news: state.news })
       and keeps_news(old state.news, state.news)
   }
 
@@ -163,12 +175,22 @@ pub fn mark_read(edit state: State, person: Name, place: Place, through: Tick) {
     fail error.bad_request("`through` hasn't happened yet, or is negative.")
   }
 
-  if through > read_through(state, person, place) { state.read_marks.put((person, place), through) }
-  tidy_news(edit state, person, place)
+  if is_full and state.news.has((person, place)) {
+    state.news.put((person, place), Bookmark.at(max(through, read_through(state, person, place))))
+  } else {
+    save_mark(edit state, person, place, through)
+    tidy_news(edit state, person, place)
+  }
 }
 
-fn read_through(state: State, person: Name, place: Place) -> Tick {
-  state.read_marks.get((person, place)) else 0
+fn save_mark(edit state: State, person: Name, place: Place, through: Tick) {
+  if through > read_through(state, person, place) { state.read_marks.put((person, place), through) }
+}
+
+pub fn read_through(state: State, person: Name, place: Place) -> Tick {
+  claim result == mark(state, person, place)
+
+  max(state.read_marks.get((person, place)) else 0, state.news.get((person, place))?.tick() else 0)
 }
 
 // Other people's messages after this tick are unread. None are, if they don't follow the place.

@@ -57,7 +57,8 @@ fn refusal_of(edit state: State, me: Text, step: Step) -> Int? {
   none
 }
 
-fn compare_badges(state: State, model: Model, person: Text) {
+// Returns the places where they have a badge.
+fn compare_badges(state: State, model: Model, person: Text) -> List<Place> {
   var expected = List<(Place, Badge)>()
   for spot in spots(model).sorted().filter(spot => not model.is_outsider(person, spot.0)) {
     place = place_of(spot)
@@ -71,7 +72,7 @@ fn compare_badges(state: State, model: Model, person: Text) {
   }
 
   expect all_badges(state, person) == expected
-  expect places_with_news(state, person) == expected.map(((place, _)) => place)
+  expected.map(((place, _)) => place)
 }
 
 // The state once every sweep has finished.
@@ -85,7 +86,9 @@ fn swept(unswept: State) -> State {
 }
 
 fn compare(state: State, model: Model) {
-  for person in team { compare_badges(state, model, person) }
+  for person in team {
+    expect places_with_news(state, person) == compare_badges(state, model, person)
+  }
 
   settled = swept(state)
   expect settled.news.size() == team.sum(person => all_badges(state, person).size)
@@ -101,16 +104,19 @@ fn compare(state: State, model: Model) {
     expect mentions.count(state, post.id, post.spot.0) == post.mentioned.size
   }
 
-  for ((id, person), mention) in settled.mentions.all().to_list() {
-    is_unread = model.unread_mentions.any(item => item.person == person and item.id == id)
-    expect is_mention_read(state, person, mention) == not is_unread
-    expect model.posts.first_where(post => post.id == id)?.mentioned.get(person)
-      == mention.via.map<Text>(group => group)
-  }
-
+  compare_mentions(settled, model)
   expect state.listings.all().keys().map<(Text, Text)>(key => key) == model.listed.sorted()
   for channel, members in model.members {
     expect state.memberships.keys_in(:under(channel)).map<Text>(key => key.1) == members.sorted()
+  }
+}
+
+fn compare_mentions(settled: State, model: Model) {
+  for ((id, person), mention) in settled.mentions.all().to_list() {
+    is_unread = model.unread_mentions.any(item => item.person == person and item.id == id)
+    expect is_mention_read(settled, person, mention) == not is_unread
+    expect model.posts.first_where(post => post.id == id)?.mentioned.get(person)
+      == mention.via.map<Text>(group => group)
   }
 }
 
@@ -213,6 +219,28 @@ test "a history gives the same badges and following with plain posts in place of
 
   expect state.messages.all().values().map(message => Message { ..message, shares: none })
     == plain.messages.all().values()
+}
+
+test "a history gives the same badges if memory is full for some of its reading" (seed: u64) {
+  set_time_limit(120s)
+  var rng = random.new(seed), (state, model) = new_team(each([], some_channels(seed)))
+  for _ in 0..100 {
+    me = pick(edit rng, team)
+    before = copy state
+    if rng.choice(places_with_news(state, me)) is some(place) and rng.below(3) == 0 {
+      through = model.tick - rng.below(min(model.tick, 6))
+      mark_read(edit state, me, place, through, is_full: true)
+      expect model.take_step(me, :read((place.channel, place.root), through)) is none
+      expect state.read_marks.size() == before.read_marks.size()
+    } else {
+      step = next_step(edit rng, model, me)
+      expect refusal_of(edit state, me, step) == model.take_step(me, step)
+    }
+
+    expect_rules_hold(before, state, "id-{me}")
+    for person in team { _ = compare_badges(state, model, person) }
+    compare_mentions(swept(state), model)
+  }
 }
 
 test "a deleted thread leaves nothing for /badges to look through" {

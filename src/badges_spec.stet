@@ -5,7 +5,11 @@ import ./state { Mention, MentionKey, Message, MessageId, Place, State, Tick }
 import ./state_spec { follow_of, is_inside }
 
 pub spec fn mark(state: State, person: Name, place: Place) -> Tick {
-  state.read_marks.row((person, place)) else 0
+  max(state.read_marks.row((person, place)) else 0, state.news.row((person, place))?.tick() else 0)
+}
+
+pub spec fn keeps_marks(state: State, before: State) -> Bool {
+  every person: Name, place: Place { mark(state, person, place) == mark(before, person, place) }
 }
 
 // Someone else's message that's still there, and came after the person both followed this place

@@ -2,7 +2,7 @@
 // no quota on those, and other writers wait for a change, so a removal only notes that they've
 // left.
 import ./badges
-import ./badges_spec { is_countable, is_news_complete, moves_no_badge }
+import ./badges_spec { is_countable, is_news_complete, keeps_marks, moves_no_badge }
 import ./name { Name }
 import ./state {
   Follows, Inbox, inbox, inboxes_are_together, inboxes_in, MentionKey, Mentions, Place, State,
@@ -15,6 +15,7 @@ const batch_size = 1_000
 // Removes some of what's left of this person in this channel, and their departure once that's all.
 pub fn sweep(edit state: State, channel: Name, person: Name, limit: Size = batch_size) {
   claim keeps_follows(state, old state) and only_removes(state, old state)
+  claim keeps_marks(state, old state)
   claim if is_countable(state) and is_valid(old state) { is_valid(state) }
   claim if is_valid(old state) { moves_no_badge(state, old state) }
 
@@ -106,6 +107,7 @@ fn keys_between(mentions: Mentions, first: Inbox, end: Inbox, limit: Size) -> Li
 
 fn sweep_news(edit state: State, channel: Name, person: Name, limit: Size) -> Bool {
   claim if is_countable(state) and is_news_complete(old state) { is_news_complete(state) }
+  claim keeps_marks(state, old state)
 
   (first, last) = (Place.of_channel(channel), Place { channel, root: state.last_tick })
   keys = state.news.all().from((person, first)).through((person, last)).limit(limit).keys()

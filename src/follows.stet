@@ -1,7 +1,7 @@
 // Who follows which channels and threads. Only a follower has unread messages in a place.
 import server/store
 import ./badges
-import ./badges_spec { is_countable }
+import ./badges_spec { is_countable, keeps_marks }
 import ./name { Name }
 import ./state { Follow, inbox, Place, State, Tick }
 import ./state_spec {
@@ -23,6 +23,7 @@ pub fn choose(edit state: State, person: Name, place: Place) {
 pub fn stop(edit state: State, person: Name, place: Place) {
   claim state.follows.row((place, person)) is none
   claim state.follows.differs_only_at(old state.follows, (place, person))
+  claim keeps_marks(state, old state)
   claim if is_countable(state) and is_valid(old state) { is_valid(state) }
 
   state.follows.remove((place, person))

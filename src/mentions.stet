@@ -1,6 +1,7 @@
 // Whom each message addresses, and why.
 import server/store
 import ./badges
+import ./badges_spec { keeps_marks }
 import ./channels
 import ./follows
 import ./markup { names_in }
@@ -168,7 +169,7 @@ pub fn update(
     }
   }
 
-  claim keeps_news(state.news, old state.news)
+  claim keeps_news(state.news, old state.news) and keeps_marks(state, old state)
   claim follows_only_from(state.follows, old state.follows, tick - 1)
   claim follows_match_mentions(state, old state, id, place.thread_of(id))
 

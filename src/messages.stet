@@ -2,8 +2,8 @@
 import error
 import ./badges
 import ./badges_spec {
-  has_no_new_unread, is_countable, is_news_complete, is_unread, is_unread_mention, moves_no_badge,
-  spares_bystanders,
+  has_no_new_unread, is_countable, is_news_complete, is_unread, is_unread_mention, keeps_marks,
+  moves_no_badge, spares_bystanders,
 }
 import ./channels
 import ./follows
@@ -82,6 +82,7 @@ pub fn post(
       or (shares is some(original) and not can_read(old state, author, original)))
   claim if fails { identical(state, old state) }
 
+  claim keeps_marks(state, old state)
   claim if succeeds and is_valid(old state) { is_valid(state) }
 
   if shares is some(original) and find(state, author, original).text is none { fail was_deleted() }
@@ -98,7 +99,7 @@ pub fn post(
 }
 
 fn tell_followers(edit state: State, place: Place, author: Name) {
-  claim keeps_news(state.news, old state.news)
+  claim keeps_news(state.news, old state.news) and keeps_marks(state, old state)
   claim every person: Name {
     if person != author and state.follows.row((place, person)) is not none {
       state.news.row((person, place)) is not none
@@ -107,7 +108,7 @@ fn tell_followers(edit state: State, place: Place, author: Name) {
 
   keys = state.follows.keys_in(:under(place))
   for done, (_, follower) in keys {
-    invariant keeps_news(state.news, old state.news)
+    invariant keeps_news(state.news, old state.news) and keeps_marks(state, old state)
     invariant every i in 0..done {
       keys[i].1 == author or state.news.row((keys[i].1, place)) is not none
     }
@@ -191,6 +192,7 @@ pub fn rewrite(edit state: State, editor: Name, id: MessageId, text: MessageText
 
   claim if succeeds and is_valid(old state) { has_no_new_unread(state, old state) }
   claim if succeeds { spares_bystanders(state, old state, id) }
+  claim keeps_marks(state, old state)
   claim if succeeds and is_countable(state) and is_valid(old state) { is_valid(state) }
 
   original = find_own(state, editor, id)
@@ -204,6 +206,19 @@ pub fn rewrite(edit state: State, editor: Name, id: MessageId, text: MessageText
   spec names = names_in(text)
   spec by_added = reach(old state.listings, added_names(names_in(earlier), names))
   prove mentions_fit_edit(state, old state, id, names, reach(old state.listings, names), by_added)
+
+  // With the same names, everyone inside the channel keeps their mention, and so their following.
+  prove if is_valid(old state)
+      and mentions_stem_from(old state, id, names_in(earlier))
+      and are_same_names(names_in(earlier), names) {
+    every person: Name {
+      if (old state).messages.row(id) is some(was)
+          and is_inside(old state, was.place.channel, person) {
+        (state.mentions.row((id, person)) is none)
+          == ((old state).mentions.row((id, person)) is none)
+      }
+    }
+  }
 }
 
 pub fn delete(edit state: State, editor: Name, id: MessageId) {
@@ -226,6 +241,7 @@ pub fn delete(edit state: State, editor: Name, id: MessageId) {
 
   claim if succeeds and is_valid(old state) { has_no_new_unread(state, old state) }
   claim if succeeds { spares_bystanders(state, old state, id) }
+  claim keeps_marks(state, old state)
   claim if succeeds and is_countable(state) and is_valid(old state) { is_valid(state) }
 
   original = find_own(state, editor, id)
@@ -263,6 +279,7 @@ fn replace_message(
   claim state.messages.differs_only_at(old state.messages, id)
   claim keeps_other_mentions(state.mentions, old state.mentions, id)
   claim follows_match_mentions(state, old state, id, message.place.thread_of(id))
+  claim keeps_marks(state, old state)
   claim if is_valid(old state) { has_no_new_unread(state, old state) }
   claim if is_countable(state) and is_valid(old state) { is_valid(state) }
 
@@ -280,6 +297,7 @@ fn replace_message(
 
 fn tidy_news_of(edit state: State, people: [Name], place: Place) {
   claim if is_countable(state) and is_news_complete(old state) { is_news_complete(state) }
+  claim keeps_marks(state, old state)
 
   for person in people { badges.tidy_news(edit state, person, place) }
 }

@@ -4,6 +4,7 @@ import server/saved_state { Tx }
 import server/store
 import ./badges
 import ./badges_spec { is_countable }
+import ./bookmark { Bookmark }
 import ./channels { is_open_to }
 import ./markup { names_in }
 import ./mentions { added_names }
@@ -26,10 +27,11 @@ pub type State {
   pub messages: store.Table<MessageId, Message, store.InMemory, MessageIndexes> = store.Table(),
   pub mentions: Mentions = store.Table(),
   pub follows: Follows = store.Table(),
-  // The tick through which a person has read a place.
+  // The tick through which a person has read a place, unless their row in `news` has a later one.
   pub read_marks: store.Table<(Name, Place), Tick> = store.Table(),
   // The places where a person has a badge, so that finding those doesn't take a look at every
-  // thread that they ever followed. A row that an older build saved may have outlasted its badge.
+  // thread that they ever followed. Each row has room for a read mark, for when memory is full. One
+  // that has been used for that, or that an older build saved, may have outlasted its badge.
   pub news: News = store.Table(),
   pub last_tick: Tick = 0,
 }
@@ -193,7 +195,7 @@ pub proof fn inboxes_differ(person: Name, place: Place, other: Name, other_place
   }
 }
 
-pub type News = store.Table<(Name, Place), ()>
+pub type News = store.Table<(Name, Place), Bookmark>
 
 pub type Follows = store.Table<(Place, Name), Follow, store.InMemory, FollowIndexes>
 
@@ -230,7 +232,7 @@ pub State is saved_state.Stored {
       messages,
       mentions,
       follows,
-      read_marks,
+      read_marks: _,  // See `all_moved_marks`.
       news,
       last_tick,
     } = after
@@ -281,7 +283,7 @@ pub State is saved_state.Stored {
       message = now else return true
       is_open_to(before, message.place.channel, message.author)
     })
-      and read_marks.all_changes(before.read_marks, ((person, place), _, _) => {
+      and after.all_moved_marks(before, ((person, place), _, _) => {
         is_open_to(before, place.channel, person)
       })
 
@@ -356,18 +358,17 @@ pub State is saved_state.Stored {
 
     tx.guard_rule("people choose for themselves what to follow", own_choices)
 
-    own_marks = read_marks.all_changes(before.read_marks, ((person, _), _, _) => person == me)
+    own_marks = after.all_moved_marks(before, ((person, _), _, _) => person == me)
     kept_own_marks = tx.keeps_rule("people mark things read for themselves", own_marks)
     proved require kept_own_marks
 
     marks_in_the_past = last_tick >= before.last_tick
-      and read_marks.all_new_values(before.read_marks, mark => mark, mark => mark <= last_tick)
+      and after.all_moved_marks(before, (_, _, now) => now <= last_tick)
     kept_marks_in_the_past =
       tx.keeps_rule("nothing is read before it has happened", marks_in_the_past)
     proved require kept_marks_in_the_past
 
-    marks_advance =
-      read_marks.all_changes(before.read_marks, (_, was, now) => (now else 0) >= (was else 0))
+    marks_advance = after.all_moved_marks(before, (_, was, now) => now >= was)
     kept_marks_advance = tx.keeps_rule("a read mark never moves back", marks_advance)
     proved require kept_marks_advance
 
@@ -422,6 +423,27 @@ pub State is saved_state.Stored {
       }
     }
   }
+}
+
+// Whether `rule` holds of each read mark that has moved, given its old and its new tick. One that
+// has only passed from `news` to `read_marks` hasn't.
+inline fn State.all_moved_marks(
+  self,
+  before: State,
+  rule: fn((Name, Place), Tick, Tick) -> Bool,
+) -> Bool {
+  @read_marks.all_changes(before.read_marks, (key, _, _) => @mark_obeys(before, key, rule))
+    and @news.all_changes(before.news, (key, _, _) => @mark_obeys(before, key, rule))
+}
+
+inline fn State.mark_obeys(
+  self,
+  before: State,
+  key: (Name, Place),
+  rule: fn((Name, Place), Tick, Tick) -> Bool,
+) -> Bool {
+  (was, now) = (badges.read_through(before, key.0, key.1), badges.read_through(self, key.0, key.1))
+  was == now or rule(key, was, now)
 }
 
 fn State.has_added(self, before: State, channel: Name, person: Name) -> Bool {

@@ -23,7 +23,7 @@ fn sample() -> State {
   state.messages.insert(state.tick(), message_by("ann"))
   state.messages.insert(state.tick(), deleted)
   state.mentions.insert((1, "root"), Mention { place: general, tick: 1, via: [] })
-  for name in ["bo", "root"] { state.news.insert((name, general), ()) }
+  for name in ["bo", "root"] { state.news.insert((name, general), Bookmark.at(0)) }
   state.follows.insert((general, "ann"), Follow { since: 0, is_chosen: true })
   state.read_marks.insert(("ann", general), 1)
   state
@@ -105,7 +105,7 @@ test "only its author writes a message" {
   rule = "only its author writes a message"
   expect broken_rule("bo", state => {
     state.messages.put(3, message_by("bo"))
-    state.news.insert(("ann", general), ())
+    state.news.insert(("ann", general), Bookmark.at(0))
   }) == ""
 
   expect broken_rule("bo", state => state.messages.put(3, message_by("ann"))) == rule
@@ -208,7 +208,7 @@ test "people share only what they can read" {
   is_allowed = original == 1 or (original == 3 and by == "bo")
   expect broken_rule_from(before, by, state => {
     state.messages.insert(state.tick(), Message { ..message_by(by), shares: original })
-    state.news.insert(("ann", general), ())
+    state.news.insert(("ann", general), Bookmark.at(0))
   }) == if is_allowed { "" } else { "people share only what they can read" }
 }
 
@@ -232,22 +232,42 @@ test "a read mark never moves back" {
   expect broken_rule("ann", state => state.read_marks.remove(("ann", general))) == rule
 }
 
+test "a mark in `news` is held to the same rules, but anyone may move it to `read_marks`" {
+  key: (Name, Place) = ("bo", general)
+  expect broken_rule("bo", state => state.news.put(key, Bookmark.at(1))) == ""
+  expect broken_rule("root", state => state.news.put(key, Bookmark.at(1)))
+    == "people mark things read for themselves"
+  expect broken_rule("bo", state => state.news.put(key, Bookmark.at(3)))
+    == "nothing is read before it has happened"
+  expect broken_rule("root", state => state.news.put(("root", plans), Bookmark.at(1)))
+    == "an outsider writes nothing in a channel"
+
+  var before = sample()
+  before.news.put(key, Bookmark.at(1))
+  expect broken_rule_from(before, "bo", state => state.news.remove(key))
+    == "a read mark never moves back"
+  expect broken_rule_from(before, "root", state => {
+    state.news.remove(key)
+    state.read_marks.put(key, 1)
+  }) == ""
+}
+
 test "a new item to read has its badge listed" {
   is_noted = each(true, false)
   rule = if is_noted { "" } else { "a new item to read has its badge listed" }
   expect broken_rule("bo", state => {
     state.messages.insert(state.tick(), message_by("bo"))
-    if is_noted { state.news.insert(("ann", general), ()) }
+    if is_noted { state.news.insert(("ann", general), Bookmark.at(0)) }
   }) == rule
 
   expect broken_rule("ann", state => {
     state.mentions.insert((1, "cy"), Mention { place: general, tick: state.tick(), via: [] })
-    if is_noted { state.news.insert(("cy", general), ()) }
+    if is_noted { state.news.insert(("cy", general), Bookmark.at(0)) }
   }) == rule
 
   expect broken_rule("ann", state => {
     state.follows.insert((general, "cy"), Follow { since: 0, is_chosen: false })
-    if is_noted { state.news.insert(("cy", general), ()) }
+    if is_noted { state.news.insert(("cy", general), Bookmark.at(0)) }
   }) == rule
 }
 

@@ -1,6 +1,6 @@
 // What's true of the saved data between changes. `State.rules` has every route prove that it keeps
 // this true, so the claims about badges may start from it. None of this runs.
-import ./badges_spec { is_news_complete }
+import ./badges_spec { is_news_complete, mark }
 import ./name { Name }
 import ./state { Follow, Follows, Mention, MentionKey, MessageId, News, Place, State, Tick }
 
@@ -17,7 +17,7 @@ pub proof fn new_state_is_valid() { claim is_valid(State {}) }
 pub spec fn has_no_future_ticks(state: State) -> Bool {
   state.last_tick >= 0
     and (every id: MessageId { state.messages.row(id) is none or id <= state.last_tick })
-    and (every key: (Name, Place) { (state.read_marks.row(key) else 0) <= state.last_tick })
+    and (every person: Name, place: Place { mark(state, person, place) <= state.last_tick })
     and (every key: (Place, Name) { (state.follows.row(key)?.since else 0) <= state.last_tick })
 }
 

@@ -1,6 +1,8 @@
 // The caller's badges, what's behind them, and marking that as read.
+import error
 import json { Json }
 import server/http { Request, Response, SignedIn }
+import server/saved_state { Tx }
 import server/verbs { Verbs }
 import /src/badges
 import /src/badges_spec { is_countable, unread_anywhere }
@@ -99,9 +101,24 @@ fn mark_read(
 ) -> Response {
   retries.check_channel(caller, place.channel)
   database.write(request, caller, (state, tx) => {
-    me = people.name_of(state, tx.user_id)
-    found = place.find(state, me)
-    badges.mark_read(edit state, me, found, reading.through)
-    http.json_of(200, BadgeView.of(found, badges.badge(state, me, found)))
-  })
+    save_reading(edit state, tx, place, reading, is_full: false)
+  }) catch error.Error { status: 507, .. } {
+    // There's no room for an idempotency key either, but this is harmless to repeat.
+    database.change(caller, (state, tx) => {
+      save_reading(edit state, tx, place, reading, is_full: true)
+    })
+  }
+}
+
+fn save_reading(
+  edit state: State,
+  tx: Tx,
+  place: Address,
+  reading: Reading,
+  is_full: Bool,
+) -> Response {
+  me = people.name_of(state, tx.user_id)
+  found = place.find(state, me)
+  badges.mark_read(edit state, me, found, reading.through, is_full)
+  http.json_of(200, BadgeView.of(found, badges.badge(state, me, found)))
 }
