@@ -433,7 +433,10 @@ inline fn State.all_moved_marks(
   rule: fn((Name, Place), Tick, Tick) -> Bool,
 ) -> Bool {
   @read_marks.all_changes(before.read_marks, (key, _, _) => @mark_obeys(before, key, rule))
-    and @news.all_changes(before.news, (key, _, _) => @mark_obeys(before, key, rule))
+    and @news.all_changes(before.news, (key, was, now) => {
+      // One post may list thousands of badges, so don't look up their marks.
+      (was?.tick() else 0) == (now?.tick() else 0) or @mark_obeys(before, key, rule)
+    })
 }
 
 inline fn State.mark_obeys(
