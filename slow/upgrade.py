@@ -1,7 +1,8 @@
 #!/usr/bin/env python3
-"""Checks that data from before there were shares, or private channels, opens with the same badges.
+"""Checks that an older build's data opens with the same badges, and is edited by today's markup.
 
-Usage: slow/upgrade.py OLD NEW [PORT], where OLD is a build from before them, and NEW is today's.
+Usage: slow/upgrade.py OLD NEW [PORT], where OLD is any build without POST /password, and NEW is
+today's.
 """
 import json
 import os
@@ -65,8 +66,10 @@ with tempfile.TemporaryDirectory() as data:
         reply = lambda: call(bo, "POST", "/channels/general:1/messages", {"text": "@ann hello"}, "once")
         replied = reply()
         call(bo, "POST", "/channels/general/read", {"through": 1})
+        misread = ["\u00a0> @bo", "[doc](https://x.com/a),@bo"]
+        ids = [call(ann, "POST", "/channels/other/messages", {"text": text})["id"] for text in misread]
         before = everything_of([ann, bo])
-        assert call(bo, "GET", "/badges")["mentions"] == 3
+        assert call(bo, "GET", "/badges")["mentions"] == 4
 
     with running(NEW, data):
         assert reply() == sharing_nothing(replied)
@@ -75,5 +78,8 @@ with tempfile.TemporaryDirectory() as data:
             assert call(ann, "GET", f"/channels/{name}") == {"name": name, "private": False}
         share = call(bo, "POST", "/channels/other/messages", {"text": "look", "shares": 1})
         assert share["shared"] == {"id": 1, "place": "general", "author": "ann", "text": "@bo hi"}
+        for id, text in zip(ids, misread):
+            assert call(ann, "PATCH", f"/messages/{id}", {"text": f"{text} !"})["mentioned"] == 0
+        assert call(bo, "GET", "/badges")["mentions"] == 3
 
 print("The old data opens as it was.")
