@@ -1,9 +1,6 @@
 # Notes
 
 ## Open questions
-- May a share show a private channel's message to people outside that channel? The ticket lets a
-  message be shared anywhere and doesn't speak of private channels, so rule 10 decides: the share is
-  posted, and its `shared` is null for each reader who is outside the original's channel.
 - Should a link's parentheses pair up? The ticket ends a link at a `)` "that has no `(` before it in
   that link", and that's taken at its word: after one `(`, no `)` ends the link. So
   `[doc](https://x.com/A_(b)),@bo` mentions nobody, until there's a space before the `@`.

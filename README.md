@@ -95,8 +95,8 @@ sharer's comment. Every message has `shared`, which is the original's `id`, `pla
 `text` as they are now. If the original is itself a share, that text is just its comment.
 
 `shared` is null if the message shares nothing, if either of the two has been deleted, or if the
-reader is outside the original's private channel. So sharing a private message in a public channel
-shows outsiders only the comment.
+reader is outside the original's private channel. So a private message may be shared anywhere, and
+outsiders see only the comment.
 
 Otherwise a share is an ordinary post. Only its comment mentions people, an edit changes only the
 comment, and nothing happens to the original. An unknown original gets 404, and a deleted one gets
@@ -140,13 +140,18 @@ a write to make it safe to retry.
 ## Limits
 
 - Members are trusted, so there's no quota on mentions. A message to 5,000 people takes about 0.5 MB
-  of memory. For now nobody can be removed from the team.
+  of memory, or about 10 MB through the deepest groups. For now nobody can be removed from the team.
+- With memory full, deleting a message to thousands of people can get 507, until a restart with more
+  memory (`STET_MEMORY`).
+- A deleted text can stay in the data folder for a while, and in its author's retry.
 - A private channel's name is still taken, so an outsider who tries to create it gets 409 `taken`.
 - Ticks are shared by all channels, so gaps in them show an outsider that something happened.
 - Quotation marks don't make a quotation, so `ask "@ann"` mentions Ann.
+- `- > @cy` alerts Cy, and so do `@cy.smith` and `@cy/pkg`.
 - A fence may close in the middle of a line, so code that contains a fence needs a longer one around
   it. A backslash doesn't escape a backtick. Indented lines and `~~~` aren't code.
 - A link needs its `://`, so `example.com/@ann` mentions Ann. `@annさん` needs a space to mention her.
+- A `from` that isn't one of that list's cursors gets the first page.
 - `/badges` has no pages. With 100,000 unread threads it takes 0.6 s and sends 4 MB.
 
 ## What's proved, and what's tested

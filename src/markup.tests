@@ -28,6 +28,13 @@ test "an email address mentions nobody, whatever its first part ends with" {
   expect found("@bo, <jo{sign}@{each("ann.org", "Ann.2.org", "ann-x.co.uk")}>, @cy.") == "bo cy"
 }
 
+// Limits that README.md gives.
+test found {
+  "- > @cy"   => "cy"
+  "@cy.smith" => "cy"
+  "@cy/pkg"   => "cy"
+}
+
 // Links.
 test found {
   "[doc](https://x.com/a),@bo"           => "bo"

@@ -21,6 +21,7 @@ test "people are listed by name, a page at a time, after a crash too" {
     expect first.json_at("items") == `["ann","bo"]`
     rest = ann.get("/people?from={first.text_at("next")}")
     expect rest.body == `{"items":["cy","root"],"next":null}`
+    expect ann.get("/people?limit=2&from=nonsense").body == first.body
     expect ann.post("/logout", "").status() == 204
     expect ann.get("/people").status() == 401
   })
