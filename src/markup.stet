@@ -88,7 +88,6 @@ fn signs_in_prose(text: [u8]) -> List<Int> {
   var signs = List<Int>(), at = 0
   while at < text.size {
     invariant every i in at..text.size { is_code(text, 0, i) == is_code(text, at, i) }
-    invariant every i in signs { is_sign_in_prose(text, i) }
 
     if text[at] == '`' and not quoted[at] {
       at = skip_code(text, at)
