@@ -10,9 +10,9 @@
 //   address.
 import unicode
 import ./markup_spec {
-  begins_line, closing, code_end, is_alphanumeric, is_attaching, is_code, is_link_sign,
-  is_link_stop, is_linked, has_opening, link_reaches, is_quoted, is_sign_in_prose, may_begin_word,
-  may_mention, may_spell, must_begin_word, must_mention, must_spell, run_end,
+  begins_line, closing, code_end, has_opening, is_alphanumeric, is_attaching, is_code, is_link_sign,
+  is_linked, is_quoted, is_sign_in_prose, link_reaches, may_begin_word, may_mention, may_spell,
+  must_begin_word, must_mention, must_spell, run_end,
 }
 import ./name { Name }
 

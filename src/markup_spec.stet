@@ -99,7 +99,7 @@ pub spec fn link_reaches(text: [u8], start: Int, at: Int) -> Bool {
   }
 }
 
-pub spec fn is_link_stop(text: [u8], at: Int) -> Bool {
+spec fn is_link_stop(text: [u8], at: Int) -> Bool {
   text.decode_char(at) is some((c, _)) and (c.is_space() or c is '`' | '>' | '，' | '。')
 }
 
