@@ -140,6 +140,25 @@ test "a stolen session gets few guesses at the password, and can't leave it out"
   })
 }
 
+test "a new password is in no answer, no log and no file" {
+  with_server(() => {
+    bo = signed_up("bo").with_header("idempotency-key", "once")
+    since = checkpoint()
+    replies = [
+      change_password(bo, "a guess", new_phrase),
+      bo.post("/password", "\{\"new_password\":\"{new_phrase}\" oops"),
+      change_password(bo, first_password("bo"), new_phrase),
+      change_password(bo, first_password("bo"), new_phrase),
+    ]
+
+    expect replies.map(reply => reply.status()) == [403, 400, 200, 401]
+    expect not replies.any(reply => reply.contains(new_phrase))
+    scenarios.wait(10s)
+    expect since.was_logged("/password") and since.places_reached(new_phrase).is_empty()
+    expect count_writes_containing(new_phrase) == 0
+  })
+}
+
 const door_code = "blue door 42"
 
 // `code` is JSON.
