@@ -303,6 +303,6 @@ takes about 4 s, while other writes go on, and adding them again meanwhile waits
 a message that has been shared 50,000 times takes about 2 ms.
 
 `slow/add_back.py tmp/main` adds back a group whose people had 2,000,000 mentions in the channel.
-That takes 30 to 40 s, and other posts meanwhile take under 0.1 s.
+That takes 30 to 75 s, and other posts meanwhile take under 0.2 s.
 
 `slow/upgrade.py OLD tmp/main` checks that an older build's data opens as it was.
