@@ -1,10 +1,5 @@
 # Notes
 
-## Open questions
-- Should a link's parentheses pair up? The ticket ends a link at a `)` "that has no `(` before it in
-  that link", and that's taken at its word: after one `(`, no `)` ends the link. So
-  `[doc](https://x.com/A_(b)),@bo` mentions nobody, until there's a space before the `@`.
-
 ## Rules that must always hold
 1. A name inside a quotation, a code span or a link never mentions anyone.
 2. A new message mentions everyone but its author whom its names reach, through any nesting of
@@ -14,25 +9,22 @@
    only, and being removed is the one other way to lose a mention.
 3. Every mention comes with a reason, which begins at a name in the text. It was true at the last
    post or edit whose text reached that person.
-4. Every badge equals the number of unread items behind it, even after edits and deletions, and
-   after people are added and removed.
-5. Nothing is marked read for me by anyone else, or before it has happened.
-6. Only its author can change a message, and only an administrator can change a group.
-7. What the service has acknowledged survives a crash, and a retry doesn't post twice.
-8. While a join code is set, nobody joins without it. The code is in no answer and no log.
-9. An edit that adds no name and drops none changes nobody's badges or following, whatever has
+4. An edit that adds no name and drops none changes nobody's badges or following, whatever has
    happened to the groups.
-10. Nobody outside a private channel reads it, even through a share, writes in it, changes its
-    members, follows it, is mentioned in it or has a badge for it.
-11. Adding or removing someone changes nobody else's badges or following, and nothing of theirs in
-    another channel.
-12. A share gives everyone the same badges and following as a plain post of its comment would.
-13. Editing or deleting an original leaves its shares' own texts and mentions alone, and makes none
-    of them unread again.
-14. Once an original is edited or deleted, reading a share never shows its old text.
-15. Once I've changed my password, neither the old one nor any earlier session works, even after a
-    crash.
-16. Someone who is added back to a private channel gets nothing of their earlier membership.
+5. Every badge equals the number of unread items behind it, even after edits and deletions, and
+   after people are added and removed.
+6. Nothing is marked read for me by anyone else, or before it has happened.
+7. Only its author can change a message, and only an administrator can change a group.
+8. Nobody outside a private channel reads it, even through a share, writes in it, changes its
+   members, follows it, is mentioned in it or has a badge for it.
+9. Adding or removing someone changes nobody else's badges or following, and nothing of theirs in
+   another channel. If they're added back, they get nothing of their earlier membership.
+10. A share gives everyone the same badges and following as a plain post of its comment would.
+11. Once an original is edited or deleted, no share shows its old text. The shares keep their own
+    texts and mentions, and none becomes unread again.
+12. While a join code is set, nobody joins without it. The code is in no answer and no log.
+13. Once I've changed my password, neither the old one nor any earlier session works.
+14. What the service has acknowledged survives a crash, and a retry doesn't post twice.
 
 ## Other rules
 Joining
@@ -49,7 +41,6 @@ Passwords
 - A person gets ten wrong guesses at `old_password`, from all their sessions together, and then one
   every 30 s. Past that even the right one gets 429. Logins are counted apart, and a restart resets
   the count.
-- The session that changes a password ends too, so a retry gets 401. Log in to see if it was done.
 
 Names and groups
 - A name is 1 to 32 of `a-z`, `0-9`, `-` and `_`, and begins and ends with a letter or a digit.
@@ -59,8 +50,7 @@ Names and groups
 - Deleting a group takes it out of the groups that listed it. Old reasons still name it.
 
 Markup
-- A `>` may have spaces before it, and quotes just its own line. A backtick on that line can close a
-  code span, but can't open one.
+- A backtick in a quotation can close a code span, but can't open one.
 - A line ends at `\n`, `\r` or `\r\n`, and is blank if it has nothing but spaces.
 - One or two backticks that nothing closes are plain text. Three or more hide the rest of the text.
 - The whole word after `@` has to be the name, less any `-` or `_` at its end, so `@josé` doesn't
@@ -74,17 +64,17 @@ Mentions
   tie goes to the group that was written first, and then by the alphabet.
 - An edit adds a name if it counts as a mention in the new text and not in the text just before,
   whatever its case or position, and whether or not it then belonged to anyone.
-- An edit reads both texts by today's markup. So in a message that an older build read differently,
-  someone whose name is now in code or a quotation loses their mention even if no name changes,
-  since rule 1 outranks rule 9. Someone whose name that build missed isn't alerted. Until it's
-  edited, a saved message keeps its mentions.
-- An edit alerts only those who had no mention. Those who stay keep their mention and its tick, read
-  or unread. It never makes a message unread.
+- A message that an older build read differently keeps its mentions until an edit, which reads both
+  texts by today's markup. Someone whose name is now in code or a quotation then loses their mention
+  even if no name changes, since rule 1 outranks rule 4. Someone whose name that build missed isn't
+  alerted.
+- Someone who is mentioned both before and after an edit keeps their mention's tick, read or unread.
 - After an edit, a reason is the best among all of the text's names, through today's groups. Someone
   whom none of them reaches keeps the reason that they had, even if its group has been deleted.
 - A mention in a thread's first message counts in the channel's badge, and not the thread's.
 
-Threads and following
+Messages, threads and following
+- A text is blank (400) if it has only white space and zero-width characters, such as U+200B.
 - Threads don't nest. Reading or leaving a channel does nothing to its threads.
 - A deleted message stays in the history with a null `text`. It can't be edited (409 `deleted`), and
   its thread goes on.
@@ -93,31 +83,18 @@ Threads and following
 - Someone who leaves a thread stays out until they ask, write in it or are newly mentioned in it.
 - Leaving a place clears its `unread` for good, and keeps its `mentions`.
 - Writing marks nothing as read, and a read mark never moves back.
-- With memory full, marking a place read works wherever I have a badge, and may get 507 elsewhere.
-  Its `Idempotency-Key` may not be saved then, so a retry can get the badge as it is now.
 
 Private channels
 - `private` has to be true or false, so null gets 400. The answer to creating a channel has it only
   if the request did.
 - The members' routes look at the channel first (404, or 409 `public`), and then at the name. They
   don't take a thread (404).
-- Adding a group that reaches nobody new gets 204. The creator is a member like any other.
-- An outsider gets 404 even for a retry, under its `Idempotency-Key`, of a write that they made as a
-  member. That includes leaving. The write isn't done again, even once they're added back.
-- A removal shows at once, and the person's rows are cleared in the background. Adding them again
-  before that's over waits for it, with no time limit, and then adds all of a group at once.
+- Adding a group that reaches nobody new gets 204.
 - `left_out` counts people and not groups, and counts all of an edit's names, added or not.
 
 Sharing
 - A post is checked for its body (400), then its place (404), its original (404 or 409) and its
   author's quota. An original in a channel that the sharer is outside gets 404, even if it's deleted.
 - A `shares` of 0 or less is an unknown id. One with an exponent, or past 64 bits, gets 400.
-- Whether a reader sees `shared` goes by who is in the original's channel now, even for the sharer,
-  who can still edit and delete the share after being removed from there.
-- A retry of a post or an edit gets its first answer, but with `shared` as it is now.
-
-Limits
-- A message has up to 8,000 bytes, and can't be blank.
-- A team has up to 5,000 people and 2,000 groups, which list up to 100,000 members in all, and nest
-  up to 32 deep. Joining a full team gets 507 `full`.
-- A person may create 1,000 channels, and post 1,000,000 messages, counting deleted ones.
+- A sharer who is removed from the original's channel can still edit and delete the share, but no
+  longer sees `shared`.

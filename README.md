@@ -65,7 +65,7 @@ thread by asking to, or by writing or being mentioned in it or in its first mess
 Each post, edit and deletion takes the next *tick*, and a message's id is the tick of its posting.
 To mark a place read, say through which tick. That can be a message's `id`, a mention's `tick`, or
 the `as_of` that came with your badges. Whatever happened later stays unread, including a mention
-that an edit has added to an old message. You can lower a badge this way even when memory is full.
+that an edit has added to an old message.
 
 An edit alerts people only through the names that it adds. Someone who has left a group keeps their
 mention for as long as the message names the group that begins their reason. So mending a typo moves
@@ -85,6 +85,8 @@ never existed, and are in no list.
 - Any member may remove anyone, or leave, unless they're the last (409 `last_member`). That person
   at once stops following the channel and its threads, and loses all of their mentions there. Their
   messages stay. If they're added again they're a new member, who can edit and delete those.
+- What they leave behind is cleared away in the background. Adding them again before that's over
+  waits for it, with no time limit, and then adds all of a group at once.
 
 Adding and removing take no tick. A public channel has no members to list or change (409 `public`).
 
@@ -133,16 +135,41 @@ Bodies are JSON. All but the first and the last row need `Authorization: Bearer 
 | `GET /mentions` | Lists every mention of you, newest first, with its `reason` and `is_read` |
 | `GET /healthz` | Says whether it's ready |
 
-A list is `{"items": […], "next": …}`. Pass `next` as `?from=` for the next page, and `?limit=` for
-up to 200 items. An error is `{"error": CODE, "message": …}`. Send an `Idempotency-Key` header with
-a write to make it safe to retry.
+A list is `{"items": […], "next": …}`. Pass `next` as `?from=` for the next page. A page has up to
+50 items, or you can ask for 1 to 200 with `?limit=`. An error is `{"error": CODE, "message": …}`.
+
+## Retrying a request
+
+Send an `Idempotency-Key` header with a write to make it safe to retry. A retry with the same key
+isn't done twice, and usually gets the first answer. These retries get a different one:
+
+- A retried join gets 409 `taken`, so log in instead.
+- An administrator who has since been dismissed gets 409 `role_lowered`.
+- A retried change of password gets 401, since its session has ended. Log in to see if it was done.
+- Someone who has since left a private channel, or been removed, gets 404 for a write that they made
+  there, including leaving. It isn't done again even once they're added back.
+- A retried post or edit shows `shared` as it is now.
+- If a place was marked read with memory full, the retry may get the badge as it is now.
+
+## Looking after a server
+
+- **Back up the data folder before you upgrade,** since an older build may refuse the data
+  afterwards. Stop the server, and then copy the folder.
+- The server keeps all of its data in memory, and `STET_MEMORY` sets how much it may use, as in
+  `STET_MEMORY=2G`. Once that's full, writes get 507, and **logins can get 507 too.** So can
+  deleting a message to thousands of people. The cure is to restart with more memory.
+- **Don't restart a full server with less memory,** because that makes requests fail.
+- With memory full, people who are logged in can still mark a place read wherever they have a badge.
+  Elsewhere that may get 507.
 
 ## Limits
 
+- A message has up to 8,000 bytes, and can't be blank.
+- A team has up to 5,000 people, and joining a full one gets 507 `full`. It has up to 2,000 groups,
+  which list up to 100,000 members in all, and nest up to 32 deep.
+- A person may create 1,000 channels, and post 1,000,000 messages, counting deleted ones.
 - Members are trusted, so there's no quota on mentions. A message to 5,000 people takes about 0.5 MB
   of memory, or about 10 MB through the deepest groups. For now nobody can be removed from the team.
-- With memory full, deleting a message to thousands of people can get 507, until a restart with more
-  memory (`STET_MEMORY`).
 - A deleted text can stay in the data folder for a while, and in its author's retry.
 - A private channel's name is still taken, so an outsider who tries to create it gets 409 `taken`.
 - Ticks are shared by all channels, so gaps in them show an outsider that something happened.
@@ -151,6 +178,8 @@ a write to make it safe to retry.
 - A fence may close in the middle of a line, so code that contains a fence needs a longer one around
   it. A backslash doesn't escape a backtick. Indented lines and `~~~` aren't code.
 - A link needs its `://`, so `example.com/@ann` mentions Ann. `@annさん` needs a space to mention her.
+- A link's parentheses don't pair up, so after one `(` no `)` ends it. That's why
+  `[doc](https://x.com/A_(b)),@bo` mentions nobody. Put a space before the `@`.
 - A `from` that isn't one of that list's cursors gets the first page.
 - `/badges` has no pages. With 100,000 unread threads it takes 0.6 s and sends 4 MB.
 
