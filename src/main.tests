@@ -8,8 +8,8 @@ import server/scenarios {
 import server/two_worlds
 import ./scene {
   add_to_plans, badges_of, change_password, create_private, edit_to, expect_hidden, first_password,
-  listed, log_in_with, named, remove_from_plans, with_plans, read_through, say, share, sharing,
-  signed_in, signed_up, with_server, with_team, written,
+  listed, log_in_with, mark_as_read, named, remove_from_plans, say, share, sharing, signed_in,
+  signed_up, with_general, with_plans, with_server, written,
 }
 
 // If one of these tests can't make a route's request work, send that route one here.
@@ -23,7 +23,7 @@ fn set_up_member(name: Str) -> Customer {
   _ = member.post("/channels", named(name))
   first = say(member, name, "hello from {name}")
   _ = say(root, "{name}:{first}", "hello @{name}-team")
-  _ = read_through(member, name, first)
+  _ = mark_as_read(member, name, first)
   _ = member.patch("/messages/{first}", written("hello @root, from {name}"))
   _ = member.delete("/messages/{say(member, name, "a slip")}")
   create_private(member, "{name}-plans")
@@ -59,7 +59,7 @@ test "nobody else can tell what Ann has read" with scenarios {
     _ = worlds.secretly(
       owner: ann,
       outsiders: [bo, anonymous()],
-      () => read_through(ann, "general", id),
+      () => mark_as_read(ann, "general", id),
     )
 
     _ = bo.put("/channels/general/members/ann", "")
@@ -108,12 +108,12 @@ test "outsiders can't tell what a share in a public channel shares from a privat
 }
 
 test "badges are right when posts, edits, deletions and reading overlap" with scenarios {
-  with_team(team => {
+  with_general(team => {
     (first, second) = (say(team.bo, "general", "one"), say(team.cy, "general", "two @ann"))
     statuses = simulate(only: [], () => tasks.map_index(5, i => match i {
       0 => team.bo.patch("/messages/{first}", written("one @ann")).status()
       1 => team.cy.delete("/messages/{second}").status()
-      2 => read_through(team.ann, "general", second).status()
+      2 => mark_as_read(team.ann, "general", second).status()
       3 => team.cy.post("/channels/general/messages", written("three")).status()
       else => team.cy.post("/channels/general:{first}/messages", written("@ann")).status()
     }))
@@ -124,7 +124,7 @@ test "badges are right when posts, edits, deletions and reading overlap" with sc
 }
 
 test "an edit that races a deletion leaves no mention behind" with scenarios {
-  with_team(team => {
+  with_general(team => {
     path = "/messages/{say(team.bo, "general", "one")}"
     statuses = simulate(only: [], () => tasks.map_index(2, i => {
       if i == 0 {
@@ -141,7 +141,7 @@ test "an edit that races a deletion leaves no mention behind" with scenarios {
 
 test "a share that races its twin and its original's edit and deletion is made once or not at all"
     with scenarios {
-  with_team(team => {
+  with_general(team => {
     id = say(team.cy, "general", "one")
     sharer = team.bo.with_header("idempotency-key", "once")
     statuses = simulate(only: [], () => tasks.map_index(4, i => match i {
@@ -159,7 +159,7 @@ test "a share that races its twin and its original's edit and deletion is made o
 
 test "someone who is removed as they write, follow and are mentioned is left with nothing"
     with scenarios {
-  with_plans((team, _) => {
+  with_plans(team => {
     _ = add_to_plans(team.ann, "eng")
     id = say(team.ann, "plans", "one")
     statuses = simulate(only: [], () => tasks.map_index(5, i => match i {
@@ -181,7 +181,7 @@ test "someone who is removed as they write, follow and are mentioned is left wit
 
 test "of two members who leave at once, or remove each other, just one goes" with scenarios {
   names = each(["ann", "bo"], ["bo", "ann"])
-  with_plans((team, _) => {
+  with_plans(team => {
     _ = add_to_plans(team.ann, "bo")
     members = [team.ann, team.bo]
     statuses =
@@ -192,7 +192,7 @@ test "of two members who leave at once, or remove each other, just one goes" wit
 }
 
 test "adding someone as they're removed or swept brings nothing back" with scenarios {
-  with_plans((team, _) => {
+  with_plans(team => {
     _ = add_to_plans(team.ann, "eng")
     _ = say(team.ann, "plans", "@bo one")
     statuses = simulate(only: [], () => tasks.map_index(3, i => {
@@ -209,7 +209,7 @@ test "adding someone as they're removed or swept brings nothing back" with scena
 
 test "a group is added back, once, while its twin request runs and more of its people are removed"
     with scenarios {
-  with_plans((team, _) => {
+  with_plans(team => {
     _ = add_to_plans(team.ann, "eng")
     _ = say(team.ann, "plans", "@eng one")
     _ = remove_from_plans(team.ann, "bo")
@@ -233,7 +233,7 @@ test "a group is added back, once, while its twin request runs and more of its p
 test "whatever fails, a removal happens in full or not at all, and its sweep is finished"
     with scenarios {
   set_time_limit(5m)
-  with_plans((team, _) => {
+  with_plans(team => {
     _ = add_to_plans(team.ann, "eng")
     _ = say(team.ann, "plans:{say(team.ann, "plans", "@eng one")}", "@eng two")
     reply = simulate(() => {
@@ -262,7 +262,7 @@ fn post_with_key(author: TestClient, i: Int) -> Reply {
 test "whatever fails, an acknowledged message is kept and a retry doesn't post it twice"
     with scenarios {
   set_time_limit(5m)
-  with_team(team => {
+  with_general(team => {
     replies = simulate(() => tasks.map_index(3, i => post_with_key(team.bo, i)))
     for i, reply in replies {
       if reply.end is not :status(201) { continue }

@@ -30,26 +30,42 @@ pub fn signed_up(name: Str) -> TestClient {
 }
 
 pub fn signed_in(name: Str) -> TestClient {
-  as_user(name).with_login(anonymous().post("/login", credentials(name)))
+  as_user(name).with_login(log_in_with(name, first_password(name)))
 }
 
 pub fn named(name: Str) -> Text { json.object().put("name", name).finish() }
 
 pub fn written(text: Str) -> Text { json.object().put("text", text).finish() }
 
-pub data Team { root: TestClient, ann: TestClient, bo: TestClient, cy: TestClient }
+pub data Team { root: TestClient, ann: TestClient, bo: TestClient, cy: TestClient, di: TestClient }
 
-// Runs a scene with four people, and the channel "general", which Ann has created.
+// Runs a scene in which the team has joined, and there's no channel or group yet.
 pub fn with_team(scene: fn(Team)) {
-  with_server(() => {
-    team = Team {
-      root: signed_in("root"),
-      ann: signed_up("ann"),
-      bo: signed_up("bo"),
-      cy: signed_up("cy"),
-    }
+  with_server(() => scene(Team {
+    root: signed_in("root"),
+    ann: signed_up("ann"),
+    bo: signed_up("bo"),
+    cy: signed_up("cy"),
+    di: signed_up("di"),
+  }))
+}
 
-    expect team.ann.post("/channels", named("general")).status() == 201
+// Runs a scene with the channel "general", which Ann has created.
+pub fn with_general(scene: fn(Team)) {
+  with_team(team => {
+    create_public(team.ann, "general")
+    scene(team)
+  })
+}
+
+// Runs a scene in which the group eng lists Bo and the group web, which lists Cy. Root has created
+// the public channel "general", and Ann the private channel "plans".
+pub fn with_plans(scene: fn(Team)) {
+  with_team(team => {
+    add_group(team, "web", ["cy"])
+    add_group(team, "eng", ["bo", "web"])
+    create_public(team.root, "general")
+    create_private(team.ann, "plans")
     scene(team)
   })
 }
@@ -84,7 +100,7 @@ pub fn followers(team: Team, place: Str) -> Text {
   listed(team.root, "/channels/{place}/followers")
 }
 
-pub fn read_through(reader: TestClient, place: Str, through: Int) -> Reply {
+pub fn mark_as_read(reader: TestClient, place: Str, through: Int) -> Reply {
   reader.post("/channels/{place}/read", json.object().put("through", through).finish())
 }
 
@@ -106,28 +122,13 @@ pub fn badges_of(client: TestClient) -> Text {
   badges.places.map(badge => "{badge.place} {badge.unread}/{badge.mentions}").join(", ")
 }
 
+pub fn create_public(creator: TestClient, name: Str) {
+  expect creator.post("/channels", named(name)).status() == 201
+}
+
 pub fn create_private(creator: TestClient, name: Str) {
   body = json.object().put("name", name).put("private", true).finish()
   expect creator.post("/channels", body).status() == 201
-}
-
-// Runs a scene with Di as well, whom it's passed. The group eng lists Bo and the group web, which
-// lists Cy. Root has created the public channel "general", and Ann the private channel "plans".
-pub fn with_plans(scene: fn(Team, TestClient)) {
-  with_server(() => {
-    team = Team {
-      root: signed_in("root"),
-      ann: signed_up("ann"),
-      bo: signed_up("bo"),
-      cy: signed_up("cy"),
-    }
-
-    add_group(team, "web", ["cy"])
-    add_group(team, "eng", ["bo", "web"])
-    expect team.root.post("/channels", named("general")).status() == 201
-    create_private(team.ann, "plans")
-    scene(team, signed_up("di"))
-  })
 }
 
 pub fn add_to_plans(member: TestClient, who: Str) -> Int {
@@ -173,7 +174,7 @@ fn try_every_route(client: TestClient, channel: Str, id: Int) -> List<(Int, Text
       replies.push(client.delete("{path}/members/{who}"))
     }
 
-    for through in [0, 1_000] { replies.push(read_through(client, place, through)) }
+    for through in [0, 1_000] { replies.push(mark_as_read(client, place, through)) }
   }
 
   replies.map<(Int, Text)>(reply => (reply.status(), reply.body))

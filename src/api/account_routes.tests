@@ -4,7 +4,7 @@ import server/scenarios {
 }
 import /src/scene {
   badges_of, change_password, credentials, credentials_with, first_password, log_in_with, named,
-  say, signed_in, signed_up, with_server, with_team,
+  say, signed_in, signed_up, with_general, with_server,
 }
 
 with scenarios
@@ -38,7 +38,7 @@ test "a name has to be free, and one that can be mentioned" {
 const new_phrase = "a brand new long phrase"
 
 test "changing my password ends my earlier sessions, and a refused change ends none" {
-  with_team(team => {
+  with_general(team => {
     _ = say(team.ann, "general", "@bo hi")
     sessions = [team.bo, signed_in("bo")]
     wrong = change_password(team.bo, "not his password", new_phrase)
@@ -56,7 +56,7 @@ test "changing my password ends my earlier sessions, and a refused change ends n
 }
 
 test "a restart brings back no old password or session, even the owner's" {
-  with_team(team => {
+  with_general(team => {
     earlier = [("root", team.root), ("bo", team.bo)]
     for (name, session) in earlier {
       expect change_password(session, first_password(name), new_phrase).status() == 200
@@ -182,7 +182,7 @@ test "a join code keeps out whoever lacks it, and leaves members alone" {
     }
 
     expect ann.get("/people").json_at("items") == `["ann","root"]`
-    expect anonymous().post("/login", credentials("ed")).status() == 401
+    expect log_in_with("ed", first_password("ed")).status() == 401
     expect join_with("ann", json.quote(door_code)).status() == 409
     expect join_with("ed", json.quote(door_code)).status() == 201
     expect signed_in("ann").get("/people").json_at("items") == `["ann","ed","root"]`

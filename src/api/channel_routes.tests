@@ -6,7 +6,7 @@ import /src/scene {
 with scenarios
 
 test "a channel is public unless it's created as private" {
-  with_plans((team, _) => {
+  with_plans(team => {
     expect team.ann.get("/channels/plans").body == `{"name":"plans","private":true}`
     expect team.ann.get("/channels/general").body == `{"name":"general","private":false}`
     for body in [named("a"), `{"name":"b","private":false}`, `{"name":"c","private":true}`] {
@@ -22,7 +22,7 @@ test "a channel is public unless it's created as private" {
 }
 
 test "for an outsider, even the owner, a private channel doesn't exist" {
-  with_plans((team, _) => {
+  with_plans(team => {
     id = say(team.ann, "plans", "hi")
     before = team.ann.get("/channels/plans/messages").body
     expect_hidden(team.root, "plans", id)
@@ -40,7 +40,7 @@ test "for an outsider, even the owner, a private channel doesn't exist" {
 }
 
 test "an outsider's pages and cursors are as they were before there were private channels" {
-  with_plans((team, _) => {
+  with_plans(team => {
     expect team.root.post("/channels", named("zoo")).status() == 201
     first = team.bo.get("/channels?limit=1")
     for name in ["a", "h", "zz"] { create_private(team.ann, name) }
@@ -51,11 +51,11 @@ test "an outsider's pages and cursors are as they were before there were private
 }
 
 test "neither a post, a reply nor an edit mentions an outsider" {
-  with_plans((team, di) => {
+  with_plans(team => {
     id = say(team.ann, "plans", "@eng @di")
     _ = say(team.ann, "plans:{id}", "@eng @di")
     expect edit_to(team.ann, id, "@web @bo") == 200
-    for outsider in [team.bo, team.cy, di] {
+    for outsider in [team.bo, team.cy, team.di] {
       expect badges_of(outsider) == "" and listed(outsider, "/following") == ""
       expect outsider.get("/mentions").json_at("items") == "[]"
     }

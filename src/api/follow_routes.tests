@@ -1,10 +1,10 @@
 import server/scenarios
-import /src/scene { add_group, followers, say, with_team }
+import /src/scene { add_group, followers, say, with_general }
 
 with scenarios
 
 test "a channel is followed by its creator, its writers and whoever chooses to" {
-  with_team(team => {
+  with_general(team => {
     expect followers(team, "general") == "ann"
     id = say(team.bo, "general", "hello @root")
     _ = say(team.root, "general:{id}", "a reply doesn't follow the channel")
@@ -17,7 +17,7 @@ test "a channel is followed by its creator, its writers and whoever chooses to" 
 }
 
 test "a thread is followed by those who write or are mentioned in it" {
-  with_team(team => {
+  with_general(team => {
     add_group(team, "admins", ["root"])
     thread = "general:{say(team.ann, "general", "@bo look\n> @cy")}"
     expect followers(team, thread) == "ann bo"
@@ -27,7 +27,7 @@ test "a thread is followed by those who write or are mentioned in it" {
 }
 
 test "someone who leaves a thread stays out until they're mentioned again" {
-  with_team(team => {
+  with_general(team => {
     thread = "general:{say(team.ann, "general", "@bo look")}"
     expect team.bo.delete("/channels/{thread}/follow").status() == 204
     _ = say(team.ann, thread, "more")

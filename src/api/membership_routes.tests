@@ -7,14 +7,14 @@ import /src/scene {
 with scenarios
 
 test "a message in a private channel mentions only its members" {
-  with_plans((team, di) => {
+  with_plans(team => {
     expect add_to_plans(team.ann, "bo") == 204
     posted = team.ann.post("/channels/plans/messages", written("@eng @cy @di hi"))
     expect posted.int_at("id") == 1 and posted.int_at("mentioned") == 1
     expect posted.int_at("left_out") == 2
     expect badges_of(team.bo) == "plans 1/1" and listed(team.bo, "/following") == "plans plans:1"
     expect team.bo.get("/mentions").json_at("items.0.reason.via") == `["eng"]`
-    for outsider in [team.cy, di] {
+    for outsider in [team.cy, team.di] {
       expect badges_of(outsider) == "" and listed(outsider, "/following") == ""
       expect outsider.get("/mentions").json_at("items") == "[]"
     }
@@ -25,7 +25,7 @@ test "a message in a private channel mentions only its members" {
 }
 
 test "a new member reads the history, and is alerted only by a name that an edit adds" {
-  with_plans((team, _) => {
+  with_plans(team => {
     posted = team.ann.post("/channels/plans/messages", written("@eng hi"))
     expect posted.int_at("mentioned") == 0 and posted.int_at("left_out") == 2
     expect add_to_plans(team.ann, "eng") == 204
@@ -47,7 +47,7 @@ test "a new member reads the history, and is alerted only by a name that an edit
 }
 
 test "left_out counts all of an edit's names, and is all that its answer adds to the message" {
-  with_plans((team, _) => {
+  with_plans(team => {
     id = say(team.ann, "plans", "@eng")
     edited = team.ann.patch("/messages/{id}", written("@eng @web @zed @ann `@di`\n> @root"))
     shown = team.ann.get("/messages/{id}").body
@@ -56,7 +56,7 @@ test "left_out counts all of an edit's names, and is all that its answer adds to
 }
 
 test "adding a member again changes nothing, even if they've stopped following" {
-  with_plans((team, _) => {
+  with_plans(team => {
     expect add_to_plans(team.ann, "eng") == 204
     _ = say(team.ann, "plans", "one")
     expect team.bo.delete("/channels/plans/follow").status() == 204
@@ -67,7 +67,7 @@ test "adding a member again changes nothing, even if they've stopped following" 
 }
 
 test "an unknown name can't be added, and an empty group adds nobody" {
-  with_plans((team, _) => {
+  with_plans(team => {
     add_group(team, "empty", [])
     expect add_to_plans(team.ann, "zed") == 404 and add_to_plans(team.ann, "empty") == 204
     expect listed(team.ann, "/channels/plans/members") == "ann"
@@ -76,7 +76,7 @@ test "an unknown name can't be added, and an empty group adds nobody" {
 
 test "a public channel has no members" {
   who = each("bo", "zed")
-  with_plans((team, _) => {
+  with_plans(team => {
     path = "/channels/general/members"
     root = team.root
     for reply in [root.get(path), root.put("{path}/{who}", ""), root.delete("{path}/{who}")] {
@@ -100,7 +100,7 @@ fn expect_bo_is_out(team: Team) {
 
 test "someone who is removed loses all that they had there, and comes back as a new member" {
   pause = each(0s, 1m)  // The sweep hasn't begun, or it's over.
-  with_plans((team, _) => {
+  with_plans(team => {
     for who in ["bo", "cy"] { expect add_to_plans(team.ann, who) == 204 }
     _ = say(team.ann, "plans", "@bo hi")
     _ = say(team.ann, "plans:1", "@eng more")
@@ -130,7 +130,7 @@ test "someone who is removed loses all that they had there, and comes back as a 
 }
 
 test "anyone may leave but the last member, and their messages go on mentioning others" {
-  with_plans((team, _) => {
+  with_plans(team => {
     expect add_to_plans(team.ann, "bo") == 204
     expect team.bo.delete("/channels/plans/follow").status() == 204
     expect add_to_plans(team.ann, "bo") == 204
@@ -150,7 +150,7 @@ test "anyone may leave but the last member, and their messages go on mentioning 
 }
 
 test "a removal spares channels and people whose names begin the same way" {
-  with_plans((team, _) => {
+  with_plans(team => {
     bob = signed_up("bob")
     for name in ["plan", "plans-2"] { create_private(team.ann, name) }
     for name in ["plan", "plans", "plans-2"] {
@@ -178,7 +178,7 @@ test "a retry gets an outsider nothing, and isn't done again once they're back" 
     ("DELETE", "/messages/1", ""),
   )
 
-  with_plans((team, _) => {
+  with_plans(team => {
     _ = add_to_plans(team.ann, "bo")
     _ = say(team.bo, "plans", "mine")
     retrier = team.bo.with_header("idempotency-key", "once")

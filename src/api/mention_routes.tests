@@ -1,6 +1,6 @@
 import server/scenarios { TestClient }
 import /src/scene {
-  add_group, badges_of, edit_to, followers, read_through, say, signed_up, Team, with_team,
+  add_group, badges_of, edit_to, followers, mark_as_read, say, signed_up, Team, with_general,
 }
 
 with scenarios
@@ -12,7 +12,7 @@ fn addressees(team: Team, id: Int) -> Text {
 }
 
 test "someone who is reached in several ways is mentioned once, by the shortest" {
-  with_team(team => {
+  with_general(team => {
     add_group(team, "web", ["bo", "cy"])
     add_group(team, "ops", ["cy"])
     add_group(team, "eng", ["web", "ops", "ann"])
@@ -30,7 +30,7 @@ test "someone who is reached in several ways is mentioned once, by the shortest"
 }
 
 test "quoted names, code, strangers and the author aren't mentioned" {
-  with_team(team => {
+  with_general(team => {
     add_group(team, "all", ["ann", "bo"])
     expect addressees(team, say(team.ann, "general", "> @bo\n`@all` @nobody @ann @cy")) == "cy"
     expect addressees(team, say(team.ann, "general", "@all")) == "bo<all"
@@ -39,7 +39,7 @@ test "quoted names, code, strangers and the author aren't mentioned" {
 }
 
 test "a pasted quotation alerts nobody, and an edit to a mention after a link does" {
-  with_team(team => {
+  with_general(team => {
     id = say(team.ann, "general", "\u{a0}> @cy")
     expect badges_of(team.cy) == ""
     expect edit_to(team.ann, id, "[doc](https://x.com/a),@cy") == 200
@@ -49,7 +49,7 @@ test "a pasted quotation alerts nobody, and an edit to a mention after a link do
 }
 
 test "a change to a group leaves earlier mentions as they were" {
-  with_team(team => {
+  with_general(team => {
     add_group(team, "eng", ["bo"])
     id = say(team.ann, "general", "@eng")
     expect team.root.put("/groups/eng/members/cy", "").status() == 204
@@ -71,7 +71,7 @@ fn replace_bo_with_cy(team: Team) {
 }
 
 test "mending a typo moves no badge, though the group has changed or gone" {
-  with_team(team => {
+  with_general(team => {
     add_group(team, "eng", ["bo"])
     id = say(team.ann, "general", "@eng shp it")
     _ = say(team.ann, "general:{id}", "soon")
@@ -87,8 +87,7 @@ test "mending a typo moves no badge, though the group has changed or gone" {
 }
 
 test "only an added name alerts anyone, but any name may give the reason" {
-  with_team(team => {
-    di = signed_up("di")
+  with_general(team => {
     add_group(team, "eng", ["bo"])
     id = say(team.ann, "general", "@eng hi")
     for name in ["cy", "di"] {
@@ -98,16 +97,16 @@ test "only an added name alerts anyone, but any name may give the reason" {
     add_group(team, "ops", ["di"])
     expect edit_to(team.ann, id, "@eng @ops hi") == 200
     expect addressees(team, id) == "bo<eng di<eng"
-    expect mention_tick(team.bo) == 1 and mention_tick(di) == 2
+    expect mention_tick(team.bo) == 1 and mention_tick(team.di) == 2
   })
 }
 
 test "dropping a name takes the mention from those whom no other name reaches" {
-  with_team(team => {
+  with_general(team => {
     add_group(team, "eng", ["bo", "cy"])
     add_group(team, "ops", ["bo"])
     id = say(team.ann, "general", "@eng @ops hi")
-    _ = read_through(team.bo, "general", id)
+    _ = mark_as_read(team.bo, "general", id)
     expect edit_to(team.ann, id, "@ops hi\n> @eng") == 200
     expect addressees(team, id) == "bo<ops" and mention_tick(team.bo) == 1
     expect team.bo.get("/mentions").json_at("items.0.is_read") == "true"
@@ -116,7 +115,7 @@ test "dropping a name takes the mention from those whom no other name reaches" {
 }
 
 test "a name that's dropped and put back reaches the group as it is today" {
-  with_team(team => {
+  with_general(team => {
     add_group(team, "eng", ["bo"])
     id = say(team.ann, "general", "@eng hi")
     replace_bo_with_cy(team)
@@ -127,7 +126,7 @@ test "a name that's dropped and put back reaches the group as it is today" {
 }
 
 test "an edit doesn't alert someone who took a name after it was written" {
-  with_team(team => {
+  with_general(team => {
     id = say(team.ann, "general", "@ed hi")
     _ = signed_up("ed")
     expect edit_to(team.ann, id, "@ed hello") == 200 and addressees(team, id) == ""

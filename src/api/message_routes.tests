@@ -1,10 +1,10 @@
 import server/scenarios { TestClient }
-import /src/scene { badges_of, edit_to, followers, named, read_through, say, with_team, written }
+import /src/scene { badges_of, edit_to, followers, mark_as_read, named, say, with_general, written }
 
 with scenarios
 
 test "a channel lists its messages newest first, and leaves replies in their thread" {
-  with_team(team => {
+  with_general(team => {
     first = say(team.ann, "general", "lunch?")
     reply = say(team.bo, "general:{first}", "yes")
     _ = say(team.bo, "general", "hello")
@@ -21,7 +21,7 @@ test "a channel lists its messages newest first, and leaves replies in their thr
 }
 
 test "a message needs some text, and a place that exists" {
-  with_team(team => {
+  with_general(team => {
     root = say(team.ann, "general", "a".repeat(8_000))
     reply = say(team.ann, "general:{root}", "b")
     expect team.ann.post("/channels", named("other")).status() == 201
@@ -43,7 +43,7 @@ test "a message needs some text, and a place that exists" {
 }
 
 test "channels have names of their own" {
-  with_team(team => {
+  with_general(team => {
     expect team.bo.post("/channels", named("general")).status() == 409
     expect team.bo.post("/channels", named("ann")).status() == 201
     expect team.ann.get("/channels").json_at("items") == `["ann","general"]`
@@ -51,7 +51,7 @@ test "channels have names of their own" {
 }
 
 test "only its author can edit or delete a message" {
-  with_team(team => {
+  with_general(team => {
     id = say(team.ann, "general", "one")
     expect edit_to(team.root, id, "two") == 403
       and team.root.delete("/messages/{id}").status() == 403
@@ -66,7 +66,7 @@ test "only its author can edit or delete a message" {
 }
 
 test "an edit moves the mention, and the thread, to whoever is addressed now" {
-  with_team(team => {
+  with_general(team => {
     id = say(team.ann, "general", "@bo look")
     _ = say(team.ann, "general:{id}", "here")
     expect edit_to(team.ann, id, "@cy look, not `@bo`") == 200
@@ -76,20 +76,20 @@ test "an edit moves the mention, and the thread, to whoever is addressed now" {
 }
 
 test "an edit alerts only those whom it adds, even if they've read the message" {
-  with_team(team => {
+  with_general(team => {
     id = say(team.ann, "general", "@bo look")
-    _ = read_through(team.bo, "general", id)
+    _ = mark_as_read(team.bo, "general", id)
     expect edit_to(team.ann, id, "@bo @cy look") == 200
-    _ = read_through(team.cy, "general", id)  // Cy's screen still had the first text.
+    _ = mark_as_read(team.cy, "general", id)  // Cy's screen still had the first text.
     expect badges_of(team.bo) == "" and badges_of(team.cy) == "general 0/1"
 
-    _ = read_through(team.cy, "general", team.cy.get("/mentions").int_at("items.0.tick"))
+    _ = mark_as_read(team.cy, "general", team.cy.get("/mentions").int_at("items.0.tick"))
     expect badges_of(team.cy) == ""
   })
 }
 
 test "a deleted message leaves every badge, and its thread goes on" {
-  with_team(team => {
+  with_general(team => {
     _ = team.bo.put("/channels/general/follow", "")
     id = say(team.ann, "general", "@bo @root look")
     _ = team.bo.put("/channels/general:{id}/follow", "")

@@ -6,7 +6,7 @@ import server/scenarios { kill, Reply, start, TestClient }
 import /src/history { channel_names, group_names, next_step, pick, some_channels, spots }
 import /src/model { ids_of, Model, Post, Spot, Step, team }
 import /src/scene {
-  create_private, named, read_through, share, signed_in, signed_up, with_server, written,
+  create_private, mark_as_read, named, share, signed_in, signed_up, with_server, written,
 }
 
 // These are written out again, so that a change to what the server sends is noticed.
@@ -42,7 +42,7 @@ fn send(client: TestClient, admin: TestClient, step: Step) -> Reply {
     :delete(id) => client.delete("/messages/{id}")
     :follow(spot) => client.put("/channels/{address(spot)}/follow", "")
     :unfollow(spot) => client.delete("/channels/{address(spot)}/follow")
-    :read(spot, through) => read_through(client, address(spot), through)
+    :read(spot, through) => mark_as_read(client, address(spot), through)
     :create_group(group) => admin.post("/groups", named(group))
     :delete_group(group) => admin.delete("/groups/{group}")
     :add_member(group, member) => admin.put("/groups/{group}/members/{member}", "")

@@ -1,8 +1,8 @@
 // Sharing a message, through all of the routes that it touches.
 import server/scenarios { kill, Reply, start, TestClient }
 import /src/scene {
-  add_group, add_to_plans, badges_of, edit_to, listed, named, read_through, remove_from_plans, say,
-  share, sharing, signed_in, signed_up, Team, with_plans, with_server, written,
+  add_group, add_to_plans, badges_of, create_public, edit_to, listed, mark_as_read,
+  remove_from_plans, say, share, sharing, Team, with_plans, with_team, written,
 }
 
 with scenarios
@@ -10,36 +10,25 @@ with scenarios
 const friday = `{"id":1,"place":"general","author":"ann","text":"@eng ship Friday"}`
 
 // Runs a scene in which Ann has posted in general (1), and Bo has shared that in ops (2). It's
-// passed Di, and Bo's answer.
-fn with_share(scene: fn(Team, TestClient, Reply)) {
-  with_server(() => {
-    team = Team {
-      root: signed_in("root"),
-      ann: signed_up("ann"),
-      bo: signed_up("bo"),
-      cy: signed_up("cy"),
-    }
-
-    di = signed_up("di")
+// passed Bo's answer.
+fn with_share(scene: fn(Team, Reply)) {
+  with_team(team => {
     add_group(team, "eng", ["bo", "cy"])
-    for name in ["general", "ops"] {
-      expect team.root.post("/channels", named(name)).status() == 201
-    }
-
+    for name in ["general", "ops"] { create_public(team.root, name) }
     expect say(team.ann, "general", "@eng ship Friday") == 1
-    scene(team, di, share(team.bo, "ops", "@di see this", 1))
+    scene(team, share(team.bo, "ops", "@di see this", 1))
   })
 }
 
 test "only a share's comment mentions people, and nothing happens to the original" {
-  with_share((team, di, answer) => {
+  with_share((team, answer) => {
     expect answer.status() == 201 and answer.int_at("id") == 2
     expect answer.int_at("mentioned") == 1 and answer.int_at("left_out") == 0
     expect answer.json_at("shared") == friday
     original = team.bo.get("/messages/1")
     expect original.json_at("shared") == "null"
     expect original.int_at("replies") == 0 and original.int_at("mentioned") == 2
-    expect badges_of(di) == "ops 0/1" and listed(di, "/following") == "ops:2"
+    expect badges_of(team.di) == "ops 0/1" and listed(team.di, "/following") == "ops:2"
     expect badges_of(team.cy) == "general 0/1" and badges_of(team.ann) == ""
     expect badges_of(team.root) == "general 1/0, ops 1/0"
   })
@@ -58,27 +47,27 @@ fn shown_everywhere(follower: TestClient, mentioned: TestClient) -> List<Text> {
 }
 
 test "every route shows what a share shares, even after a kill" {
-  with_share((team, di, _) => {
-    expect shown_everywhere(team.root, di).all(shared => shared == friday)
+  with_share((team, _) => {
+    expect shown_everywhere(team.root, team.di).all(shared => shared == friday)
     kill()
     start([])
-    expect shown_everywhere(team.root, di).all(shared => shared == friday)
+    expect shown_everywhere(team.root, team.di).all(shared => shared == friday)
   })
 }
 
 test "an edit of the original shows at once, and changes nothing else about its share" {
-  with_share((team, di, _) => {
-    _ = read_through(di, "ops", 2)
+  with_share((team, _) => {
+    _ = mark_as_read(team.di, "ops", 2)
     expect edit_to(team.ann, 1, "@eng @root ship Monday") == 200
-    shown = di.get("/messages/2")
+    shown = team.di.get("/messages/2")
     expect shown.text_at("shared.text") == "@eng @root ship Monday"
     expect shown.json_at("edited_at") == "null" and shown.int_at("mentioned") == 1
-    expect badges_of(team.root) == "general 1/1, ops 1/0" and badges_of(di) == ""
+    expect badges_of(team.root) == "general 1/1, ops 1/0" and badges_of(team.di) == ""
   })
 }
 
 test "editing a share keeps what it shares, and deleting it spares the original" {
-  with_share((team, _, _) => {
+  with_share((team, _) => {
     original = team.bo.get("/messages/1").body
     edited = team.bo.patch("/messages/2", written("look"))
     expect edited.int_at("mentioned") == 0 and edited.json_at("shared") == friday
@@ -92,41 +81,42 @@ test "editing a share keeps what it shares, and deleting it spares the original"
 }
 
 test "a share outlasts its original, and shows nothing of it" {
-  with_share((team, di, _) => {
+  with_share((team, _) => {
     expect team.ann.delete("/messages/1").status() == 204
-    expect di.get("/messages/2").text_at("text") == "@di see this" and badges_of(di) == "ops 0/1"
-    expect shown_everywhere(team.root, di).all(shared => shared == "null")
+    expect team.di.get("/messages/2").text_at("text") == "@di see this"
+      and badges_of(team.di) == "ops 0/1"
+    expect shown_everywhere(team.root, team.di).all(shared => shared == "null")
     expect edit_to(team.bo, 2, "never mind") == 200
   })
 }
 
 test "sharing goes one level deep, and either message may be a reply" {
-  with_share((team, di, _) => {
+  with_share((team, _) => {
     reply = share(team.cy, "general:1", "me too", 2)
     expect reply.int_at("id") == 3 and reply.int_at("mentioned") == 0
     expect reply.json_at("shared") == `{"id":2,"place":"ops","author":"bo","text":"@di see this"}`
 
-    of_reply = share(di, "ops", "a reply", 3)
+    of_reply = share(team.di, "ops", "a reply", 3)
     expect of_reply.int_at("id") == 4 and of_reply.text_at("shared.place") == "general:1"
     expect of_reply.text_at("shared.text") == "me too"
-    expect listed(di, "/following") == "ops ops:2 ops:4"
+    expect listed(team.di, "/following") == "ops ops:2 ops:4"
   })
 }
 
 test "a private original is shown only to those who are in its channel now" {
-  with_plans((team, di) => {
-    expect team.root.post("/channels", named("ops")).status() == 201
+  with_plans(team => {
+    create_public(team.root, "ops")
     expect add_to_plans(team.ann, "bo") == 204
     answer = share(team.bo, "ops", "@di see this", say(team.ann, "plans", "@cy pay"))
     secret = `{"id":1,"place":"plans","author":"ann","text":"@cy pay"}`
     expect answer.json_at("shared") == secret and answer.int_at("left_out") == 0
-    expect shown_everywhere(team.root, di).all(shared => shared == "null")
+    expect shown_everywhere(team.root, team.di).all(shared => shared == "null")
 
     for who in ["root", "di"] { expect add_to_plans(team.ann, who) == 204 }
-    expect shown_everywhere(team.root, di).all(shared => shared == secret)
+    expect shown_everywhere(team.root, team.di).all(shared => shared == secret)
 
     for who in ["root", "di", "bo"] { expect remove_from_plans(team.ann, who) == 204 }
-    expect shown_everywhere(team.root, di).all(shared => shared == "null")
+    expect shown_everywhere(team.root, team.di).all(shared => shared == "null")
     expect team.bo.patch("/messages/2", written("look")).json_at("shared") == "null"
     expect share(team.cy, "general", "and this", 2).text_at("shared.text") == "look"
     expect team.ann.get("/messages/2").json_at("shared") == secret
@@ -135,7 +125,7 @@ test "a private original is shown only to those who are in its channel now" {
 
 test "a retry gets its first answer, but with what's shared as it is now" {
   is_edit = each(false, true)
-  with_plans((team, _) => {
+  with_plans(team => {
     expect add_to_plans(team.ann, "bo") == 204
     original = say(team.ann, "plans", "Friday")
     (method, path, body) = if is_edit {
@@ -168,7 +158,7 @@ test "a retry gets its first answer, but with what's shared as it is now" {
 }
 
 test "a refused share saves nothing and takes no tick" {
-  with_share((team, _, _) => {
+  with_share((team, _) => {
     expect team.ann.delete("/messages/1").status() == 204
     refused = share(team.cy, "ops", "x", 1)
     expect refused.status() == 409 and refused.text_at("error") == "deleted"
@@ -188,7 +178,7 @@ test "a refused share saves nothing and takes no tick" {
 }
 
 test "an outsider can't share a private message, or tell that it exists or was deleted" {
-  with_plans((team, _) => {
+  with_plans(team => {
     (kept, deleted) = (say(team.ann, "plans", "one"), say(team.ann, "plans", "two"))
     expect team.ann.delete("/messages/{deleted}").status() == 204
     missing = share(team.root, "general", "x", 99)
