@@ -3,8 +3,8 @@ import server/scenarios {
   anonymous, as_user, checkpoint, count_writes_containing, kill, Reply, start,
 }
 import /src/scene {
-  badges_of, change_password, credentials, credentials_with, first_password, log_in_with, named,
-  say, signed_in, signed_up, with_general, with_server,
+  badges_of, change_password, credentials, credentials_with, first_password, listed, log_in_with,
+  named, say, signed_in, signed_up, with_general, with_server, with_team, written,
 }
 
 with scenarios
@@ -32,6 +32,45 @@ test "a name has to be free, and one that can be mentioned" {
     expect join_status("ann") == 201
     expect join_status("ann") == 409
     for name in ["Bo", "bo-", "bo b", ""] { expect join_status(name) == 400 }
+  })
+}
+
+test "a retried join gets 409, and the new member can log in" {
+  with_server(() => {
+    joiner = anonymous().with_header("idempotency-key", "once")
+    expect joiner.post("/join", credentials("di")).status() == 201
+    again = joiner.post("/join", credentials("di"))
+    expect again.status() == 409 and again.text_at("error") == "taken"
+    expect listed(signed_in("di"), "/people") == "di root"
+  })
+}
+
+test "nobody changes their own role or an equal's" {
+  with_team(team => {
+    expect team.root.put("/admins/ann", "").status() == 204
+    expect team.ann.put("/admins/bo", "").status() == 204
+    for refused in [
+      team.ann.delete("/admins/bo"),
+      team.ann.put("/admins/bo", ""),
+      team.ann.delete("/admins/ann"),
+      team.root.delete("/admins/root"),
+    ] {
+      expect refused.status() == 403 and refused.text_at("error") == "outranked"
+    }
+
+    expect team.root.put("/admins/zed", "").status() == 404
+  })
+}
+
+test "a dismissed administrator's retry gets 409, and isn't done again" {
+  with_general(team => {
+    expect team.root.put("/admins/bo", "").status() == 204
+    retrier = team.bo.with_header("idempotency-key", "once")
+    expect retrier.post("/channels/general/messages", written("once")).status() == 201
+    expect team.root.delete("/admins/bo").status() == 204
+    again = retrier.post("/channels/general/messages", written("once"))
+    expect again.status() == 409 and again.text_at("error") == "role_lowered"
+    expect team.ann.get("/channels/general/messages").int_at("items.size") == 1
   })
 }
 

@@ -85,6 +85,14 @@ test "a public channel has no members" {
   })
 }
 
+test "a thread has no members of its own" {
+  with_plans(team => {
+    path = "/channels/plans:{say(team.ann, "plans", "hi")}/members"
+    expect team.ann.get(path).status() == 404 and team.ann.put("{path}/bo", "").status() == 404
+    expect listed(team.ann, "/channels/plans/members") == "ann"
+  })
+}
+
 fn expect_bo_is_out(team: Team) {
   expect badges_of(team.bo) == "general 0/1" and team.bo.get("/badges").int_at("as_of") == 4
   expect listed(team.bo, "/following") == "general:4"

@@ -38,6 +38,31 @@ test "quoted names, code, strangers and the author aren't mentioned" {
   })
 }
 
+test "texts at the limits of the markup mention just Bo, or nobody" {
+  with_general(team => {
+    for text in [
+      "example.com/@bo",
+      "~~~\n@bo\n~~~",
+      "x\n\n    @bo",
+      "it`s `@bo` ok",
+      "[doc](https://x.com/A_(b)), @bo",
+    ] {
+      expect addressees(team, say(team.ann, "general", text)) == "bo"
+    }
+
+    for text in [
+      "[doc](https://x.com/A_(b)),@bo",
+      "\\`@bo\\`",
+      "cc:@bo.Thanks",
+      "@bo--thanks",
+      ">5 errors, @bo look",
+      "@boさん",
+    ] {
+      expect addressees(team, say(team.ann, "general", text)) == ""
+    }
+  })
+}
+
 test "a pasted quotation alerts nobody, and an edit to a mention after a link does" {
   with_general(team => {
     id = say(team.ann, "general", "\u{a0}> @cy")
@@ -122,6 +147,20 @@ test "a name that's dropped and put back reaches the group as it is today" {
     expect edit_to(team.ann, id, "hi") == 200 and addressees(team, id) == ""
     expect edit_to(team.ann, id, "@eng hi") == 200 and addressees(team, id) == "cy<eng"
     expect mention_tick(team.cy) == 3 and badges_of(team.cy) == "general 0/1"
+  })
+}
+
+test "someone who has left a group loses their mention once they've been named and dropped" {
+  with_general(team => {
+    add_group(team, "eng", ["cy"])
+    id = say(team.ann, "general", "@eng ship")
+    expect team.root.delete("/groups/eng/members/cy").status() == 204
+    expect edit_to(team.ann, id, "@eng @cy ship") == 200 and mention_tick(team.cy) == id
+    expect team.cy.get("/mentions").text_at("items.0.reason.kind") == "direct"
+
+    expect edit_to(team.ann, id, "@eng ship") == 200
+    expect team.cy.get("/mentions").json_at("items") == "[]"
+    expect badges_of(team.cy) == "" and team.cy.get("/following").json_at("items") == "[]"
   })
 }
 

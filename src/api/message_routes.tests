@@ -20,6 +20,23 @@ test "a channel lists its messages newest first, and leaves replies in their thr
   })
 }
 
+test "a page has 50 messages, unless 1 to 200 are asked for" {
+  with_general(team => {
+    for i in 1..=51 { expect say(team.ann, "general", "hi") == i }
+    path = "/channels/general/messages"
+    newest = team.ann.get(path)
+    expect newest.int_at("items.size") == 50
+    expect newest.int_at("items.0.id") == 51 and newest.int_at("items.49.id") == 2
+
+    oldest = team.ann.get("{path}?from={newest.text_at("next")}")
+    expect oldest.int_at("items.size") == 1 and oldest.int_at("items.0.id") == 1
+    expect oldest.json_at("next") == "null"
+
+    expect team.ann.get("{path}?limit=200").int_at("items.size") == 51
+    for limit in ["0", "201", "ten"] { expect team.ann.get("{path}?limit={limit}").status() == 400 }
+  })
+}
+
 test "a message needs some text, and a place that exists" {
   with_general(team => {
     root = say(team.ann, "general", "a".repeat(8_000))
@@ -39,6 +56,23 @@ test "a message needs some text, and a place that exists" {
     for text in ["", " \n", "a".repeat(8_001)] {
       expect team.ann.post("/channels/general/messages", written(text)).status() == 400
     }
+  })
+}
+
+test "a post that looks blank, has too many bytes or shares an odd number takes no tick" {
+  with_general(team => {
+    for body in [
+      written("\u{200b}"),
+      written("\u{3000}"),
+      written("é".repeat(4_001)),
+      `{"text":"x","shares":1e0}`,
+      `{"text":"x","shares":9223372036854775808}`,
+    ] {
+      expect team.ann.post("/channels/general/messages", body).status() == 400
+    }
+
+    posted = team.ann.post("/channels/general/messages", written("é".repeat(4_000)))
+    expect posted.status() == 201 and posted.int_at("id") == 1
   })
 }
 
