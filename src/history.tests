@@ -1,4 +1,4 @@
-// Draws the steps of a random history, including some that have to be refused. badges.tests takes
+// Draws the steps of a random history, including some that have to be refused. service.tests takes
 // them on a plain State, and api/routes.tests takes them through the routes.
 import random
 import ./model { Model, Spot, Step, team, Written }

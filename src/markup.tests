@@ -1,5 +1,17 @@
 fn found(text: Str) -> Text { names_in(text).join(" ") }
 
+// The pieces that generated texts are built from. No run of them makes a fence.
+table Scrap | written: Str {
+  backtick  | "` "
+  backticks | "`` "
+  word      | "a "
+  mention   | "@ann "
+  quote     | "> "
+  line_end  | "\n"
+}
+
+fn text_of(scraps: [Scrap]) -> Text { scraps.map(scrap => scrap.written).join("") }
+
 // Plain mentions.
 test found {
   "@ann"                               => "ann"
@@ -139,18 +151,6 @@ test "later in a line, a pasted space is what it was" {
   expect found("a{space}> @ann `b{space}```\n@bo` @cy") == "ann cy"
   expect found("https://a{space}@ann") == if space is "\u{a0}" | "\u{3000}" { "ann" } else { "" }
 }
-
-// No run of these makes a fence.
-table Scrap | written: Str {
-  backtick  | "` "
-  backticks | "`` "
-  word      | "a "
-  mention   | "@ann "
-  quote     | "> "
-  line_end  | "\n"
-}
-
-fn text_of(scraps: [Scrap]) -> Text { scraps.map(scrap => scrap.written).join("") }
 
 test "a fenced block adds no names, and changes none around it" (
   above: [Scrap],

@@ -1,9 +1,17 @@
 import server/scenarios
 import /src/scene {
-  badges_of, create_private, edit_to, expect_hidden, listed, named, say, with_plans,
+  badges_of, create_private, edit_to, expect_hidden, listed, named, say, with_general, with_plans,
 }
 
 with scenarios
+
+test "channels have names of their own" {
+  with_general(team => {
+    expect team.bo.post("/channels", named("general")).status() == 409
+    expect team.bo.post("/channels", named("ann")).status() == 201
+    expect team.ann.get("/channels").json_at("items") == `["ann","general"]`
+  })
+}
 
 test "a channel is public unless it's created as private" {
   with_plans(team => {

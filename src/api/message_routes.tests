@@ -76,14 +76,6 @@ test "a post that looks blank, has too many bytes or shares an odd number takes 
   })
 }
 
-test "channels have names of their own" {
-  with_general(team => {
-    expect team.bo.post("/channels", named("general")).status() == 409
-    expect team.bo.post("/channels", named("ann")).status() == 201
-    expect team.ann.get("/channels").json_at("items") == `["ann","general"]`
-  })
-}
-
 test "only its author can edit or delete a message" {
   with_general(team => {
     id = say(team.ann, "general", "one")
