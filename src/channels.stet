@@ -1,6 +1,7 @@
 // Channels, which anyone on the team may create. A public one is open to them all, and a private
 // one exists only for its members.
 import error
+import server/store
 import ./follows
 import ./name { Name }
 import ./state { Channel, Place, State }
@@ -25,11 +26,20 @@ pub fn create(edit state: State, creator: Name, name: Name, is_private: Bool = f
   follows.choose(edit state, creator, Place.of_channel(name))
 }
 
+// The one rule on who is inside a channel. It takes the channel's row, so that a caller who asks
+// about thousands of people only looks that up once.
+pub fn admits(state: State, name: Name, channel: Channel, person: Name) -> Bool {
+  claim if state.channels.row(name) == channel { result == is_inside(state, name, person) }
+
+  admits_everyone(channel) or state.memberships.has((name, person))
+}
+
+pub fn admits_everyone(channel: Channel) -> Bool { not channel.is_private }
+
 pub fn is_open_to(state: State, name: Name, person: Name) -> Bool {
   claim result == is_inside(state, name, person)
 
-  channel = state.channels.get(name) else return false
-  not channel.is_private or state.memberships.has((name, person))
+  state.channels.get(name) is some(channel) and admits(state, name, channel, person)
 }
 
 // Fails for an outsider just as it does if there's no such channel.
@@ -39,6 +49,13 @@ pub fn find(state: State, viewer: Name, name: Name) -> Channel {
 
   if not is_open_to(state, name, viewer) { fail error.not_found() }
   state.channels.get(name) else panic("an open channel exists")
+}
+
+// The channels that a person is inside, by the alphabet.
+pub fn page_open_to(state: State, person: Name, cursor: Str, limit: Int) -> store.Page<Name> {
+  state.channels.all().page<Name>(cursor, limit, (name, channel) => {
+    if admits(state, name, channel, person) { name } else { none }
+  })
 }
 
 test "a person may create 1,000 channels" {

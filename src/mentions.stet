@@ -30,12 +30,10 @@ pub fn addressees(state: State, author: Name, channel: Name, names: [Name]) -> M
 
   claim every person, via in result { names.has(via.first() else person) }
 
-  is_private = state.channels.get(channel)?.is_private else panic("a message has a channel")
+  found = state.channels.get(channel) else panic("a message has a channel")
   var reached = reach(state.listings, names)
   reached.retain((name, _) => {
-    name != author
-      and state.people.has(name)
-      and (not is_private or state.memberships.has((channel, name)))
+    name != author and state.people.has(name) and channels.admits(state, channel, found, name)
   })
 
   reached
@@ -124,9 +122,10 @@ pub fn count_left_out(state: State, channel: Name, text: MessageText) -> Int {
     })
   }
 
-  if state.channels.get(channel)?.is_private != true { return 0 }
+  found = state.channels.get(channel) else panic("a message has a channel")
+  if channels.admits_everyone(found) { return 0 }  // This saves a walk through the groups.
   reach(state.listings, names_in(text)).keys().count(name => {
-    state.people.has(name) and not state.memberships.has((channel, name))
+    state.people.has(name) and not channels.admits(state, channel, found, name)
   })
 }
 

@@ -17,9 +17,7 @@ pub fn add_routes(edit router: http.Router<Text>) {
 fn list(caller: SignedIn<Text>, request: Request, wanted: Wanted) -> Page<Name> {
   database.read(request, state => {
     me = people.name_of(state, caller.id)
-    Page.of(state.channels.all().page<Name>(wanted.from, wanted.limit, (name, channel) => {
-      if not channel.is_private or channels.is_open_to(state, name, me) { name } else { none }
-    }))
+    Page.of(channels.page_open_to(state, me, wanted.from, wanted.limit))
   })
 }
 
