@@ -9,10 +9,9 @@ import ./badges_spec {
   is_unread_mention, keeps_marks, mark, unread_anywhere, unread_in,
 }
 import ./bookmark { Bookmark }
+import ./inbox { Inbox, inbox, inboxes_differ }
 import ./name { Name }
-import ./state {
-  Inbox, inbox, inboxes_differ, Mention, MentionKey, Message, MessageId, Place, State, Tick,
-}
+import ./state { Mention, MentionKey, Message, MessageId, Place, State, Tick }
 import ./state_spec { is_departed, is_inside, is_valid, keeps_news }
 
 pub data Badge { unread: Int, mentions: Int }

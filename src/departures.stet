@@ -3,10 +3,9 @@
 // left.
 import ./badges
 import ./badges_spec { is_countable, is_news_complete, keeps_marks, moves_no_badge }
+import ./inbox { Inbox, inbox, inboxes_are_together, inboxes_in }
 import ./name { Name }
-import ./state {
-  Follows, Inbox, inbox, inboxes_are_together, inboxes_in, MentionKey, Mentions, Place, State,
-}
+import ./state { Follows, MentionKey, Mentions, Place, State }
 import ./state_spec { is_departed, is_valid }
 
 // The most rows that one sweep takes from each table.

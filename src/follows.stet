@@ -2,8 +2,9 @@
 import server/store
 import ./badges
 import ./badges_spec { is_countable, keeps_marks }
+import ./inbox { inbox }
 import ./name { Name }
-import ./state { Follow, inbox, Place, State, Tick }
+import ./state { Follow, Place, State, Tick }
 import ./state_spec {
   follow_of, follows_only_from, has_no_outsiders, is_drawn_in, is_inside, is_valid,
 }
