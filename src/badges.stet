@@ -2,15 +2,14 @@
 // an index, and the list behind it walks that range.
 part proofs/badges
 
-import error
 import server/store
 import ./badges_spec {
   all_unread, all_unread_mentions, has_items, is_countable, is_news_complete, is_unread,
   is_unread_mention, keeps_marks, mark, unread_anywhere, unread_in,
 }
-import ./bookmark { Bookmark }
 import ./inbox { Inbox, inbox, inboxes_differ }
 import ./name { Name }
+import ./read_marks { Bookmark, read_through }
 import ./state { Mention, MentionKey, Message, MessageId, Place, State, Tick }
 import ./state_spec { is_departed, is_inside, is_valid, keeps_news }
 
@@ -118,78 +117,18 @@ pub fn note_news(edit state: State, person: Name, place: Place) {
   claim state.news.row((person, place)) is not none and keeps_news(state.news, old state.news)
   claim keeps_marks(state, old state)
 
-  if not state.news.has((person, place)) { state.news.insert((person, place), Bookmark.at(0)) }
+  if not state.news.has((person, place)) { state.news.insert((person, place), Bookmark.blank()) }
 }
 
-// Call this whenever someone loses an item to read, or `all_badges` will go on looking there.
+// Call this whenever someone loses an item to read, or `all_badges` will go on looking there. It
+// takes a badge that's now zero out of `news`.
 pub fn tidy_news(edit state: State, person: Name, place: Place) {
   claim if is_countable(state) and is_news_complete(old state) { is_news_complete(state) }
   claim keeps_marks(state, old state)
 
-  bookmark = state.news.get((person, place)) else return
+  if not state.news.has((person, place)) { return }
   if has_news(state, person, place, count_unread(state, person, place)) { return }
-  state.news.remove((person, place))
-  save_mark(edit state, person, place, bookmark.tick())
-}
-
-// Marks what had happened in this place by `through` as read. A mark never moves back, so a slow
-// device can't undo what another has read.
-//
-// A full store refuses a new row even in exchange for an old one. So with `is_full`, the mark goes
-// in the place's row of `news`, which stays even if the badge is now zero.
-pub fn mark_read(
-  edit state: State,
-  person: Name,
-  place: Place,
-  through: Tick,
-  is_full: Bool = false,
-) {
-  claim succeeds == (0 <= through <= old state.last_tick)
-
-  // It clears just this person's items in this place, up to that tick.
-  claim every reader: Name, spot: Place, id: MessageId {
-    is_cleared = succeeds and reader == person and spot == place and id <= through
-    is_unread(state, reader, spot, id)
-      == (is_unread(old state, reader, spot, id) and not is_cleared)
-  }
-
-  claim every reader: Name, spot: Place, key: MentionKey {
-    is_cleared = succeeds
-      and reader == person
-      and spot == place
-      and (state.mentions.row(key)?.tick else 0) <= through
-    is_unread_mention(state, reader, spot, key)
-      == (is_unread_mention(old state, reader, spot, key) and not is_cleared)
-  }
-
-  // Wherever they have a badge, that adds no row, and changes at most a bookmark.
-  claim if is_full and is_valid(old state) and has_items(old state, person, place) {
-    identical(state, State { ..old state, news: state.news })
-      and keeps_news(old state.news, state.news)
-  }
-
-  claim if succeeds and is_countable(state) and is_valid(old state) { is_valid(state) }
-
-  if not 0 <= through <= state.last_tick {
-    fail error.bad_request("`through` hasn't happened yet, or is negative.")
-  }
-
-  if is_full and state.news.has((person, place)) {
-    state.news.put((person, place), Bookmark.at(max(through, read_through(state, person, place))))
-  } else {
-    save_mark(edit state, person, place, through)
-    tidy_news(edit state, person, place)
-  }
-}
-
-fn save_mark(edit state: State, person: Name, place: Place, through: Tick) {
-  if through > read_through(state, person, place) { state.read_marks.put((person, place), through) }
-}
-
-pub fn read_through(state: State, person: Name, place: Place) -> Tick {
-  claim result == mark(state, person, place)
-
-  max(state.read_marks.get((person, place)) else 0, state.news.get((person, place))?.tick() else 0)
+  read_marks.remove_news_and_keep_mark(edit state, person, place)
 }
 
 // Other people's messages after this tick are unread. None are, if they don't follow the place.

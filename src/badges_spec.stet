@@ -32,6 +32,26 @@ pub spec fn is_unread_mention(state: State, person: Name, place: Place, key: Men
     and mention.tick > mark(state, person, place)
 }
 
+// Whether this person's items in this place are read up to that tick, and all others are as before.
+pub spec fn clears_just(
+  state: State,
+  before: State,
+  person: Name,
+  place: Place,
+  through: Tick,
+) -> Bool {
+  (every reader: Name, spot: Place, id: MessageId {
+    is_cleared = reader == person and spot == place and id <= through
+    is_unread(state, reader, spot, id) == (is_unread(before, reader, spot, id) and not is_cleared)
+  })
+    and (every reader: Name, spot: Place, key: MentionKey {
+      is_cleared =
+        reader == person and spot == place and (state.mentions.row(key)?.tick else 0) <= through
+      is_unread_mention(state, reader, spot, key)
+        == (is_unread_mention(before, reader, spot, key) and not is_cleared)
+    })
+}
+
 pub spec fn all_unread(state: State, person: Name, place: Place) -> SpecMap<MessageId, Message> {
   state.messages.contents().filter((id, _) => is_unread(state, person, place, id))
 }

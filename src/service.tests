@@ -2,7 +2,7 @@
 // random steps in both, and compares every badge, list, mention, reason and follower after each.
 import random
 import server/saved_state
-import ./badges { all_badges, Badge, is_mention_read, mark_read, unread_mentions, unread_page }
+import ./badges { all_badges, Badge, is_mention_read, unread_mentions, unread_page }
 import ./channels
 import ./departures
 import ./follows
@@ -14,6 +14,7 @@ import ./history { channel_names, group_names, next_step, pick, some_channels, s
 import ./model { ids_of, Model, Spot, Step, team }
 import ./name { Name }
 import ./people
+import ./read_marks
 import ./state { Message, admin_role, MentionKey, Place, State }
 
 const now = Moment.epoch()
@@ -32,7 +33,7 @@ fn take_step(edit state: State, me: Text, step: Step) {
     :delete(id) => messages.delete(edit state, me, id)
     :follow(spot) => follows.choose(edit state, me, place_of(spot))
     :unfollow(spot) => follows.stop(edit state, me, place_of(spot))
-    :read(spot, through) => mark_read(edit state, me, place_of(spot), through)
+    :read(spot, through) => read_marks.mark_read(edit state, me, place_of(spot), through)
     :create_group(group) => groups.create(edit state, group, now)
     :delete_group(group) => groups.delete(edit state, group)
     :add_member(group, member) => groups.add_member(edit state, group, member)
@@ -237,7 +238,7 @@ test "a history gives the same badges if memory is full for some of its reading"
     before = copy state
     if rng.choice(places_with_news(state, me)) is some(place) and rng.below(3) == 0 {
       through = model.tick - rng.below(min(model.tick, 6))
-      mark_read(edit state, me, place, through, is_full: true)
+      read_marks.mark_read_when_full(edit state, me, place, through)
       expect model.take_step(me, :read((place.channel, place.root), through)) is none
       expect state.read_marks.size() == before.read_marks.size()
     } else {

@@ -4,7 +4,6 @@ import server/saved_state { Tx }
 import server/store
 import ./badges
 import ./badges_spec { is_countable }
-import ./bookmark { Bookmark }
 import ./channels { is_open_to }
 import ./inbox { Inbox, inbox }
 import ./markup { names_in }
@@ -12,6 +11,7 @@ import ./mentions { added_names }
 import ./mentions_spec { is_untouched, mentions_fit_edit, mentions_fit_post }
 import ./name { Name }
 import ./reach { reach }
+import ./read_marks { Bookmark }
 import ./state_spec { is_valid }
 
 pub type State {
@@ -28,11 +28,11 @@ pub type State {
   pub messages: store.Table<MessageId, Message, store.InMemory, MessageIndexes> = store.Table(),
   pub mentions: Mentions = store.Table(),
   pub follows: Follows = store.Table(),
-  // The tick through which a person has read a place, unless their row in `news` has a later one.
+  // This has only some of the read marks, so get one from read_marks.stet, which says why.
   pub read_marks: store.Table<(Name, Place), Tick> = store.Table(),
   // The places where a person has a badge, so that finding those doesn't take a look at every
-  // thread that they ever followed. Each row has room for a read mark, for when memory is full. One
-  // that has been used for that, or that an older build saved, may have outlasted its badge.
+  // thread that they ever followed. A row that an older build saved, or that was read with memory
+  // full, may have outlasted its badge.
   pub news: News = store.Table(),
   pub last_tick: Tick = 0,
 }
@@ -202,7 +202,7 @@ pub State is saved_state.Stored {
       messages,
       mentions,
       follows,
-      read_marks: _,  // See `all_moved_marks`.
+      read_marks: _,  // See `read_marks.all_moved`.
       news,
       last_tick,
     } = after
@@ -253,7 +253,7 @@ pub State is saved_state.Stored {
       message = now else return true
       is_open_to(before, message.place.channel, message.author)
     })
-      and after.all_moved_marks(before, ((person, place), _, _) => {
+      and read_marks.all_moved(before, after, ((person, place), _, _) => {
         is_open_to(before, place.channel, person)
       })
 
@@ -328,17 +328,17 @@ pub State is saved_state.Stored {
 
     tx.guard_rule("people choose for themselves what to follow", own_choices)
 
-    own_marks = after.all_moved_marks(before, ((person, _), _, _) => person == me)
+    own_marks = read_marks.all_moved(before, after, ((person, _), _, _) => person == me)
     kept_own_marks = tx.keeps_rule("people mark things read for themselves", own_marks)
     proved require kept_own_marks
 
     marks_in_the_past = last_tick >= before.last_tick
-      and after.all_moved_marks(before, (_, _, now) => now <= last_tick)
+      and read_marks.all_moved(before, after, (_, _, now) => now <= last_tick)
     kept_marks_in_the_past =
       tx.keeps_rule("nothing is read before it has happened", marks_in_the_past)
     proved require kept_marks_in_the_past
 
-    marks_advance = after.all_moved_marks(before, (_, was, now) => now >= was)
+    marks_advance = read_marks.all_moved(before, after, (_, was, now) => now >= was)
     kept_marks_advance = tx.keeps_rule("a read mark never moves back", marks_advance)
     proved require kept_marks_advance
 
@@ -393,30 +393,6 @@ pub State is saved_state.Stored {
       }
     }
   }
-}
-
-// Whether `rule` holds of each read mark that has moved, given its old and its new tick. One that
-// has only passed from `news` to `read_marks` hasn't.
-inline fn State.all_moved_marks(
-  self,
-  before: State,
-  rule: fn((Name, Place), Tick, Tick) -> Bool,
-) -> Bool {
-  @read_marks.all_changes(before.read_marks, (key, _, _) => @mark_obeys(before, key, rule))
-    and @news.all_changes(before.news, (key, was, now) => {
-      // One post may list thousands of badges, so don't look up their marks.
-      (was?.tick() else 0) == (now?.tick() else 0) or @mark_obeys(before, key, rule)
-    })
-}
-
-inline fn State.mark_obeys(
-  self,
-  before: State,
-  key: (Name, Place),
-  rule: fn((Name, Place), Tick, Tick) -> Bool,
-) -> Bool {
-  (was, now) = (badges.read_through(before, key.0, key.1), badges.read_through(self, key.0, key.1))
-  was == now or rule(key, was, now)
 }
 
 fn State.has_added(self, before: State, channel: Name, person: Name) -> Bool {

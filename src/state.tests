@@ -23,7 +23,7 @@ fn sample() -> State {
   state.messages.insert(state.tick(), message_by("ann"))
   state.messages.insert(state.tick(), deleted)
   state.mentions.insert((1, "root"), Mention { place: general, tick: 1, via: [] })
-  for name in ["bo", "root"] { state.news.insert((name, general), Bookmark.at(0)) }
+  for name in ["bo", "root"] { state.news.insert((name, general), Bookmark.blank()) }
   state.follows.insert((general, "ann"), Follow { since: 0, is_chosen: true })
   state.read_marks.insert(("ann", general), 1)
   state
@@ -105,7 +105,7 @@ test "only its author writes a message" {
   rule = "only its author writes a message"
   expect broken_rule("bo", state => {
     state.messages.put(3, message_by("bo"))
-    state.news.insert(("ann", general), Bookmark.at(0))
+    state.news.insert(("ann", general), Bookmark.blank())
   }) == ""
 
   expect broken_rule("bo", state => state.messages.put(3, message_by("ann"))) == rule
@@ -208,7 +208,7 @@ test "people share only what they can read" {
   is_allowed = original == 1 or (original == 3 and by == "bo")
   expect broken_rule_from(before, by, state => {
     state.messages.insert(state.tick(), Message { ..message_by(by), shares: original })
-    state.news.insert(("ann", general), Bookmark.at(0))
+    state.news.insert(("ann", general), Bookmark.blank())
   }) == if is_allowed { "" } else { "people share only what they can read" }
 }
 
@@ -257,17 +257,17 @@ test "a new item to read has its badge listed" {
   rule = if is_noted { "" } else { "a new item to read has its badge listed" }
   expect broken_rule("bo", state => {
     state.messages.insert(state.tick(), message_by("bo"))
-    if is_noted { state.news.insert(("ann", general), Bookmark.at(0)) }
+    if is_noted { state.news.insert(("ann", general), Bookmark.blank()) }
   }) == rule
 
   expect broken_rule("ann", state => {
     state.mentions.insert((1, "cy"), Mention { place: general, tick: state.tick(), via: [] })
-    if is_noted { state.news.insert(("cy", general), Bookmark.at(0)) }
+    if is_noted { state.news.insert(("cy", general), Bookmark.blank()) }
   }) == rule
 
   expect broken_rule("ann", state => {
     state.follows.insert((general, "cy"), Follow { since: 0, is_chosen: false })
-    if is_noted { state.news.insert(("cy", general), Bookmark.at(0)) }
+    if is_noted { state.news.insert(("cy", general), Bookmark.blank()) }
   }) == rule
 }
 

@@ -2,12 +2,12 @@
 import error
 import json { Json }
 import server/http { Request, Response, SignedIn }
-import server/saved_state { Tx }
 import server/verbs { Verbs }
 import /src/badges
 import /src/badges_spec { is_countable, unread_anywhere }
 import /src/name { Name }
 import /src/people
+import /src/read_marks
 import /src/state { database, Place, State, Tick }
 import /src/state_spec { is_valid }
 import ./address { Address }
@@ -101,24 +101,21 @@ fn mark_read(
 ) -> Response {
   retries.check_channel(caller, place.channel)
   database.write(request, caller, (state, tx) => {
-    save_reading(edit state, tx, place, reading, is_full: false)
+    me = people.name_of(state, tx.user_id)
+    found = place.find(state, me)
+    read_marks.mark_read(edit state, me, found, reading.through)
+    badge_reply(state, me, found)
   }) catch error.Error { status: 507, .. } {
     // There's no room for an idempotency key either, but this is harmless to repeat.
     database.change(caller, (state, tx) => {
-      save_reading(edit state, tx, place, reading, is_full: true)
+      me = people.name_of(state, tx.user_id)
+      found = place.find(state, me)
+      read_marks.mark_read_when_full(edit state, me, found, reading.through)
+      badge_reply(state, me, found)
     })
   }
 }
 
-fn save_reading(
-  edit state: State,
-  tx: Tx,
-  place: Address,
-  reading: Reading,
-  is_full: Bool,
-) -> Response {
-  me = people.name_of(state, tx.user_id)
-  found = place.find(state, me)
-  badges.mark_read(edit state, me, found, reading.through, is_full)
-  http.json_of(200, BadgeView.of(found, badges.badge(state, me, found)))
+fn badge_reply(state: State, person: Name, place: Place) -> Response {
+  http.json_of(200, BadgeView.of(place, badges.badge(state, person, place)))
 }
