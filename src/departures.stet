@@ -1,15 +1,48 @@
 // Sweeps away the follows, mentions and news that people leave behind in a private channel. There's
-// no quota on those, and other writers wait for a change, so a removal only notes that they've
-// left.
+// no quota on those, and other writers wait for a change, so a removal only records a departure.
+// The rows count for nothing from then on, and go a batch at a time. Until they've all gone, the
+// person can't be added back, or the rows would count again. sweeper.stet runs the sweeps.
+import error
 import ./badges
 import ./badges_spec { is_countable, is_news_complete, keeps_marks, moves_no_badge }
 import ./inbox { Inbox, inbox, inboxes_are_together, inboxes_in }
 import ./name { Name }
+import ./reach { reach }
 import ./state { Follows, MentionKey, Mentions, Place, State }
 import ./state_spec { is_departed, is_valid }
 
+// The first sweep waits a little, so that tests of the routes meet rows that haven't been swept.
+const sweep_delay = 1s
+
 // The most rows that one sweep takes from each table.
 const batch_size = 1_000
+
+// Records that someone has been removed from a channel, and asks for their first sweep.
+pub fn record(edit state: State, channel: Name, person: Name, now: Moment) {
+  state.departures.put((channel, person), now + sweep_delay)
+}
+
+// Those whom this name reaches, who have left the channel and haven't been swept yet.
+pub fn returning(state: State, channel: Name, who: Name) -> List<Name> {
+  claim every person: Name {
+    result.has(person)
+      == (reach(state.listings, [who]).has(person) and is_departed(state, channel, person))
+  }
+
+  if state.departures.count_under(channel) == 0 { return [] }
+  reach(state.listings, [who]).keys().filter(person => state.has_left(channel, person))
+}
+
+// Fails with the code `unswept` if this name reaches anyone who can't be added back yet.
+pub fn check_swept(state: State, channel: Name, who: Name) {
+  claim succeeds == every person: Name {
+    not (reach(state.listings, [who]).has(person) and is_departed(state, channel, person))
+  }
+
+  if not returning(state, channel, who).is_empty() {
+    fail error.conflict("An earlier membership is still being cleared away.", code: "unswept")
+  }
+}
 
 // Removes some of what's left of this person in this channel, and their departure once that's all.
 pub fn sweep(edit state: State, channel: Name, person: Name, limit: Size = batch_size) {

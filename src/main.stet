@@ -21,6 +21,7 @@ import ./departures
 import ./join_code { JoinCode }
 import ./people
 import ./state { admin_role, database }
+import ./sweeper
 
 // No route signs anyone up but `join`, and it only does once the join code has admitted them.
 claim before members.sign_up_and_log_in(_, _, _, _) inside account_routes.join {
@@ -31,7 +32,7 @@ claim never uses people.add except [account_routes.join, account_routes.add_owne
 
 // There's no limit to what someone leaves behind in a channel, so a change sweeps one batch at
 // most.
-claim never uses departures.sweep except [membership_routes.sweep]
+claim never uses departures.sweep except [sweeper.sweep]
 
 // One message may mention the whole team, and that has to fit in one change to the store.
 const max_people = 5_000
@@ -45,6 +46,7 @@ fn add_routes(edit router: http.Router<Text>) {
   mention_routes.add_routes(edit router)
   follow_routes.add_routes(edit router)
   badge_routes.add_routes(edit router)
+  router.background(() => sweeper.run())
   router.health("/healthz", () => true)
 }
 

@@ -2,6 +2,7 @@
 import error
 import ./badges_spec { has_same_items, is_countable }
 import ./channels
+import ./departures
 import ./follows
 import ./name { Name }
 import ./reach { reach }
@@ -17,10 +18,8 @@ pub fn check_member(state: State, viewer: Name, channel: Name) {
   }
 }
 
-// Some of the people to be added still have rows from an earlier membership.
-pub data Unswept {}
-
-// Adds a person, or everyone whom a group reaches today. Sweep those who are `returning` first.
+// Adds a person, or everyone whom a group reaches today. It's refused while any of them is still to
+// be swept from this channel, so call it through `sweeper.write_when_swept`.
 pub fn add(edit state: State, adder: Name, channel: Name, who: Name) {
   claim succeeds
     == (is_member(old state, channel, adder)
@@ -52,7 +51,7 @@ pub fn add(edit state: State, adder: Name, channel: Name, who: Name) {
 
   check_member(state, adder, channel)
   if not state.people.has(who) and not state.groups.has(who) { fail error.not_found() }
-  if not returning(state, channel, who).is_empty() { fail Unswept {} }
+  departures.check_swept(state, channel, who)
   reached = reach(state.listings, [who]).keys()
   for done, person in reached {
     invariant every key: (Name, Name) {
@@ -83,17 +82,6 @@ fn welcome(edit state: State, channel: Name, person: Name) {
 
   state.memberships.insert((channel, person), ())
   follows.choose(edit state, person, Place.of_channel(channel))
-}
-
-// Those whom this name reaches, who have left the channel and haven't been swept yet.
-pub fn returning(state: State, channel: Name, who: Name) -> List<Name> {
-  claim every person: Name {
-    result.has(person)
-      == (reach(state.listings, [who]).has(person) and is_departed(state, channel, person))
-  }
-
-  if state.departures.count_under(channel) == 0 { return [] }
-  reach(state.listings, [who]).keys().filter(person => state.has_left(channel, person))
 }
 
 // Whether those who are new in this channel follow it from now on, and that's all. Nobody gains or
@@ -156,8 +144,5 @@ pub fn remove(edit state: State, remover: Name, channel: Name, person: Name, now
   }
 
   state.memberships.remove((channel, person))
-  state.departures.put((channel, person), now + sweep_delay)
+  departures.record(edit state, channel, person, now)
 }
-
-// The sweep waits a little, so that tests of the routes meet rows that haven't been swept yet.
-const sweep_delay = 1s

@@ -1,5 +1,6 @@
 // Compares the whole service, short of its routes, with the plain model. It takes long runs of
 // random steps in both, and compares every badge, list, mention, reason and follower after each.
+import error
 import random
 import server/saved_state
 import ./badges { all_badges, Badge, is_mention_read, unread_mentions, unread_page }
@@ -43,10 +44,10 @@ fn take_step(edit state: State, me: Text, step: Step) {
   }
 }
 
-// As in the route, an addition that has to wait for some sweeps finishes them, and tries again.
+// As in sweeper.stet, an addition that has to wait for some sweeps finishes them, and tries again.
 fn add_to_channel(edit state: State, me: Name, channel: Name, who: Name) {
-  memberships.add(edit state, me, channel, who) catch memberships.Unswept {} {
-    for person in memberships.returning(state, channel, who) {
+  memberships.add(edit state, me, channel, who) catch error.Error { code: "unswept", .. } {
+    for person in departures.returning(state, channel, who) {
       while state.has_left(channel, person) { departures.sweep(edit state, channel, person) }
     }
 

@@ -1,21 +1,17 @@
 // The members of a private channel, which any of them may list and change.
 import server/http { Request, Response, SignedIn }
-import server/jobs
-import server/rules
-import server/saved_state { Tx }
 import server/verbs { Verbs }
-import /src/departures
-import /src/memberships { Unswept }
+import /src/memberships
 import /src/name { Name }
 import /src/people
-import /src/state { database, State }
+import /src/state { database }
+import /src/sweeper
 import ./paging { Page, Wanted }
 import ./retries
 
 pub fn add_routes(edit router: http.Router<Text>) {
   router.read("GET /channels/:channel/members", list)
   router.write("DELETE /channels/:channel/members/:who", remove)
-  router.background(() => jobs.when_due(database, s => s.departures.times(it => it.sweep), sweep))
 
   // This may have sweeps of any length to finish first, so it can't have a limit on its total time
   // or CPU. It holds nobody up, since it waits for the disk after each batch.
@@ -32,35 +28,13 @@ fn list(caller: SignedIn<Text>, request: Request, channel: Name, wanted: Wanted)
   })
 }
 
-// How `add`'s change says that it has to be tried again after some sweeping. It's never sent.
-const too_early = 425
-
 fn add(caller: SignedIn<Text>, request: Request, channel: Name, who: Name) -> Response {
   retries.check_channel(caller, channel)
-
-  // More people may be removed during the sweeps, so this can take several rounds.
-  loop {
-    answer = database.write(request, caller, (state, tx) => {
-      me = people.name_of(state, tx.user_id)
-      memberships.add(edit state, me, channel, who) catch Unswept {} {
-        tx.rollback()  // A request may only write again after this.
-        return http.empty(too_early)
-      }
-
-      http.empty(204)
-    })
-
-    if answer.status != too_early { return answer }
-    for person in memberships.returning(database.state(), channel, who) {
-      finish_sweep(channel, person)
-    }
-  }
-}
-
-fn finish_sweep(channel: Name, person: Name) {
-  while database.state().has_left(channel, person) {
-    database.change(rules.no_caller(), (state, tx) => sweep(edit state, edit tx, (channel, person)))
-  }
+  sweeper.write_when_swept(request, caller, channel, who, (state, tx) => {
+    me = people.name_of(state, tx.user_id)
+    memberships.add(edit state, me, channel, who)
+    http.empty(204)
+  })
 }
 
 fn remove(caller: SignedIn<Text>, request: Request, channel: Name, who: Name) -> Response {
@@ -71,8 +45,4 @@ fn remove(caller: SignedIn<Text>, request: Request, channel: Name, who: Name) ->
     memberships.remove(edit state, me, channel, who, tx.now)
     http.empty(204)
   })
-}
-
-fn sweep(edit state: State, edit _tx: Tx, key: (Name, Name)) {
-  departures.sweep(edit state, key.0, key.1)
 }
