@@ -1,5 +1,5 @@
 // A chat service for one team, with mentions and unread badges. api/ has the routes, state.stet has
-// the data and its rules, and NOTES.md lists what must always hold.
+// the data, rules/ checks every change to it, and NOTES.md lists what must always hold.
 
 import cores
 import settings

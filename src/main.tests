@@ -44,8 +44,8 @@ test "strangers are kept out, and members are kept from the administrators' rout
   access_test.run(with_server, set_up_member, [:shared("/*")])
 }
 
-// This sends thousands of generated requests, and fails if one breaks a rule in state.stet, causes
-// a panic or gets a 500.
+// This sends thousands of generated requests, and fails if one breaks a rule in rules/, causes a
+// panic or gets a 500.
 test "no sequence of requests breaks a rule" (seed: request_search.Seed) with scenarios {
   request_search.run(with_server, seed, set_up_member)
 }

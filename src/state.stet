@@ -1,17 +1,18 @@
-// The stored data, and the rules that every change to it has to pass. Rows are kept in memory, and
-// each change is synced to a log on disk before its response is sent.
+// The stored data. Rows are kept in memory, and each change is synced to a log on disk before its
+// response is sent. rules/ has the rules that every change has to pass.
 import server/saved_state { Tx }
 import server/store
-import ./badges
 import ./badges_spec { is_countable }
-import ./channels { is_open_to }
 import ./inbox { Inbox, inbox }
-import ./markup { names_in }
-import ./mentions { added_names }
-import ./mentions_spec { is_untouched, mentions_fit_edit, mentions_fit_post }
 import ./name { Name }
-import ./reach { reach }
 import ./read_marks { Bookmark }
+import ./rules/badge_rules
+import ./rules/channel_rules
+import ./rules/follow_rules
+import ./rules/mention_rules
+import ./rules/message_rules
+import ./rules/name_rules
+import ./rules/read_mark_rules
 import ./state_spec { is_valid }
 
 pub type State {
@@ -188,217 +189,37 @@ pub const admin_role = 1
 pub State is saved_state.Stored {
   keeps_members = true
 
-  // A change that breaks a rule saves nothing. state.tests breaks each of them on purpose.
-  // One that uses `keeps_rule` is also proved of every route.
+  // A change that breaks a rule saves nothing. Each subject's rules are in a file of rules/, whose
+  // tests break them on purpose. A rule that uses `keeps_rule` is also proved of every route.
   fn rules(before: State, after: State, edit tx: Tx) {
-    // A new table won't compile until it's listed here. Give it a rule, or write `name: _`.
+    // A new table won't compile until it's listed here. Give it rules too, if it needs any.
     State {
       people,
-      groups,
-      listings,
-      channels,
-      memberships,
-      departures,
-      messages,
-      mentions,
-      follows,
-      read_marks: _,  // See `read_marks.all_moved`.
-      news,
-      last_tick,
+      groups: _,
+      listings: _,
+      channels: _,
+      memberships: _,
+      departures: _,
+      messages: _,
+      mentions: _,
+      follows: _,
+      read_marks: _,
+      news: _,
+      last_tick: _,
     } = after
 
     me = people.find(it => it.account, tx.user_id).map(((name, _)) => name)
+    name_rules.enforce(before, after, edit tx)
+    channel_rules.enforce(before, after, me, edit tx)
+    message_rules.enforce(before, after, me, edit tx)
+    mention_rules.enforce(before, after, me, edit tx)
+    follow_rules.enforce(before, after, me, edit tx)
+    read_mark_rules.enforce(before, after, me, edit tx)
+    badge_rules.enforce(before, after, edit tx)
 
-    // The other tables know people by name, so a name must never pass to someone else.
-    names_stay = people.all_changes(
-      before.people,
-      (_, was, now) => was is none or was?.account == now?.account,
-    )
-    kept_names_stay = tx.keeps_rule("a person keeps their name", names_stay)
-    proved require kept_names_stay
-
-    names_differ = people.all_changes(before.people, (name, _, _) => not groups.has(name))
-      and groups.all_changes(before.groups, (name, _, _) => not people.has(name))
-    tx.guard_rule("a name means a person or a group, and never both", names_differ)
-
-    is_admin = tx.role >= admin_role
-    by_admins = groups.all_changes(before.groups, (_, _, _) => is_admin)
-      and listings.all_changes(before.listings, (_, _, _) => is_admin)
-    kept_by_admins = tx.keeps_rule("only an administrator changes a group", by_admins)
-    proved require kept_by_admins
-
-    channels_stay = channels.all_changes(before.channels, (_, was, _) => was is none)
-    kept_channels_stay = tx.keeps_rule("a channel stays as it was created", channels_stay)
-    proved require kept_channels_stay
-
-    by_members = memberships.all_changes(before.memberships, ((name, person), _, _) => {
-      actor = me else return false
-      channels.get(name)?.is_private == true
-        and (before.memberships.has((name, actor))
-          or (person == actor and not before.channels.has(name)))
-    })
-
-    kept_by_members = tx.keeps_rule("only a member changes a private channel's members", by_members)
-    proved require kept_by_members
-
-    were_removed = departures.all_changes(before.departures, (key, was, _) => {
-      was is not none or (before.memberships.has(key) and not memberships.has(key))
-    })
-
-    kept_were_removed = tx.keeps_rule("only someone who is removed has left", were_removed)
-    proved require kept_were_removed
-
-    // Mentions and follows are left to `is_valid`, below, since one post may make thousands.
-    from_inside = messages.all_changes(before.messages, (_, _, now) => {
-      message = now else return true
-      is_open_to(before, message.place.channel, message.author)
-    })
-      and read_marks.all_moved(before, after, ((person, place), _, _) => {
-        is_open_to(before, place.channel, person)
-      })
-
-    kept_from_inside = tx.keeps_rule("an outsider writes nothing in a channel", from_inside)
-    proved require kept_from_inside
-
-    by_authors = messages.all_changes(before.messages, (_, was, now) => {
-      now?.author == me and (was is none or was?.author == me)
-    })
-
-    kept_by_authors = tx.keeps_rule("only its author writes a message", by_authors)
-    proved require kept_by_authors
-
-    stays_put = messages.all_changes(before.messages, (_, was, now) => {
-      was is none or (was?.text is not none and was?.place == now?.place)
-    })
-
-    kept_stays_put = tx.keeps_rule("a message stays in its place, and stays deleted", stays_put)
-    proved require kept_stays_put
-
-    shares_stay = messages.all_changes(before.messages, (_, was, now) => {
-      was is none or was?.shares == now?.shares
-    })
-
-    kept_shares_stay = tx.keeps_rule("a message keeps what it shares", shares_stay)
-    proved require kept_shares_stay
-
-    shares_are_seen = messages.all_changes(before.messages, (_, was, now) => {
-      if was is not none { return true }
-      share = now else return true
-      original = before.messages.get(share.shares else return true) else return false
-      original.text is not none and is_open_to(before, original.place.channel, share.author)
-    })
-
-    kept_shares_are_seen = tx.keeps_rule("people share only what they can read", shares_are_seen)
-    proved require kept_shares_are_seen
-
-    // Any change may sweep away the mentions of someone who has left the channel.
-    mentions_fit = mentions.all_changes(before.mentions, ((id, person), _, now) => {
-      message = messages.get(id) else return false
-      if now is none and before.has_left(message.place.channel, person) { return true }
-      message.author == me and person != me and (now is none or now?.place == message.place)
-    })
-
-    tx.guard_rule(
-      "a mention comes from its message's author, and is for someone else",
-      mentions_fit,
-    )
-
-    none_left = messages.all_changes(before.messages, (id, _, now) => {
-      now?.text is not none or mentions.count_under(id) == 0
-    })
-
-    none_added = mentions.all_changes(before.mentions, ((id, _), _, now) => {
-      now is none or messages.get(id)?.text is not none
-    })
-
-    kept_none_left = tx.keeps_rule("a deleted message mentions nobody", none_left and none_added)
-    proved require kept_none_left
-
-    // A mention may draw someone else into a thread, but can't touch what they chose. Someone
-    // who is added to a channel follows it as if they had asked to, and someone who is removed
-    // stops.
-    own_choices = follows.all_changes(before.follows, ((place, person), was, now) => {
-      person == me
-        or (was?.is_chosen != true and now?.is_chosen != true)
-        or (place.thread() is none
-          and now == Follow { since: last_tick, is_chosen: true }
-          and after.has_added(before, place.channel, person))
-        or (now is none and before.has_left(place.channel, person))
-    })
-
-    tx.guard_rule("people choose for themselves what to follow", own_choices)
-
-    own_marks = read_marks.all_moved(before, after, ((person, _), _, _) => person == me)
-    kept_own_marks = tx.keeps_rule("people mark things read for themselves", own_marks)
-    proved require kept_own_marks
-
-    marks_in_the_past = last_tick >= before.last_tick
-      and read_marks.all_moved(before, after, (_, _, now) => now <= last_tick)
-    kept_marks_in_the_past =
-      tx.keeps_rule("nothing is read before it has happened", marks_in_the_past)
-    proved require kept_marks_in_the_past
-
-    marks_advance = read_marks.all_moved(before, after, (_, was, now) => now >= was)
-    kept_marks_advance = tx.keeps_rule("a read mark never moves back", marks_advance)
-    proved require kept_marks_advance
-
-    // With that, only a message, a mention or a follow can give someone an item to read.
-    messages_are_noted = messages.all_changes(before.messages, (_, was, now) => {
-      message = now else return true
-      was is not none or follows.keys_in(:under(message.place)).all(((place, person)) => {
-        person == message.author or after.is_listed_or_zero(person, place)
-      })
-    })
-
-    mentions_are_noted = mentions.all_changes(before.mentions, ((_, person), _, now) => {
-      mention = now else return true
-      after.is_listed_or_zero(person, mention.place)
-    })
-
-    follows_are_noted = follows.all_changes(before.follows, ((place, person), _, now) => {
-      now is none or after.is_listed_or_zero(person, place)
-    })
-
-    tx.guard_rule(
-      "a new item to read has its badge listed",
-      messages_are_noted and mentions_are_noted and follows_are_noted,
-    )
-
-    news_is_kept = news.all_changes(before.news, ((person, place), _, _) => {
-      after.is_listed_or_zero(person, place)
-    })
-
-    tx.guard_rule("a badge is listed until it's zero", news_is_kept)
-
-    // These never run. They're proved of every route, including any that's added later.
+    // This never runs. It's proved of every route, including any that's added later.
     if not tx.skips_proof {
       proved require if is_valid(before) and is_countable(after) { is_valid(after) }
-
-      // A change leaves each message and its mentions alone, apart from those of someone who has
-      // left the channel, or else makes them match.
-      proved require every id: MessageId {
-        is_untouched(after, before, id)
-          or if after.messages.row(id)?.text is some(text) {
-            names = names_in(text)
-            by_all = reach(listings, names)
-            if before.messages.row(id)?.text is some(earlier) {
-              by_added = reach(listings, added_names(names_in(earlier), names))
-              mentions_fit_edit(after, before, id, names, by_all, by_added)
-            } else {
-              mentions_fit_post(after, before, id, by_all)
-            }
-          } else {
-            every person: Name { mentions.row((id, person)) is none }
-          }
-      }
     }
   }
-}
-
-fn State.has_added(self, before: State, channel: Name, person: Name) -> Bool {
-  @memberships.has((channel, person)) and not before.memberships.has((channel, person))
-}
-
-fn State.is_listed_or_zero(self, person: Name, place: Place) -> Bool {
-  @news.has((person, place)) or badges.badge(self, person, place).is_zero()
 }
