@@ -19,7 +19,7 @@ pub fn run() {
 //
 // The change is tried first, so that a retry or a bad request doesn't wait for any sweep. More
 // people may be removed during the sweeps, so there can be several rounds.
-pub inline fn write_when_swept(
+pub fn write_when_swept(
   request: Request,
   caller: SignedIn<Text>,
   channel: Name,
