@@ -3,19 +3,10 @@
 
 Usage: slow/add_back.py PROGRAM [PORT]. It takes about five minutes.
 """
-import tempfile
 import time
 from concurrent.futures import ThreadPoolExecutor
 
-from harness import call, in_parallel, log_in, sign_up, start, timed
-
-
-def members_of_plans(root):
-    names, cursor = [], ""
-    while cursor is not None:
-        page = call(root, "GET", f"/channels/plans/members?limit=200&from={cursor}")
-        names, cursor = names + page["items"], page["next"]
-    return names
+from harness import Server, call, in_parallel, list_items, log_in, sign_up, timed
 
 
 def slowest_post_until(root, is_over):
@@ -49,7 +40,7 @@ def add_back(people, messages):
     print(f"{slowest * 1000:9.0f} ms  the slowest post meanwhile")
     assert slowest < 2
 
-    assert members_of_plans(root) == sorted(people + ["root"])
+    assert list_items(root, "/channels/plans/members") == sorted(people + ["root"])
     for token in tokens:
         assert call(token, "GET", "/following")["items"] == ["plans"]
         assert call(token, "GET", "/mentions")["items"] == []
@@ -60,10 +51,5 @@ def add_back(people, messages):
 
 
 for size, messages in [(100, 20_000), (500, 4_000)]:
-    with tempfile.TemporaryDirectory() as data:
-        server = start(data)
-        try:
-            add_back([f"p{i}" for i in range(size)], messages)
-        finally:
-            server.kill()
-            server.wait()
+    with Server():
+        add_back([f"p{i}" for i in range(size)], messages)

@@ -1,15 +1,23 @@
-"""Starts a built server and calls it. PROGRAM and PORT are the script's arguments, or variables."""
+"""Starts a built server and calls it, for the scripts here and in test/.
+
+A script's arguments are the programs to run, and then a port if it's given one. Otherwise they come
+from the variables PROGRAM and PORT.
+"""
 import http.client
 import json
+import math
 import os
 import subprocess
 import sys
+import tempfile
 import threading
 import time
 from concurrent.futures import ThreadPoolExecutor
 
-PROGRAM = os.path.abspath(sys.argv[1] if len(sys.argv) > 1 else os.environ["PROGRAM"])
-PORT = int(sys.argv[2] if len(sys.argv) > 2 else os.environ.get("PORT", 8471))
+arguments = sys.argv[1:]
+has_port = arguments and arguments[-1].isdigit()
+PORT = int(arguments.pop() if has_port else os.environ.get("PORT", 8471))
+PROGRAMS = [os.path.abspath(path) for path in arguments or [os.environ["PROGRAM"]]]
 PASSWORD = "a long password"
 connections = threading.local()
 
@@ -35,6 +43,15 @@ def call(token, method, path, body=None, source=None, key=None):
     return reply
 
 
+def list_items(token, path, most=math.inf):
+    """Returns a list's items, from as many pages as that takes. A page may end early."""
+    items, cursor = [], ""
+    while cursor is not None and len(items) < most:
+        page = call(token, "GET", f"{path}?limit={min(200, most - len(items))}&from={cursor}")
+        items, cursor = items + page["items"], page["next"]
+    return items
+
+
 def timed(label, work):
     began = time.monotonic()
     result = work()
@@ -48,14 +65,39 @@ def in_parallel(label, work, items, workers=16):
         return timed(label, lambda: list(pool.map(work, items)))
 
 
-def start(folder, **more_settings):
-    vars(connections).clear()
-    settings = {"PORT": str(PORT), "DATA": folder, "ADMIN_NAME": "root", "ADMIN_PASSWORD": PASSWORD}
-    server = subprocess.Popen(
-        PROGRAM, env=settings | more_settings, stdout=subprocess.PIPE, stderr=subprocess.DEVNULL
-    )
-    assert server.stdout.readline(), "the server didn't start"
-    return server
+class Server:
+    """Runs a program on new data, with root as its owner, until the `with` block ends."""
+
+    def __init__(self, program=PROGRAMS[0], **settings):
+        self.program, self.settings = program, settings
+
+    def __enter__(self):
+        self.data = tempfile.TemporaryDirectory()
+        self.start()
+        return self
+
+    def __exit__(self, *_):
+        self.kill()
+        self.data.cleanup()
+
+    def start(self):
+        vars(connections).clear()
+        owner = {"ADMIN_NAME": "root", "ADMIN_PASSWORD": PASSWORD}
+        settings = {"PORT": str(PORT), "DATA": self.data.name} | owner | self.settings
+        self.process = subprocess.Popen(
+            self.program, env=settings, stdout=subprocess.PIPE, stderr=subprocess.DEVNULL
+        )
+        assert self.process.stdout.readline(), "the server didn't start"
+
+    def kill(self):
+        self.process.kill()
+        self.process.wait()
+
+    def restart(self, program=None):
+        """Kills it, and starts it or another program on the same data."""
+        self.kill()
+        self.program = program or self.program
+        self.start()
 
 
 def log_in(name):

@@ -3,10 +3,9 @@
 
 Usage: slow/largest.py PROGRAM [PORT]. It needs Linux, and takes a few minutes.
 """
-import tempfile
 import time
 
-from harness import call, in_parallel, log_in, sign_up, start, timed
+from harness import Server, call, in_parallel, list_items, log_in, sign_up, timed
 
 PEOPLE, GROUPS, LISTINGS, DEPTH, BACKLOG, SHARES = 5_000, 2_000, 100_000, 32, 200_000, 50_000
 
@@ -77,16 +76,6 @@ def build_backlog(root, reader, name):
     timed("read all but one", lambda: call(reader, "POST", "/channels/all/read", through))
 
 
-def first_200(token, path):
-    """A page of long messages may end early."""
-    page = call(token, "GET", f"{path}?limit=200")
-    items = page["items"]
-    while len(items) < 200:
-        page = call(token, "GET", f"{path}?limit={200 - len(items)}&from={page['next']}")
-        items += page["items"]
-    return items
-
-
 def share_the_longest(root, reader, name, groups):
     """Uses texts that take the most room in JSON, and leaves no badge behind."""
     call(root, "POST", "/channels", {"name": "shares"})
@@ -104,7 +93,8 @@ def share_the_longest(root, reader, name, groups):
     last = [post(longest(f"@{name} ")) for _ in range(200)][-1]
     timed("edit the original", lambda: call(root, "PATCH", original, {"text": longest("b")}))
     for listing in [path, "/channels/shares/unread", "/channels/shares/unread-mentions", "/mentions"]:
-        items = timed(f"GET {listing}", lambda: first_200(reader, listing))
+        items = timed(f"GET {listing}", lambda: list_items(reader, listing, most=200))
+        assert len(items) == 200
         assert all(item.get("message", item)["shared"]["text"] == longest("b") for item in items)
     assert timed("retry the first share", share)["shared"]["text"] == longest("b")
     timed("delete the original", lambda: call(root, "DELETE", original))
@@ -145,7 +135,7 @@ def everything_of(token):
     return call(token, "GET", "/badges")["places"] + lists[0] + lists[1]
 
 
-def remove_with_backlog(root, tokens, people, restart):
+def remove_with_backlog(root, tokens, people, server):
     """Takes the two members of "plans", who have no other mentions and follow nothing else."""
     (bo, cy), path = tokens, f"/channels/plans/members/{people[0]}"
     build_private_backlog(root, people)
@@ -156,48 +146,36 @@ def remove_with_backlog(root, tokens, people, restart):
     assert timed("list what they have left", lambda: everything_of(bo)) == []
     time.sleep(1.5)  # so that the sweep is under way
     timed("write during the sweep", lambda: call(root, "PUT", "/channels/all/follow"))
-    restart()
+    restart(server)
     assert everything_of(bo) == [] and call(cy, "GET", "/badges") == kept
     timed("add them again", lambda: call(root, "PUT", path))
     assert everything_of(bo) == ["plans"] and call(cy, "GET", "/badges") == kept
 
 
-def main(folder):
-    server = start(folder)
-
-    def restart():
-        nonlocal server
-        server.kill()
-        server.wait()
-        server = timed("start again after a kill", lambda: start(folder))
-
-    try:
-        root = log_in("root")
-        people = [f"p{i:031}" for i in range(PEOPLE - 1)]
-        tokens = sign_up(people)
-        reader = tokens[0]
-        call(root, "POST", "/channels", {"name": "all"})
-        call(reader, "PUT", "/channels/all/follow")
-        groups = fill_groups(root, people)
-        mention_everyone(root, reader, groups)
-        share_the_longest(root, reader, people[0], groups)
-        fill_private_channel(root, groups, people)
-        edit_without_the_group(root, groups)
-        fill_channel(root, tokens)
-        build_backlog(root, reader, people[0])
-        with open(f"/proc/{server.pid}/status") as status:
-            print(next(line for line in status if line.startswith("VmHWM")), end="")
-
-        restart()
-        assert call(reader, "GET", "/badges")["places"] == [{"place": "all", "unread": 1, "mentions": 1}]
-
-        for token in tokens[-2:]:
-            call(token, "DELETE", "/channels/news/follow")
-        remove_with_backlog(root, tokens[-2:], people[-2:], restart)
-    finally:
-        server.kill()
-        server.wait()
+def restart(server):
+    timed("start again after a kill", server.restart)
 
 
-with tempfile.TemporaryDirectory() as data:
-    main(data)
+with Server() as server:
+    root = log_in("root")
+    people = [f"p{i:031}" for i in range(PEOPLE - 1)]
+    tokens = sign_up(people)
+    reader = tokens[0]
+    call(root, "POST", "/channels", {"name": "all"})
+    call(reader, "PUT", "/channels/all/follow")
+    groups = fill_groups(root, people)
+    mention_everyone(root, reader, groups)
+    share_the_longest(root, reader, people[0], groups)
+    fill_private_channel(root, groups, people)
+    edit_without_the_group(root, groups)
+    fill_channel(root, tokens)
+    build_backlog(root, reader, people[0])
+    with open(f"/proc/{server.process.pid}/status") as status:
+        print(next(line for line in status if line.startswith("VmHWM")), end="")
+
+    restart(server)
+    assert call(reader, "GET", "/badges")["places"] == [{"place": "all", "unread": 1, "mentions": 1}]
+
+    for token in tokens[-2:]:
+        call(token, "DELETE", "/channels/news/follow")
+    remove_with_backlog(root, tokens[-2:], people[-2:], server)
