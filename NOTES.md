@@ -23,7 +23,8 @@
 11. Once an original is edited or deleted, no share shows its old text. The shares keep their own
     texts and mentions, and none becomes unread again.
 12. While a join code is set, nobody joins without it. The code is in no answer and no log.
-13. Once I've changed my password, neither the old one nor any earlier session works.
+13. Once I've changed my password, neither the old one nor any earlier session works, even after a
+    crash.
 14. What the service has acknowledged survives a crash, and a retry doesn't post twice.
 
 ## Other rules

@@ -1,23 +1,21 @@
 # Mentions and Unread Badges
 
-An HTTP chat service for one team. Members write in channels and side threads, and mention people or
-nested groups. The service works out whom each message addresses and why, who follows each thread,
-and what each member hasn't read. A channel is public, or private to the people who are added to it.
+This is a chat server for one team, and its job is to keep unread badges that people can trust.
+Members write in channels and side threads, and mention people or groups, which can contain other
+groups. The server works out whom each message addresses and why, who follows each thread, and what
+each member hasn't read, even as messages are edited and deleted. It has no screens of its own, so
+you use it by sending it JSON over HTTP.
 
-## Running it
+## Trying it out
+
+Build the server and start it. The two `ADMIN_` settings create the owner, who is the first
+administrator.
 
     stet build
     ADMIN_NAME=root ADMIN_PASSWORD='a long secret phrase' tmp/main
 
-It listens on `HOST` and `PORT` (127.0.0.1:8080), and keeps its data in the folder `DATA` (data/).
-The two `ADMIN_` settings create the owner, who is the first administrator. `ADMIN_PASSWORD` sets
-only their first password, and `POST /password` changes it.
-
-**Set `JOIN_CODE` before strangers can reach the server,** or anyone can join and read every public
-channel. `POST /join` then needs exactly that text as `code`. Make it hard to guess. To change it,
-restart the server, which leaves members and their sessions alone.
-
-To try it out, in another shell, with curl and Python:
+Then paste this into another shell, which needs bash, curl and Python. The owner logs in and Ann
+joins. The owner puts her in the group `web`, which is inside `eng`, and writes to `@eng`.
 
     api() { curl -s "127.0.0.1:8080$2" -H "Authorization: Bearer $1" "${@:3}"; echo; }
     token() {
@@ -35,9 +33,35 @@ To try it out, in another shell, with curl and Python:
     api $root /channels/general/messages --json '{"text": "@eng we ship today"}'
     api $root /channels/general:1/messages --json '{"text": "a reply, with `@ann` in code"}'
 
-    api $ann /mentions   # one, whose reason is {"kind":"group","via":["eng","web"]}
-    api $ann /badges     # one mention in general, and one unread message in general:1
+Ann has been mentioned once, through the two groups, and so she follows that message's thread. The
+reply there is unread, but it doesn't mention her, because her name is in a code span. Her badge for
+the thread goes once she has read it. Each comment below shows what the line above it prints.
+
+    api $ann /messages/1/mentions
+    # {"items":[{"name":"ann","reason":{"kind":"group","via":["eng","web"]}}],"next":null}
+    api $ann /badges
+    # {"unread":1,"mentions":1,"as_of":2,"places":[{"place":"general","unread":0,"mentions":1},{"place":"general:1","unread":1,"mentions":0}]}
     api $ann /channels/general:1/read --json '{"through": 2}'
+    # {"place":"general:1","unread":0,"mentions":0}
+
+The server has saved all of that in the folder data/. To start afresh, stop it and delete data/.
+
+## Looking after a server
+
+- It listens on `HOST` and `PORT`, which default to 127.0.0.1 and 8080, and keeps its data in the
+  folder that `DATA` names. `ADMIN_PASSWORD` sets only the owner's first password, and
+  `POST /password` changes it.
+- **Set `JOIN_CODE` before strangers can reach the server,** or anyone can join and read every
+  public channel. `POST /join` then needs exactly that text as `code`. Make it hard to guess. To
+  change it, restart the server, which leaves members and their sessions alone.
+- **Back up the data before you upgrade,** since an older build may refuse it afterwards. Stop the
+  server, and then copy the folder.
+- The server also holds all of its data in memory, and `STET_MEMORY` sets how much it may use, as in
+  `STET_MEMORY=2G`. When memory is full, writes that add data get 507, and **logins can get 507
+  too.** So can deleting a message to thousands of people. The cure is to restart with more memory.
+  **Restarting with less makes requests fail.**
+- With memory full, people who are logged in can still mark things read wherever they have a badge.
+  Elsewhere that may get 507.
 
 ## Markup
 
@@ -67,15 +91,16 @@ To mark a place read, say through which tick. That can be a message's `id`, a me
 the `as_of` that came with your badges. Whatever happened later stays unread, including a mention
 that an edit has added to an old message.
 
-An edit alerts people only through the names that it adds. Someone who has left a group keeps their
-mention for as long as the message names the group that begins their reason. So mending a typo moves
-nobody's badges.
+Every mention has a *reason*: either you were named, or it lists the groups that lead from a name in
+the text to you. An edit alerts people only through the names that it adds. Someone who has left a
+group keeps their mention for as long as the message names the group that begins their reason. So
+mending a typo moves nobody's badges.
 
 ## Private channels
 
-A channel that's created with `"private": true` stays private, and its creator is its first member.
-For everyone else, even the owner, it and its threads and messages get the same 404 as ones that
-never existed, and are in no list.
+A channel is public unless you ask otherwise. One that's created with `"private": true` stays
+private, and its creator is its first member. For everyone else, even the owner, it and its threads
+and messages get the same 404 as ones that never existed, and are in no list.
 
 - Any member may add a person, or everyone whom a group reaches today. Later changes to the group
   move nobody in or out. A new member can read the whole history, and follows the channel from then
@@ -151,17 +176,6 @@ isn't done twice, and usually gets the first answer. These retries get a differe
 - A retried post or edit shows `shared` as it is now.
 - If a place was marked read with memory full, the retry may get the badge as it is now.
 
-## Looking after a server
-
-- **Back up the data folder before you upgrade,** since an older build may refuse the data
-  afterwards. Stop the server, and then copy the folder.
-- The server keeps all of its data in memory, and `STET_MEMORY` sets how much it may use, as in
-  `STET_MEMORY=2G`. Once that's full, writes get 507, and **logins can get 507 too.** So can
-  deleting a message to thousands of people. The cure is to restart with more memory.
-- **Don't restart a full server with less memory,** because that makes requests fail.
-- With memory full, people who are logged in can still mark a place read wherever they have a badge.
-  Elsewhere that may get 507.
-
 ## Limits
 
 - A message has up to 8,000 bytes, and can't be blank.
@@ -183,53 +197,83 @@ isn't done twice, and usually gets the first answer. These retries get a differe
 - A `from` that isn't one of that list's cursors gets the first page.
 - `/badges` has no pages. With 100,000 unread threads it takes 0.6 s and sends 4 MB.
 
-## What's proved, and what's tested
+## How fast it is
 
-The proofs share these gaps:
+These times are from four cores.
 
-- They stop short of HTTP. It's only tested that a route passes on the right person, place and text,
-  and sends the right JSON, and that a list's pages have every item once and in order.
-- They don't show that an allowed request goes through. It could still panic, be refused by the
-  store, or run out of time or memory.
-- They take the store's tables and indexes to work as documented.
-- Most of those about badges, following and private channels need the saved data to be consistent
-  (`is_valid` in src/state_spec.stet). That's proved of a new server and after every change, but
-  data that an older build saved isn't checked. They also suppose fewer than 2^50 messages, which
-  the quotas ensure.
+- A message that mentions 5,000 people through 32 groups takes about 0.2 s to post, edit or delete.
+- Counting a badge of 200,000 unread mentions takes about 2 ms, and so does removing someone who has
+  that many. Clearing those away takes about 4 s, while other writes go on.
+- Editing a message that has been shared 50,000 times takes about 2 ms.
+- Adding back a group whose people had 2,000,000 mentions in the channel takes 30 to 75 s, and other
+  posts meanwhile take under 0.2 s.
 
-### Names in a text
-Proved: an `@name` counts just when it's outside quotations, code spans and links, isn't escaped,
-and isn't part of a word or an email address. Those terms are as Markup and NOTES.md define them,
-which isn't always as Markdown does.
+`slow/add_back.py tmp/main` measures the last of those, and `slow/largest.py tmp/main` tries the
+rest with the largest team.
 
-Where a character beyond ASCII touches a mention, whether it makes a longer word is only tested.
+## What's proved, and what's only tested
+
+The compiler has checked a *proved* rule for every possible input. A *tested* rule has only been
+tried on examples, many of them random. `stet prove` checks the proofs, and `stet test --scripts`
+runs the tests.
+
+These are proved:
+
+- A name inside a quotation, a code span or a link doesn't count as a mention.
+- A new message mentions exactly the people whom its names reach, through any depth of groups, apart
+  from its author and anyone outside its channel. Each gets a true reason.
+- An edit alerts only people whom an added name reaches, and a deleted message mentions nobody.
+- A badge's `unread` is the number of messages that you haven't read there, whatever has been edited
+  or deleted, and `/badges` misses no place where you have something to read.
+- Nobody else can mark something read for you, or change your messages. Only an administrator can
+  change a group.
+- Someone outside a private channel can't write in it or change its members, and a post there
+  doesn't mention them.
+
+These are only tested:
+
+- A badge's `mentions` is counted correctly, and a reason is the shortest one.
+- Every route hides a private channel from outsiders.
+- Each route passes on the right person, place and text, and sends the right JSON. A list's pages
+  have every item once and in order.
+- What the server has acknowledged survives a crash, and a retry isn't done twice.
+- Logging in and changing a password work as described, and nobody else can tell what you've read.
+- No group contains itself, and the limits on sizes hold.
+
+The proofs don't promise that an allowed request goes through, since it could still run out of time
+or memory, be refused by the store, or stop on an internal error. They trust the library that stores
+the data. Most of those about badges, following and private channels also need the saved data to be
+consistent. That's proved of a new server and after every change, but data that an older build saved
+isn't checked. They suppose fewer than 2^50 messages too, which the limits ensure.
+
+The rest of this page gives the details, for those who need them.
 
 ### Mentions
-Proved:
+It's proved that:
 
-- Those names reach everyone in their groups, at any depth, and nobody else. Each reason is a real
-  chain of groups from a name in the text to the person. That it's the shortest, and how a tie is
-  settled, are only tested.
-- After a post, the message mentions exactly the people whom its text reaches, apart from its
-  author and outsiders, with those reasons and in its own place. After a deletion it mentions nobody.
-- After an edit, it mentions exactly the other people whom an added name reaches, and those who had
-  a mention and are still reached, or whose reason begins with a group that's still named, but no
-  outsider. Those whom the text reaches get today's reason, and the rest keep theirs.
-- No other message or mention changes, and no route can change a message's mentions in another way,
-  except to take away those of someone who has been removed from its channel.
-- An edit that adds no name and drops none changes nobody's unread items or following. That supposes
-  that each of the message's mentions goes back to a name in its text, which a post makes true and
-  an edit keeps true. It may be false of a message that an older build read differently (NOTES.md).
+- An `@name` counts just when it's outside quotations, code spans and links, isn't escaped, and
+  isn't part of a word or an email address. Those terms are as Markup and NOTES.md define them,
+  which isn't always as Markdown does.
+- After an edit, a message mentions exactly those whom an added name reaches, and those who had a
+  mention and are still reached, or whose reason begins with a group that's still named. That never
+  includes its author or an outsider. Those whom the text reaches get today's reason, and the rest
+  keep theirs.
+- A post, an edit or a deletion changes no other message or its mentions. The only other way to lose
+  a mention is to be removed from its channel.
+- An edit that adds no name and drops none changes nobody's unread items or following. That may be
+  false of a message that an older build read differently, as NOTES.md explains.
 - A new message is unread for everyone else who follows its place, and so is each of its mentions.
-  An edit alerts just those whom it adds, and neither it nor a deletion makes a message unread.
-- Inside a channel, the code that posts refuses only someone over their quota, or a share of a
-  message that they can't read, and then changes nothing. An author may delete their message, and
-  edit it until then.
+  Neither an edit nor a deletion makes a message unread.
+- Inside a channel, the code that posts refuses only someone over their limit of messages, or a
+  share of a message that they can't read, and then changes nothing. An author may delete their
+  message, and edit it until then.
 
-A mention is stored under its message and its person, so there can't be two.
+A mention is stored under its message and its person, so nobody can be mentioned twice. Only tests
+check whether a character beyond ASCII makes a name part of a longer word, and how a tie between
+reasons is settled.
 
 ### Following
-Proved:
+It's proved that:
 
 - Asking to follow a place, or to stop, does that, and changes no other following.
 - After a post, its author follows its place and its thread, and those whom it mentions follow its
@@ -239,99 +283,88 @@ Proved:
 - An edit or a deletion takes no other message out of anyone's `unread`, except in its own thread,
   for its author or someone whom it has stopped mentioning.
 
-It's only tested who stops following a thread after an edit or a deletion, and that creating a
+Only tests check who stops following a thread after an edit or a deletion, and that creating a
 channel follows it.
 
 ### Badges
-Proved:
+It's proved that:
 
-- A place's `unread` is the number of other people's undeleted messages that came after you followed
-  it and after your read mark. Its list has nothing else.
-- The mentions that are picked out for its `mentions` are just your unread ones there. Counting and
-  listing them are only tested.
+- The list behind a place's `unread` has only unread messages.
+- The code that finds your unread mentions in a place finds all of them, and no others.
 - `/badges` has each place where you have something to read, once, and no others, so none in a
-  channel that you're outside. Its `unread` is the number of your unread messages in all of those,
-  and its `mentions` is the sum of its places'.
-- Reading clears just your own items in that place, up to the tick that you gave.
-- The way of reading that's used when memory is full adds no row where you have a badge. That the
-  route turns to it, and that a full store accepts it, are only tested, by test/full_memory.py.
+  channel that you're outside. Its totals are the sums of its places' counts.
+- Marking a place read clears just your own items there, up to the tick that you gave.
+- The way of marking that's used when memory is full stores no new row where you have a badge.
+
+Only tests check the counting and listing of those mentions, that marking really works with memory
+full, and that an emptied badge leaves nothing behind to slow `/badges`, unless memory was full.
 
 ### Private channels
-A removal only notes that the person has left. Their saved follows and mentions count for nothing
-from then on, and are swept away in the background. Proved:
+It's proved that:
 
-- The code that finds a channel, a place or a message refuses an outsider. That each route which
-  reads calls it, and that its 404 looks like any other, are only tested.
-- After every change, each saved follow and mention is of someone inside its channel, or is marked
-  to be swept. The lists of followers, of following, of a message's mentions and of your own show
-  none that's marked.
-- Any member, and nobody else, may add a person or a group, once none of them is left to be swept.
-  That adds just the people whom it reaches, and those who are new follow the channel from then on.
-  No other following changes, and nobody gains or loses a mention or an item to read, even if they
-  were a member before.
-- Any member, and nobody else, may remove a person, but the last can't leave. That takes away the
-  person's membership, following and mentions there. Nobody else's following, mentions or unread
-  items change, and nor do theirs in another channel.
-- A sweep changes nobody's following or unread items, and takes only the mentions of those who left.
+- The code that finds a channel, a place or a message refuses an outsider.
+- The lists of followers, of what you follow, of a message's mentions and of your own show nobody in
+  a channel that they're outside.
+- Any member may add a person or a group, once anything that those people left behind there has been
+  cleared away. That adds just the people whom the name reaches, and those who are new follow the
+  channel from then on. No other following changes, and nobody gains or loses a mention or an item
+  to read, even if they were a member before.
+- Any member may remove a person, but the last can't leave. That takes away the person's membership,
+  following and mentions there. Nobody else's following, mentions or unread items change, and nor do
+  theirs in another channel.
+- Clearing away what they left changes nobody's following or unread items, and takes no mention from
+  anyone else.
 - `left_out` is the number of people outside the channel whom the text's names reach.
 
-It's only tested that a message's `mentioned` leaves out those who were removed, that `/channels`
-and its cursors hide a channel, that a retry shows an outsider nothing, that a sweep finishes, and
-that adding people again waits for their sweeps and then goes through.
+Only tests check that an outsider's 404 looks like any other, that `/channels` and its cursors hide
+a channel, that a retry shows an outsider nothing, and that a message's `mentioned` leaves out those
+who were removed. The same goes for the clearing coming to an end, and for adding people back after
+waiting for it.
 
 ### Sharing
-Proved:
+It's proved that:
 
-- A share is saved with its original's id, and takes one tick. All that's proved above of a post's
+- A share is saved with its original's id, and takes one tick. All that's proved of a post's
   mentions, unread items and following holds of a share, with its comment as the text.
-- Editing or deleting an original changes no other message or its mentions, and makes no message
-  unread.
 - The code that works out `shared` gives the original's id, place, author and present text, just
   when neither message is deleted and the reader is inside the original's channel.
 
-It's only tested that each route asks that for the right reader, and that a retry's answer is
+Only tests check that each route asks that for the right reader, and that a retry's answer is
 brought up to date.
 
 ### Joining
-Proved: `POST /join` signs nobody up until the check of the join code has passed, which it does just
-when no code is set, or the one offered has the same bytes. No other route calls the functions that
-it uses to sign up and add a person.
+It's proved that `POST /join` signs nobody up until the check of the join code has passed, which it
+does just when no code is set, or the one offered has the same bytes. No other route calls the
+functions that it uses to sign up and add a person.
 
-Reading the code from `JOIN_CODE` and from the request is only tested. So are the limit on tries,
+Only tests check the reading of the code from `JOIN_CODE` and from the request, the limit on tries,
 and that the code is in no answer or log.
 
 ### Rules on every change
-A change that breaks one of these is refused.
+The server refuses any change to its data that breaks a rule in src/rules/. It's also proved that
+no route can break these:
 
-- Proved of every route as well: only its author changes a message, only an administrator changes a
-  group, a person keeps their name, a message stays in its place and stays deleted, a deleted
-  message mentions nobody, and a read mark isn't set by someone else, ahead of time or backwards.
-  A channel stays public or private, only a member changes its members, only someone who is removed
-  is marked to be swept, and an outsider changes no message or read mark there. A message keeps
-  what it shares, which its author could read when they posted it.
-- Checked at run time: no name is both a person's and a group's, a mention comes from its message's
-  author and is for someone else, nobody changes what another chose to follow, and `/badges` misses
-  no badge that a change leaves above zero. The exceptions are that someone who is added starts to
-  follow the channel, and that someone who was removed loses their following and mentions there.
+- A person keeps their name, and a channel stays public or private.
+- A message stays in its place, stays deleted, and keeps what it shares, which its author could read
+  when they posted it.
+- Nothing is marked read before it has happened or by an outsider, and a read mark never moves back.
 
-### Only tested
-That groups have no cycles, the other limits, signing in, changing a password, that nobody else can
-tell what you've read, and that an emptied badge leaves nothing behind to slow `/badges`, unless
-it was read with memory full.
+These other rules there are checked as each change is made:
 
-Random histories of posts, shares, edits, deletions, group changes, adding and removing, reading and
-refused requests are compared with a plain model, reasons included. That's done on the data after
-every step, with sweeps half done, and through the routes, with one to three items to a page. They're
-also compared with the same histories with plain posts in place of shares. Simulations cover
-overlapping requests, crashes, disk faults and retries.
+- No name is both a person's and a group's.
+- A mention comes from its message's author, and is for someone else.
+- Nobody changes what another person chose to follow.
+- Every badge that the change leaves above zero will be found by `/badges`.
 
-`slow/largest.py tmp/main` tries the largest team. On four cores, a message that mentions 5,000
-people through 32 groups takes about 0.2 s to post or edit and 0.3 s to delete, and a badge of
-200,000 unread mentions takes about 2 ms. So does removing someone who has that many. Their sweep
-takes about 4 s, while other writes go on, and adding them again meanwhile waits for it. Editing
-a message that has been shared 50,000 times takes about 2 ms.
+The exceptions are that someone who is added to a channel starts to follow it, and that someone who
+is removed loses their following and mentions there.
 
-`slow/add_back.py tmp/main` adds back a group whose people had 2,000,000 mentions in the channel.
-That takes 30 to 75 s, and other posts meanwhile take under 0.2 s.
+### How it's tested
+The tests run random histories of posts, shares, edits, deletions, group changes, adding and
+removing, reading and refused requests. They compare the results with a second, much plainer version
+of the service, both in the data after every step and through the routes. Simulations cover
+overlapping requests, crashes, disk faults and retries, and test/full_memory.py fills a real
+server's memory.
 
-`slow/upgrade.py OLD tmp/main` checks that an older build's data opens as it was.
+`slow/upgrade.py OLD tmp/main` checks that the data of a build from before `POST /password` opens as
+it was.
